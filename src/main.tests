@@ -1,0 +1,23 @@
+// Tests of the whole server, which find each route by themselves.
+import server/access_test { Customer }
+import server/request_search
+import server/scenarios
+import ./scenes { add_printer, log_in_manager, with_server }
+
+with scenarios
+
+fn set_up_publisher(name: Str) -> Customer {
+  manager = log_in_manager()
+  _ = add_printer(manager, name)
+  Customer { people: [manager] }
+}
+
+// Everyone works for one publisher, so all of the data is shared among those who are signed in.
+test "each route refuses those who may not use it" {
+  set_time_limit(5m)
+  access_test.run(with_server, set_up_publisher, [:shared("/*")])
+}
+
+test "no sequence of requests breaks a rule" (seed: request_search.Seed) {
+  request_search.run(with_server, seed, set_up_publisher)
+}

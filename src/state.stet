@@ -1,0 +1,25 @@
+// The stored data, and the rules that every change to it has to follow.
+import server/saved_state { Tx }
+import server/store
+import ./printing { Printer }
+
+// An editor's role is 0.
+pub const manager_role = 1
+
+pub type State { pub printers: store.Table<Text, Printer> = store.Table() }
+pub State is store.Tables
+
+pub const database = saved_state.Database<State>.new()
+
+pub State is saved_state.Stored {
+  keeps_members = true
+
+  fn rules(before: State, after: State, edit tx: Tx) {
+    State { printers } = after
+
+    tx.guard_rule(
+      "only a manager changes printers",
+      tx.role >= manager_role or printers.all_changes(before.printers, (_, _, _) => false),
+    )
+  }
+}

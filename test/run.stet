@@ -1,0 +1,38 @@
+// Runs the built server, on real sockets and files. It starts in an empty folder, with the
+// program's path in PROGRAM, a free port in PORT, and its address in URL.
+import exec
+import json { Json }
+import settings
+import web
+
+data Session is Json { token: Text }
+data Row is Json { id: Text }
+
+// Starts the server, and waits until it says that it's ready.
+fn start() -> exec.Child {
+  program = settings.program("PROGRAM") else panic("PROGRAM isn't set")
+  options = exec.Start {
+    output: :pipe,
+    error: :inherit,
+    settings: [
+      exec.EnvVar { name: "MANAGER_NAME", value: "morgan" },
+      exec.EnvVar { name: "MANAGER_PASSWORD", value: "a long password" },
+    ],
+    overrides: exec.any_environment(),
+  }
+
+  :started(server) = exec.start(program, options) else panic("the server didn't start")
+  if Exec.stream(server, :output)?.next() is none { panic("the server didn't start") }
+  server
+}
+
+fn main() {
+  url = settings.url("URL") else panic("URL isn't set")
+  var api = web.Client { site: web.site(url) }, server = start()
+  session = api.post_json<Session>("/login", `{"name":"morgan","password":"a long password"}`)
+  api.auth = web.bearer_from_secret(copy session.token, url)
+  printer = `{"name":"Lakeside","bindings":["spiral"],"min_quantity":1,"max_quantity":9}`
+  _ = api.post_json<Row>("/printers", printer)
+
+  if exec.stop(server, :term, 10s) is not :exited(0) { panic("the server didn't stop cleanly") }
+}
