@@ -1,15 +1,30 @@
 // Tests of the whole server, which find each route by themselves.
+import json
 import server/access_test { Customer }
 import server/request_search
 import server/scenarios
-import ./scenes { add_printer, log_in_manager, with_server }
+import ./scenes { add_printer, hire_editor, log_in, log_in_manager, with_server }
 
 with scenarios
 
 fn set_up_publisher(name: Str) -> Customer {
   manager = log_in_manager()
+  _ = hire_editor(manager, name).post(
+    "/password",
+    json.object()
+      .put("old_password", "{name} password")
+      .put("password", "{name} password")
+      .finish(),
+  )
+  editor = log_in(name)
   _ = add_printer(manager, name)
-  Customer { people: [manager] }
+  Customer {
+    people: [manager, editor],
+    refused: [
+      (editor, "POST PUT PATCH DELETE /* except /login /logout /password"),
+      (editor, "/editors"),
+    ],
+  }
 }
 
 // Everyone works for one publisher, so all of the data is shared among those who are signed in.

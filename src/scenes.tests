@@ -16,6 +16,11 @@ pub fn log_in(name: Str) -> TestClient {
 
 pub fn log_in_manager() -> TestClient { log_in("morgan") }
 
+pub fn hire_editor(manager: TestClient, name: Str) -> TestClient {
+  expect manager.post("/editors", "name={name}&password={name}+password", :form).status() == 201
+  log_in(name)
+}
+
 // Adds a printer of paperbacks and hardcovers, in runs of 1,000 to 50,000, and returns its id.
 pub fn add_printer(manager: TestClient, name: Str = "Lakeside") -> Text {
   body = json.object()
