@@ -1,8 +1,12 @@
 // Printers, the slots that are reserved at them, and the titles that go in those slots.
 import json { Json }
+import time { Date }
 
 pub type Name = Text
   where not it.is_blank() and it.char_count() <= 200, "must be 1 to 200 characters"
+
+pub type Amount = Decimal(2)
+pub type Money = Amount where 0 <= it <= 10_000_000
 
 pub type Quantity = Int where 1 <= it <= 100_000_000
 
@@ -15,3 +19,26 @@ pub data Printer { name: Name, bindings: Bindings, min_quantity: Quantity, max_q
   where min_quantity <= max_quantity, "min_quantity can't be over max_quantity"
 
 pub Printer is Json
+
+// Releasing a slot costs `fee` from the day `from`, until a later step takes over.
+pub data FeeStep { from: Date, fee: Money }
+
+pub type FeeSteps = List<FeeStep>
+  where it.size <= 20 and never_falls(it), "must be up to 20 steps, with one fee for a day and no fee below an earlier one"
+
+fn never_falls(steps: [FeeStep]) -> Bool {
+  steps.all(early => steps.all(late => early.from > late.from or early.fee <= late.fee))
+}
+
+// What the manager agreed with a printer. Files are due on `starts_on`, and the books reach the
+// schools on `delivers_on`.
+pub data Reservation {
+  printer: Text,
+  starts_on: Date,
+  delivers_on: Date,
+  price: Money,
+  cancellation_fees: FeeSteps,
+}
+  where starts_on <= delivers_on, "delivers_on can't be before starts_on",
+   cancellation_fees.all(step => step.from <= starts_on and step.fee <= price), "a cancellation fee can't begin after starts_on or be over the price"
+pub Reservation is Json
