@@ -17,6 +17,7 @@ fn set_up_publisher(name: Str) -> Customer {
       .finish(),
   )
   editor = log_in(name)
+  _ = manager.patch("/policy", `{"time_zone":"America/Chicago"}`)
   _ = add_printer(manager, name)
   Customer {
     people: [manager, editor],

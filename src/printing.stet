@@ -24,7 +24,8 @@ pub Printer is Json
 pub data FeeStep { from: Date, fee: Money }
 
 pub type FeeSteps = List<FeeStep>
-  where it.size <= 20 and never_falls(it), "must be up to 20 steps, with one fee for a day and no fee below an earlier one"
+  where it.size <= 20 and never_falls(it),
+    "must be up to 20 steps, with one fee for a day and no fee below an earlier one"
 
 fn never_falls(steps: [FeeStep]) -> Bool {
   steps.all(early => steps.all(late => early.from > late.from or early.fee <= late.fee))
@@ -40,5 +41,7 @@ pub data Reservation {
   cancellation_fees: FeeSteps,
 }
   where starts_on <= delivers_on, "delivers_on can't be before starts_on",
-   cancellation_fees.all(step => step.from <= starts_on and step.fee <= price), "a cancellation fee can't begin after starts_on or be over the price"
+    cancellation_fees.all(step => step.from <= starts_on and step.fee <= price),
+    "a cancellation fee can't begin after starts_on or be over the price"
+
 pub Reservation is Json

@@ -1,0 +1,14 @@
+import server/scenarios
+import ./scenes { log_in_manager, with_server }
+
+with scenarios
+
+test "the manager sets the time zone to one that exists" {
+  with_server(() => {
+    manager = log_in_manager()
+    expect manager.get("/policy").text_at("time_zone") == "UTC"
+    expect manager.patch("/policy", `{"time_zone":"America/Chicago"}`).status() == 200
+    expect manager.patch("/policy", `{"time_zone":"Mars/Olympus"}`).status() == 400
+    expect manager.get("/policy").text_at("time_zone") == "America/Chicago"
+  })
+}
