@@ -11,12 +11,14 @@ import server/saved_state
 import ./accounts
 import ./policies
 import ./printers
+import ./slots
 import ./state { database, manager_role }
 
 fn add_routes(edit router: http.Router<Text>) {
   accounts.add_routes(edit router)
   policies.add_routes(edit router)
   printers.add_routes(edit router)
+  slots.add_routes(edit router)
   router.health("/healthz", () => true)
 }
 

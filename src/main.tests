@@ -3,7 +3,7 @@ import json
 import server/access_test { Customer }
 import server/request_search
 import server/scenarios
-import ./scenes { add_printer, hire_editor, log_in, log_in_manager, with_server }
+import ./scenes { add_printer, add_slot, hire_editor, log_in, log_in_manager, with_server }
 
 with scenarios
 
@@ -18,7 +18,9 @@ fn set_up_publisher(name: Str) -> Customer {
   )
   editor = log_in(name)
   _ = manager.patch("/policy", `{"time_zone":"America/Chicago"}`)
-  _ = add_printer(manager, name)
+  _ = manager.patch("/policy", `{"time_zone":"UTC"}`)
+  printer = add_printer(manager, name)
+  _ = add_slot(manager, printer, 10)
   Customer {
     people: [manager, editor],
     refused: [

@@ -45,3 +45,7 @@ pub data Reservation {
     "a cancellation fee can't begin after starts_on or be over the price"
 
 pub Reservation is Json
+
+pub data Release { on: Date, fee: Money }
+
+pub data Slot { reservation: Reservation, released: Release? = none }

@@ -1,5 +1,22 @@
-// Values for the tests of the planning code.
+// Values for tests.
 import time { Date }
+import ./printing { FeeStep, Printer, Reservation }
 
 // Day 1 is 2027-03-01.
 pub fn march(day: Int) -> Date { Date.from_day_number(20_877 + day) }
+
+pub fn printer(name: Str = "Lakeside") -> Printer {
+  Printer { name, bindings: [:paperback, :hardcover], min_quantity: 1_000, max_quantity: 50_000 }
+}
+
+// A slot that starts on that day of March and delivers ten days later. It costs 5,000, and
+// releasing it costs 500 from five days before it starts.
+pub fn reservation(day: Int, printer_id: Str = "lakeside") -> Reservation {
+  Reservation {
+    printer: printer_id,
+    starts_on: march(day),
+    delivers_on: march(day + 10),
+    price: 5_000,
+    cancellation_fees: [FeeStep { from: march(day - 5), fee: 500 }],
+  }
+}

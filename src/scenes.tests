@@ -1,8 +1,9 @@
 // Helpers for the tests that run the real server on a simulated network, disk and clock. A scene
 // starts on 2027-03-01.
 import json
-import server/scenarios { TestClient, anonymous, as_user }
+import server/scenarios { Reply, TestClient, anonymous, as_user }
 import ./main
+import ./samples
 
 pub fn with_server(scene: fn()) {
   settings = ["MANAGER_NAME=morgan", "MANAGER_PASSWORD=morgan password"]
@@ -21,12 +22,16 @@ pub fn hire_editor(manager: TestClient, name: Str) -> TestClient {
   log_in(name)
 }
 
-// Adds a printer of paperbacks and hardcovers, in runs of 1,000 to 50,000, and returns its id.
 pub fn add_printer(manager: TestClient, name: Str = "Lakeside") -> Text {
-  body = json.object()
-    .put("name", name)
-    .put("bindings", ["paperback", "hardcover"])
-    .put("min_quantity", 1_000)
-    .put("max_quantity", 50_000)
-  manager.post("/printers", body.finish()).text_at("id")
+  manager.post("/printers", json.encode(samples.printer(name))).text_at("id")
+}
+
+pub fn slot_body(printer: Str, day: Int) -> Text { json.encode(samples.reservation(day, printer)) }
+
+pub fn add_slot(manager: TestClient, printer: Str, day: Int) -> Text {
+  manager.post("/slots", slot_body(printer, day)).text_at("id")
+}
+
+pub fn expect_conflict(reply: Reply, code: Str) {
+  expect reply.status() == 409 and reply.text_at("error") == code
 }

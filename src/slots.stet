@@ -1,0 +1,97 @@
+// The routes for reserved slots.
+import error
+import format
+import json { Json }
+import server/http { Created, Reply, Request, Response, SignedIn }
+import server/verbs { Verbs }
+import ./accounts { Manager }
+import ./cancellation
+import ./paging { Page, Wanted }
+import ./printing { Release, Reservation, Slot }
+import ./state { database, State }
+
+pub fn add_routes(edit router: http.Router<Text>) {
+  router.read("GET /slots", list)
+  router.read("GET /slots/:id", show)
+
+  // allow(mass-assignment): the manager sets every field of a reservation.
+  router.write("POST /slots", add)
+  router.write("PATCH /slots/:id", change)
+  router.write("DELETE /slots/:id", remove)
+  router.write("POST /slots/:id/release", release)
+}
+
+data SlotView { id: Text, reservation: format.Flat<Reservation>, released: Release? }
+SlotView is Json { writes_null = true }
+
+fn view(id: Str, slot: Slot) -> SlotView {
+  SlotView { id, reservation: format.Flat(slot.reservation), released: slot.released }
+}
+
+fn list(_: SignedIn<Text>, request: Request, wanted: Wanted) -> Page<SlotView> {
+  database.read(request, state => {
+    page = state.slots.all().page(wanted.from, wanted.limit, (id, slot) => view(id, slot))
+    Page { items: page.items, next: page.next }
+  })
+}
+
+fn show(_: SignedIn<Text>, id: Str) -> SlotView {
+  view(id, error.found(database.state().slots.get(id)))
+}
+
+fn add(caller: Manager, request: Request, reservation: Reservation) -> Response {
+  database.write(request, caller, (state, tx) => {
+    check_printer(state, reservation)
+    (id, slot) = (tx.new_id(), Slot { reservation })
+    state.slots.insert(id, slot)
+    Created(view(id, slot)).respond()
+  })
+}
+
+fn change(caller: Manager, request: Request, id: Str, patch: http.Patch<Reservation>) -> Response {
+  database.write(request, caller, (state, _) => {
+    var slot = find_changeable(state, id)
+
+    // allow(mass-assignment): the manager sets every field of a reservation.
+    slot.reservation = patch.applied_to(slot.reservation)
+    check_printer(state, slot.reservation)
+    state.slots.put(id, slot)
+    http.json_of(200, view(id, slot))
+  })
+}
+
+// This is for a slot that was entered by mistake. A real one is released.
+fn remove(caller: Manager, request: Request, id: Str) -> Response {
+  database.write(request, caller, (state, _) => {
+    _ = find_changeable(state, id)
+    state.slots.remove(id)
+    http.empty(204)
+  })
+}
+
+fn release(caller: Manager, request: Request, id: Str) -> Response {
+  database.write(request, caller, (state, tx) => {
+    var slot = find_changeable(state, id)
+    today = state.policy.date_at(tx.now)
+    slot.released = Release { on: today, fee: cancellation.fee_on(slot.reservation, today) }
+    state.slots.put(id, slot)
+    http.json_of(200, view(id, slot))
+  })
+}
+
+fn check_printer(state: State, reservation: Reservation) {
+  error.check(
+    state.printers.has(reservation.printer),
+    "There's no such printer.",
+    code: "unknown_printer",
+  )
+}
+
+fn find_changeable(state: State, id: Str) -> Slot {
+  slot = error.found(state.slots.get(id))
+  if slot.released is not none {
+    fail error.conflict("The slot has been released.", code: "released")
+  }
+
+  slot
+}
