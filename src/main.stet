@@ -13,12 +13,14 @@ import ./policies
 import ./printers
 import ./slots
 import ./state { database, manager_role }
+import ./titles
 
 fn add_routes(edit router: http.Router<Text>) {
   accounts.add_routes(edit router)
   policies.add_routes(edit router)
   printers.add_routes(edit router)
   slots.add_routes(edit router)
+  titles.add_routes(edit router)
   router.health("/healthz", () => true)
 }
 

@@ -3,7 +3,9 @@ import json
 import server/access_test { Customer }
 import server/request_search
 import server/scenarios
-import ./scenes { add_printer, add_slot, hire_editor, log_in, log_in_manager, with_server }
+import ./scenes {
+  add_printer, add_slot, add_title, hire_editor, log_in, log_in_manager, with_server,
+}
 
 with scenarios
 
@@ -20,11 +22,14 @@ fn set_up_publisher(name: Str) -> Customer {
   _ = manager.patch("/policy", `{"time_zone":"America/Chicago"}`)
   _ = manager.patch("/policy", `{"time_zone":"UTC"}`)
   printer = add_printer(manager, name)
-  _ = add_slot(manager, printer, 10)
+  slot = add_slot(manager, printer, 10)
+  _ = manager.patch("/slots/{slot}", `{"price":6000}`)
+  _ = manager.post("/slots/{add_slot(manager, printer, 12)}/release", "")
+  _ = add_title(editor, name, ready: 5, deadline: 25)
   Customer {
     people: [manager, editor],
     refused: [
-      (editor, "POST PUT PATCH DELETE /* except /login /logout /password"),
+      (editor, "POST PUT PATCH DELETE /* except /login /logout /password /titles /titles/:id"),
       (editor, "/editors"),
     ],
   }

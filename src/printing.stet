@@ -49,3 +49,9 @@ pub Reservation is Json
 pub data Release { on: Date, fee: Money }
 
 pub data Slot { reservation: Reservation, released: Release? = none }
+
+// What the editors say about a title. `deadline` is the day by which the schools need it.
+pub data Book { name: Name, ready_on: Date, binding: Binding, quantity: Quantity, deadline: Date }
+pub Book is Json
+
+pub data Title { book: Book }

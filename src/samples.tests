@@ -1,6 +1,6 @@
 // Values for tests.
 import time { Date }
-import ./printing { FeeStep, Printer, Reservation }
+import ./printing { Book, FeeStep, Printer, Reservation }
 
 // Day 1 is 2027-03-01.
 pub fn march(day: Int) -> Date { Date.from_day_number(20_877 + day) }
@@ -18,5 +18,16 @@ pub fn reservation(day: Int, printer_id: Str = "lakeside") -> Reservation {
     delivers_on: march(day + 10),
     price: 5_000,
     cancellation_fees: [FeeStep { from: march(day - 5), fee: 500 }],
+  }
+}
+
+// A paperback that suits `printer()`. Its dates are days of March.
+pub fn book(name: Str, ready: Int, deadline: Int) -> Book {
+  Book {
+    name,
+    ready_on: march(ready),
+    binding: :paperback,
+    quantity: 5_000,
+    deadline: march(deadline),
   }
 }

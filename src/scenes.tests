@@ -32,6 +32,10 @@ pub fn add_slot(manager: TestClient, printer: Str, day: Int) -> Text {
   manager.post("/slots", slot_body(printer, day)).text_at("id")
 }
 
+pub fn add_title(editor: TestClient, name: Str, ready: Int, deadline: Int) -> Text {
+  editor.post("/titles", json.encode(samples.book(name, ready, deadline))).text_at("id")
+}
+
 pub fn expect_conflict(reply: Reply, code: Str) {
   expect reply.status() == 409 and reply.text_at("error") == code
 }

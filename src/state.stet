@@ -3,7 +3,7 @@ import time { Date }
 import server/saved_state { Tx }
 import server/store
 import ./policy { Policy }
-import ./printing { Printer, Slot }
+import ./printing { Printer, Slot, Title }
 
 // An editor's role is 0.
 pub const manager_role = 1
@@ -24,6 +24,7 @@ pub type State {
   pub policy: Policy = Policy {},
   pub printers: store.Table<Text, Printer> = store.Table(),
   pub slots: store.Table<Text, Slot, store.InMemory, SlotIndexes> = store.Table(),
+  pub titles: store.Table<Text, Title> = store.Table(),
 }
 
 pub State is store.Tables
@@ -38,7 +39,7 @@ pub State is saved_state.Stored {
   keeps_members = true
 
   fn rules(before: State, after: State, edit tx: Tx) {
-    State { policy, printers, slots } = after
+    State { policy, printers, slots, titles: _ } = after
     today = policy.date_at(tx.now)
 
     leaves_production_alone = policy == before.policy
