@@ -9,6 +9,7 @@ import server/http
 import server/members
 import server/saved_state
 import ./accounts
+import ./bookings
 import ./policies
 import ./printers
 import ./slots
@@ -21,6 +22,7 @@ fn add_routes(edit router: http.Router<Text>) {
   printers.add_routes(edit router)
   slots.add_routes(edit router)
   titles.add_routes(edit router)
+  bookings.add_routes(edit router)
   router.health("/healthz", () => true)
 }
 

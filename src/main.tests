@@ -4,7 +4,7 @@ import server/access_test { Customer }
 import server/request_search
 import server/scenarios
 import ./scenes {
-  add_printer, add_slot, add_title, hire_editor, log_in, log_in_manager, with_server,
+  add_printer, add_slot, add_title, book, hire_editor, log_in, log_in_manager, with_server,
 }
 
 with scenarios
@@ -24,8 +24,13 @@ fn set_up_publisher(name: Str) -> Customer {
   printer = add_printer(manager, name)
   slot = add_slot(manager, printer, 10)
   _ = manager.patch("/slots/{slot}", `{"price":6000}`)
+  _ = manager.patch(
+    "/slots/{slot}",
+    `{"cancellation_fees":[{"from":"2027-03-03","fee":100},{"from":"2027-03-06","fee":900}]}`,
+  )
   _ = manager.post("/slots/{add_slot(manager, printer, 12)}/release", "")
-  _ = add_title(editor, name, ready: 5, deadline: 25)
+  _ = book(manager, add_title(editor, name, ready: 5, deadline: 25), slot)
+  _ = add_title(editor, name, ready: 8, deadline: 25)
   Customer {
     people: [manager, editor],
     refused: [

@@ -54,4 +54,16 @@ pub data Slot { reservation: Reservation, released: Release? = none }
 pub data Book { name: Name, ready_on: Date, binding: Binding, quantity: Quantity, deadline: Date }
 pub Book is Json
 
-pub data Title { book: Book }
+pub data Title { book: Book, slot: Text? = none }
+
+pub type Misfit = slot_passed | not_ready | wrong_binding | wrong_quantity
+pub Misfit is Json
+
+// Returns why the book can't be printed in the slot, or none if it can.
+pub fn misfit(book: Book, reservation: Reservation, printer: Printer, today: Date) -> Misfit? {
+  if reservation.starts_on < today { return :slot_passed }
+  if reservation.starts_on < book.ready_on { return :not_ready }
+  if not printer.bindings.has(book.binding) { return :wrong_binding }
+  if not (printer.min_quantity <= book.quantity <= printer.max_quantity) { return :wrong_quantity }
+  none
+}

@@ -36,6 +36,10 @@ pub fn add_title(editor: TestClient, name: Str, ready: Int, deadline: Int) -> Te
   editor.post("/titles", json.encode(samples.book(name, ready, deadline))).text_at("id")
 }
 
+pub fn book(manager: TestClient, title: Str, slot: Str) -> Reply {
+  manager.put("/titles/{title}/slot", json.object().put("slot", slot).finish())
+}
+
 pub fn expect_conflict(reply: Reply, code: Str) {
   expect reply.status() == 409 and reply.text_at("error") == code
 }

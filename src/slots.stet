@@ -21,22 +21,28 @@ pub fn add_routes(edit router: http.Router<Text>) {
   router.write("POST /slots/:id/release", release)
 }
 
-data SlotView { id: Text, reservation: format.Flat<Reservation>, released: Release? }
+data SlotView { id: Text, reservation: format.Flat<Reservation>, title: Text?, released: Release? }
 SlotView is Json { writes_null = true }
 
-fn view(id: Str, slot: Slot) -> SlotView {
-  SlotView { id, reservation: format.Flat(slot.reservation), released: slot.released }
+fn view(state: State, id: Str, slot: Slot) -> SlotView {
+  SlotView {
+    id,
+    reservation: format.Flat(slot.reservation),
+    title: state.occupant(id),
+    released: slot.released,
+  }
 }
 
 fn list(_: SignedIn<Text>, request: Request, wanted: Wanted) -> Page<SlotView> {
   database.read(request, state => {
-    page = state.slots.all().page(wanted.from, wanted.limit, (id, slot) => view(id, slot))
+    page = state.slots.all().page(wanted.from, wanted.limit, (id, slot) => view(state, id, slot))
     Page { items: page.items, next: page.next }
   })
 }
 
 fn show(_: SignedIn<Text>, id: Str) -> SlotView {
-  view(id, error.found(database.state().slots.get(id)))
+  state = database.state()
+  view(state, id, error.found(state.slots.get(id)))
 }
 
 fn add(caller: Manager, request: Request, reservation: Reservation) -> Response {
@@ -44,7 +50,7 @@ fn add(caller: Manager, request: Request, reservation: Reservation) -> Response 
     check_printer(state, reservation)
     (id, slot) = (tx.new_id(), Slot { reservation })
     state.slots.insert(id, slot)
-    Created(view(id, slot)).respond()
+    Created(view(state, id, slot)).respond()
   })
 }
 
@@ -56,14 +62,14 @@ fn change(caller: Manager, request: Request, id: Str, patch: http.Patch<Reservat
     slot.reservation = patch.applied_to(slot.reservation)
     check_printer(state, slot.reservation)
     state.slots.put(id, slot)
-    http.json_of(200, view(id, slot))
+    http.json_of(200, view(state, id, slot))
   })
 }
 
 // This is for a slot that was entered by mistake. A real one is released.
 fn remove(caller: Manager, request: Request, id: Str) -> Response {
   database.write(request, caller, (state, _) => {
-    _ = find_changeable(state, id)
+    _ = find_empty(state, id)
     state.slots.remove(id)
     http.empty(204)
   })
@@ -71,11 +77,11 @@ fn remove(caller: Manager, request: Request, id: Str) -> Response {
 
 fn release(caller: Manager, request: Request, id: Str) -> Response {
   database.write(request, caller, (state, tx) => {
-    var slot = find_changeable(state, id)
+    var slot = find_empty(state, id)
     today = state.policy.date_at(tx.now)
     slot.released = Release { on: today, fee: cancellation.fee_on(slot.reservation, today) }
     state.slots.put(id, slot)
-    http.json_of(200, view(id, slot))
+    http.json_of(200, view(state, id, slot))
   })
 }
 
@@ -94,4 +100,12 @@ fn find_changeable(state: State, id: Str) -> Slot {
   }
 
   slot
+}
+
+fn find_empty(state: State, id: Str) -> Slot {
+  if state.titles.count_by(it => it.slot, id) > 0 {
+    fail error.conflict("The slot holds a title.", code: "slot_taken")
+  }
+
+  find_changeable(state, id)
 }

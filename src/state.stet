@@ -20,16 +20,38 @@ pub SlotIndexes is store.Indexes<Text, Slot> {
   }
 }
 
+pub data TitleIndexes { slot: store.Index<Text> }
+
+pub TitleIndexes is store.Indexes<Text, Title> {
+  fn add_keys(edit self, _id: Text, title: Title) {
+    // This is what keeps two titles out of one slot.
+    if title.slot is some(slot_id) { @slot.add_unique(slot_id) }
+  }
+}
+
 pub type State {
   pub policy: Policy = Policy {},
   pub printers: store.Table<Text, Printer> = store.Table(),
   pub slots: store.Table<Text, Slot, store.InMemory, SlotIndexes> = store.Table(),
-  pub titles: store.Table<Text, Title> = store.Table(),
+  pub titles: store.Table<Text, Title, store.InMemory, TitleIndexes> = store.Table(),
 }
 
 pub State is store.Tables
 
 pub const database = saved_state.Database<State>.new()
+
+// Returns the id of the title that's in the slot.
+pub fn State.occupant(self, slot_id: Str) -> Text? {
+  @titles.find(it => it.slot, slot_id).map(((id, _)) => id)
+}
+
+pub fn State.booked_slot(self, title: Title) -> Slot? {
+  @slots.get(try title.slot) else panic("a slot that holds a title is never removed")
+}
+
+pub fn State.printer_of(self, slot: Slot) -> Printer {
+  @printers.get(slot.reservation.printer) else panic("a printer is never removed")
+}
 
 fn State.count_upcoming_slots(self, today: Date) -> Int {
   @slots.all_by(it => it.starts_on).from(today).count()
@@ -39,14 +61,15 @@ pub State is saved_state.Stored {
   keeps_members = true
 
   fn rules(before: State, after: State, edit tx: Tx) {
-    State { policy, printers, slots, titles: _ } = after
+    State { policy, printers, slots, titles } = after
     today = policy.date_at(tx.now)
 
     leaves_production_alone = policy == before.policy
       and printers.all_changes(before.printers, (_, _, _) => false)
       and slots.all_changes(before.slots, (_, _, _) => false)
+      and titles.all_changes(before.titles, (_, was, now) => was?.slot == now?.slot)
     tx.guard_rule(
-      "only a manager changes the policy, printers and slots",
+      "only a manager changes the policy, printers, slots and bookings",
       tx.role >= manager_role or leaves_production_alone,
     )
 
@@ -54,6 +77,28 @@ pub State is saved_state.Stored {
       "a release is final",
       slots.all_old_rows(before.slots, slot => slot.released is none),
     )
+
+    // This doesn't call `misfit`, so that a mistake there can't get past it.
+    bookings_fit = titles.all_changes(before.titles, (_, was, now) => {
+      title = now else return true
+      slot_id = title.slot else return true
+      was?.slot == title.slot
+        or (slots.get(slot_id) is some(slot)
+          and printers.get(slot.reservation.printer) is some(printer)
+          and slot.released is none
+          and today <= slot.reservation.starts_on
+          and title.book.ready_on <= slot.reservation.starts_on
+          and printer.bindings.has(title.book.binding)
+          and printer.min_quantity <= title.book.quantity <= printer.max_quantity)
+    })
+
+    tx.guard_rule("a title is only put in a slot that it fits", bookings_fit)
+
+    booked_slots_stay = slots.all_changes(before.slots, (id, _, now) => {
+      (now is some(slot) and slot.released is none) or titles.count_by(it => it.slot, id) == 0
+    })
+
+    tx.guard_rule("a slot isn't released or removed with a title in it", booked_slots_stay)
 
     upcoming = after.count_upcoming_slots(today)
     tx.guard_rule(

@@ -1,7 +1,7 @@
 // These tests break each rule in `State.rules` on purpose. The routes never do, so nothing else
 // would notice if a rule were weakened or removed.
-import ./printing { Release }
-import ./samples { march, printer, reservation }
+import ./printing { Book, Release }
+import ./samples { book, march, printer, reservation }
 
 const editor_role = 0
 
@@ -10,6 +10,13 @@ fn sample_state() -> State {
   state.printers.put("lakeside", printer())
   state.slots.put("empty", Slot { reservation: reservation(10) })
   state.slots.put("released", Slot { reservation: reservation(10), released: release() })
+  state.slots.put("passed", Slot { reservation: reservation(0) })
+  state.slots.put("taken", Slot { reservation: reservation(10) })
+  state.titles.put("booked", Title {
+    book: book("Algebra", ready: -5, deadline: 25),
+    slot: "taken",
+  })
+
   state
 }
 
@@ -39,6 +46,46 @@ test "a release is final" {
   expect breaks("is final", manager_role, state => state.slots.remove("released"))
   expect breaks("is final", manager_role, state => {
     _ = state.slots.update("released", slot => slot.released = none)
+  })
+}
+
+fn put_in(edit state: State, title_id: Str, slot_id: Text?) {
+  expect state.titles.update(title_id, title => title.slot = slot_id)
+}
+
+test "an editor can't change a booking" {
+  expect refusal(manager_role, state => put_in(edit state, "booked", "empty")) is none
+  expect breaks("only a manager", editor_role, state => put_in(edit state, "booked", "empty"))
+  expect breaks("only a manager", editor_role, state => state.titles.remove("booked"))
+}
+
+test "a title can't be put in a slot that's gone" {
+  slot_id = each("released", "passed", "unknown")
+  expect breaks("that it fits", manager_role, state => put_in(edit state, "booked", slot_id))
+}
+
+test "a title can't be put in a slot that it isn't ready for or doesn't suit" {
+  algebra = book("Algebra", ready: 10, deadline: 25)
+  unfit = each(
+    Book { ..algebra, ready_on: march(11) },
+    Book { ..algebra, binding: :spiral },
+    Book { ..algebra, quantity: 999 },
+    Book { ..algebra, quantity: 50_001 },
+  )
+  expect breaks("that it fits", manager_role, state => {
+    state.titles.put("new", Title { book: unfit, slot: "empty" })
+  })
+}
+
+test "the store sees a second title in a slot as a conflict" {
+  second = Title { book: book("Biology", ready: 5, deadline: 25), slot: "taken" }
+  expect sample_state().titles.has_conflict("new", second)
+}
+
+test "a slot with a title in it can't be released or removed" {
+  expect breaks("with a title in it", manager_role, state => state.slots.remove("taken"))
+  expect breaks("with a title in it", manager_role, state => {
+    _ = state.slots.update("taken", slot => slot.released = release())
   })
 }
 

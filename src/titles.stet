@@ -2,11 +2,12 @@
 import error
 import format
 import json { Json }
+import time { Date }
 import server/http { Created, Reply, Request, Response, SignedIn }
 import server/verbs { Verbs }
 import ./paging { Page, Wanted }
-import ./printing { Book, Title }
-import ./state { database }
+import ./printing { Book, Misfit, Title }
+import ./state { database, State }
 
 pub fn add_routes(edit router: http.Router<Text>) {
   router.read("GET /titles", list)
@@ -18,44 +19,64 @@ pub fn add_routes(edit router: http.Router<Text>) {
   router.write("DELETE /titles/:id", remove)
 }
 
-data TitleView { id: Text, book: format.Flat<Book> }
+// `problem` says why the title no longer fits its slot.
+data TitleView { id: Text, book: format.Flat<Book>, slot: Text?, problem: Misfit? }
 TitleView is Json { writes_null = true }
 
-fn view(id: Str, title: Title) -> TitleView { TitleView { id, book: format.Flat(title.book) } }
+fn view(state: State, id: Str, title: Title, today: Date) -> TitleView {
+  TitleView {
+    id,
+    book: format.Flat(title.book),
+    slot: title.slot,
+    problem: problem(state, title, today),
+  }
+}
+
+fn problem(state: State, title: Title, today: Date) -> Misfit? {
+  slot = try state.booked_slot(title)
+  printing.misfit(title.book, slot.reservation, state.printer_of(slot), today)
+}
 
 fn list(_: SignedIn<Text>, request: Request, wanted: Wanted) -> Page<TitleView> {
+  now = Clock.now()
   database.read(request, state => {
-    page = state.titles.all().page(wanted.from, wanted.limit, (id, title) => view(id, title))
+    today = state.policy.date_at(now)
+    page = state.titles.all()
+      .page(wanted.from, wanted.limit, (id, title) => view(state, id, title, today))
     Page { items: page.items, next: page.next }
   })
 }
 
 fn show(_: SignedIn<Text>, id: Str) -> TitleView {
-  view(id, error.found(database.state().titles.get(id)))
+  state = database.state()
+  view(state, id, error.found(state.titles.get(id)), state.policy.date_at(Clock.now()))
 }
 
 fn add(caller: SignedIn<Text>, request: Request, book: Book) -> Response {
   database.write(request, caller, (state, tx) => {
     (id, title) = (tx.new_id(), Title { book })
     state.titles.insert(id, title)
-    Created(view(id, title)).respond()
+    Created(view(state, id, title, state.policy.date_at(tx.now))).respond()
   })
 }
 
 fn change(caller: SignedIn<Text>, request: Request, id: Str, patch: http.Patch<Book>) -> Response {
-  database.write(request, caller, (state, _) => {
+  database.write(request, caller, (state, tx) => {
     var title = error.found(state.titles.get(id))
 
     // allow(mass-assignment): an editor sets every field of a book.
     title.book = patch.applied_to(title.book)
     state.titles.put(id, title)
-    http.json_of(200, view(id, title))
+    http.json_of(200, view(state, id, title, state.policy.date_at(tx.now)))
   })
 }
 
 fn remove(caller: SignedIn<Text>, request: Request, id: Str) -> Response {
   database.write(request, caller, (state, _) => {
-    _ = error.found(state.titles.get(id))
+    if error.found(state.titles.get(id)).slot is not none {
+      fail error.conflict("A manager has to take the title out of its slot first.", code: "booked")
+    }
+
     state.titles.remove(id)
     http.empty(204)
   })

@@ -1,0 +1,61 @@
+// Putting a title in a slot by hand, as for the bookings that the publisher starts with.
+import error
+import json { Json }
+import time { Date }
+import server/http { Request, Response }
+import server/verbs { Verbs }
+import ./accounts { Manager }
+import ./printing { Book }
+import ./state { database, State }
+
+pub fn add_routes(edit router: http.Router<Text>) {
+  router.write("PUT /titles/:id/slot", book_slot)
+  router.write("DELETE /titles/:id/slot", give_up_slot)
+}
+
+data Booking is Json { slot: Text }
+
+fn book_slot(caller: Manager, request: Request, id: Str, booking: Booking) -> Response {
+  database.write(request, caller, (state, tx) => {
+    if state.occupant(booking.slot) is some(other) and other != id {
+      fail error.conflict("The slot holds another title.", code: "slot_taken")
+    }
+
+    move_title(edit state, id, booking.slot, state.policy.date_at(tx.now))
+    http.empty(204)
+  })
+}
+
+fn give_up_slot(caller: Manager, request: Request, id: Str) -> Response {
+  database.write(request, caller, (state, tx) => {
+    move_title(edit state, id, none, state.policy.date_at(tx.now))
+    http.empty(204)
+  })
+}
+
+// This doesn't look at who else is in the slot, so that one change can swap two titles. The store
+// refuses a change that ends with two in one slot.
+pub fn move_title(edit state: State, id: Str, to: Text?, today: Date) {
+  var title = error.found(state.titles.get(id))
+  if to is some(slot_id) { check_fit(state, title.book, slot_id, today) }
+  title.slot = to
+  state.titles.put(id, title)
+}
+
+fn check_fit(state: State, book: Book, slot_id: Str, today: Date) {
+  slot = state.slots.get(slot_id)
+    else fail error.bad_request("There's no such slot.", code: "unknown_slot")
+  if slot.released is not none {
+    fail error.conflict("The slot has been released.", code: "released")
+  }
+
+  if printing.misfit(book, slot.reservation, state.printer_of(slot), today) is some(misfit) {
+    fail match misfit {
+      :slot_passed => error.conflict("The slot's day has passed.", code: "slot_passed")
+      :not_ready => error.conflict("The title isn't ready in time.", code: "not_ready")
+      :wrong_binding => error.conflict("The printer doesn't do the binding.", code: "wrong_binding")
+      :wrong_quantity =>
+        error.conflict("The printer doesn't do the quantity.", code: "wrong_quantity")
+    }
+  }
+}

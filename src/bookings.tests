@@ -1,0 +1,74 @@
+import tasks
+import server/scenarios { day, move_clock }
+import ./scenes {
+  add_printer, add_slot, add_title, book, expect_conflict, log_in_manager, with_server,
+}
+
+with scenarios
+
+test "a title is only booked into a slot that it fits" {
+  with_server(() => {
+    manager = log_in_manager()
+    printer = add_printer(manager)
+    title = add_title(manager, "Algebra", ready: -5, deadline: 25)
+    released = add_slot(manager, printer, 10)
+    _ = manager.post("/slots/{released}/release", "")
+    expect_conflict(book(manager, title, released), "released")
+    expect_conflict(book(manager, title, add_slot(manager, printer, 0)), "slot_passed")
+    expect book(manager, title, "nowhere").status() == 400
+
+    slot = add_slot(manager, printer, 1)
+    expect book(manager, title, slot).status() == 204
+    expect manager.get("/slots/{slot}").text_at("title") == title
+    expect manager.delete("/titles/{title}/slot").status() == 204
+
+    _ = manager.patch("/titles/{title}", `{"binding":"spiral"}`)
+    expect_conflict(book(manager, title, slot), "wrong_binding")
+    expect manager.get("/titles/{title}").json_at("slot") == "null"
+  })
+}
+
+test "a title that slips keeps its slot, and shows the problem" {
+  with_server(() => {
+    manager = log_in_manager()
+    slot = add_slot(manager, add_printer(manager), 2)
+    title = add_title(manager, "Algebra", ready: 2, deadline: 25)
+    _ = book(manager, title, slot)
+    expect manager.get("/titles/{title}").json_at("problem") == "null"
+
+    slipped = manager.patch("/titles/{title}", `{"ready_on":"2027-03-03"}`)
+    expect slipped.text_at("slot") == slot and slipped.text_at("problem") == "not_ready"
+
+    move_clock(day * 2)
+    expect manager.get("/titles/{title}").text_at("problem") == "slot_passed"
+  })
+}
+
+test "neither side of a booking can be taken away" {
+  with_server(() => {
+    manager = log_in_manager()
+    slot = add_slot(manager, add_printer(manager), 10)
+    title = add_title(manager, "Algebra", ready: 5, deadline: 25)
+    _ = book(manager, title, slot)
+    expect_conflict(manager.post("/slots/{slot}/release", ""), "slot_taken")
+    expect_conflict(manager.delete("/slots/{slot}"), "slot_taken")
+    expect_conflict(manager.delete("/titles/{title}"), "booked")
+  })
+}
+
+test "of two bookings and a release that race for a slot, just one wins" {
+  with_server(() => {
+    manager = log_in_manager()
+    slot = add_slot(manager, add_printer(manager), 10)
+    titles = ["Algebra", "Biology"].map(name => add_title(manager, name, ready: 5, deadline: 25))
+    statuses = simulate(only: [], () => tasks.map_index(3, i => {
+      if i < 2 {
+        book(manager, titles[i], slot).status()
+      } else {
+        manager.post("/slots/{slot}/release", "").status()
+      }
+    }))
+
+    expect statuses.count(status => status == 409) == 2 and statuses.any(status => status < 300)
+  })
+}
