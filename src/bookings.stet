@@ -1,16 +1,18 @@
-// Putting a title in a slot by hand, as for the bookings that the publisher starts with.
+// Putting a title in a slot by hand, as for the bookings that the publisher starts with, and fixing
+// it there by sending its files.
 import error
 import json { Json }
 import time { Date }
 import server/http { Request, Response }
 import server/verbs { Verbs }
 import ./accounts { Manager }
-import ./printing { Book }
+import ./printing { Book, Slot, Title }
 import ./state { database, State }
 
 pub fn add_routes(edit router: http.Router<Text>) {
   router.write("PUT /titles/:id/slot", book_slot)
   router.write("DELETE /titles/:id/slot", give_up_slot)
+  router.write("POST /titles/:id/files-sent", record_files_sent)
 }
 
 data Booking is Json { slot: Text }
@@ -33,18 +35,44 @@ fn give_up_slot(caller: Manager, request: Request, id: Str) -> Response {
   })
 }
 
+fn record_files_sent(caller: Manager, request: Request, id: Str) -> Response {
+  database.write(request, caller, (state, tx) => {
+    var title = find_unsent(state, id)
+    slot =
+      state.booked_slot(title) else fail error.conflict("The title has no slot.", code: "no_slot")
+
+    // The files may have gone in time and only be recorded now, so a slot that has passed will do.
+    check_fit(state, title.book, slot, slot.reservation.starts_on)
+    title.files_sent_on = state.policy.date_at(tx.now)
+    state.titles.put(id, title)
+    http.empty(204)
+  })
+}
+
 // This doesn't look at who else is in the slot, so that one change can swap two titles. The store
 // refuses a change that ends with two in one slot.
 pub fn move_title(edit state: State, id: Str, to: Text?, today: Date) {
-  var title = error.found(state.titles.get(id))
-  if to is some(slot_id) { check_fit(state, title.book, slot_id, today) }
+  var title = find_unsent(state, id)
+  if to is some(slot_id) {
+    slot = state.slots.get(slot_id)
+      else fail error.bad_request("There's no such slot.", code: "unknown_slot")
+    check_fit(state, title.book, slot, today)
+  }
+
   title.slot = to
   state.titles.put(id, title)
 }
 
-fn check_fit(state: State, book: Book, slot_id: Str, today: Date) {
-  slot = state.slots.get(slot_id)
-    else fail error.bad_request("There's no such slot.", code: "unknown_slot")
+fn find_unsent(state: State, id: Str) -> Title {
+  title = error.found(state.titles.get(id))
+  if title.files_sent_on is not none {
+    fail error.conflict("The title's files have been sent.", code: "files_sent")
+  }
+
+  title
+}
+
+fn check_fit(state: State, book: Book, slot: Slot, today: Date) {
   if slot.released is not none {
     fail error.conflict("The slot has been released.", code: "released")
   }

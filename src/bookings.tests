@@ -1,7 +1,7 @@
 import tasks
 import server/scenarios { day, move_clock }
 import ./scenes {
-  add_printer, add_slot, add_title, book, expect_conflict, log_in_manager, with_server,
+  add_printer, add_slot, add_title, book, expect_conflict, log_in_manager, send_files, with_server,
 }
 
 with scenarios
@@ -70,5 +70,43 @@ test "of two bookings and a release that race for a slot, just one wins" {
     }))
 
     expect statuses.count(status => status == 409) == 2 and statuses.any(status => status < 300)
+  })
+}
+
+test "files are only sent for a slot that the title fits, though it may have passed" {
+  with_server(() => {
+    manager = log_in_manager()
+    title = add_title(manager, "Algebra", ready: 2, deadline: 25)
+    expect_conflict(send_files(manager, title), "no_slot")
+
+    _ = book(manager, title, add_slot(manager, add_printer(manager), 2))
+    _ = manager.patch("/titles/{title}", `{"ready_on":"2027-03-03"}`)
+    expect_conflict(send_files(manager, title), "not_ready")
+
+    _ = manager.patch("/titles/{title}", `{"ready_on":"2027-03-02"}`)
+    move_clock(day * 2)
+    expect send_files(manager, title).status() == 204
+    sent = manager.get("/titles/{title}")
+    expect sent.text_at("files_sent_on") == "2027-03-03" and sent.json_at("problem") == "null"
+  })
+}
+
+test "once its files have been sent, nothing moves a title or its slot" {
+  with_server(() => {
+    manager = log_in_manager()
+    printer = add_printer(manager)
+    slot = add_slot(manager, printer, 10)
+    title = add_title(manager, "Algebra", ready: 5, deadline: 25)
+    _ = book(manager, title, slot)
+    _ = send_files(manager, title)
+
+    expect_conflict(book(manager, title, add_slot(manager, printer, 11)), "files_sent")
+    expect_conflict(manager.delete("/titles/{title}/slot"), "files_sent")
+    expect_conflict(send_files(manager, title), "files_sent")
+    expect_conflict(manager.patch("/titles/{title}", `{"quantity":6000}`), "files_sent")
+    expect_conflict(manager.patch("/slots/{slot}", `{"starts_on":"2027-03-11"}`), "files_sent")
+
+    expect manager.patch("/titles/{title}", `{"deadline":"2027-04-01"}`).status() == 200
+    expect manager.patch("/slots/{slot}", `{"delivers_on":"2027-03-22"}`).status() == 200
   })
 }

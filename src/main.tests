@@ -4,7 +4,8 @@ import server/access_test { Customer }
 import server/request_search
 import server/scenarios
 import ./scenes {
-  add_printer, add_slot, add_title, book, hire_editor, log_in, log_in_manager, with_server,
+  add_printer, add_slot, add_title, book, hire_editor, log_in, log_in_manager, send_files,
+  with_server,
 }
 
 with scenarios
@@ -30,6 +31,9 @@ fn set_up_publisher(name: Str) -> Customer {
   )
   _ = manager.post("/slots/{add_slot(manager, printer, 12)}/release", "")
   _ = book(manager, add_title(editor, name, ready: 5, deadline: 25), slot)
+  sent = add_title(editor, name, ready: 5, deadline: 25)
+  _ = book(manager, sent, add_slot(manager, printer, 11))
+  _ = send_files(manager, sent)
   _ = add_title(editor, name, ready: 8, deadline: 25)
   Customer {
     people: [manager, editor],

@@ -54,7 +54,13 @@ pub data Slot { reservation: Reservation, released: Release? = none }
 pub data Book { name: Name, ready_on: Date, binding: Binding, quantity: Quantity, deadline: Date }
 pub Book is Json
 
-pub data Title { book: Book, slot: Text? = none }
+// Whether two books would make the same print job.
+pub fn Book.prints_like(self, other: Book) -> Bool {
+  @ready_on == other.ready_on and @binding == other.binding and @quantity == other.quantity
+}
+
+pub data Title { book: Book, slot: Text? = none, files_sent_on: Date? = none }
+  where files_sent_on is none or slot is not none
 
 pub type Misfit = slot_passed | not_ready | wrong_binding | wrong_quantity
 pub Misfit is Json

@@ -40,6 +40,10 @@ pub fn book(manager: TestClient, title: Str, slot: Str) -> Reply {
   manager.put("/titles/{title}/slot", json.object().put("slot", slot).finish())
 }
 
+pub fn send_files(manager: TestClient, title: Str) -> Reply {
+  manager.post("/titles/{title}/files-sent", "")
+}
+
 pub fn expect_conflict(reply: Reply, code: Str) {
   expect reply.status() == 409 and reply.text_at("error") == code
 }

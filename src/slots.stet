@@ -59,8 +59,15 @@ fn change(caller: Manager, request: Request, id: Str, patch: http.Patch<Reservat
     var slot = find_changeable(state, id)
 
     // allow(mass-assignment): the manager sets every field of a reservation.
-    slot.reservation = patch.applied_to(slot.reservation)
-    check_printer(state, slot.reservation)
+    reservation = patch.applied_to(slot.reservation)
+    check_printer(state, reservation)
+    moves = reservation.printer != slot.reservation.printer
+      or reservation.starts_on != slot.reservation.starts_on
+    if moves and state.holds_sent_title(id) {
+      fail error.conflict("Files have been sent for this printer and day.", code: "files_sent")
+    }
+
+    slot.reservation = reservation
     state.slots.put(id, slot)
     http.json_of(200, view(state, id, slot))
   })

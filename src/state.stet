@@ -8,8 +8,10 @@ import ./printing { Printer, Slot, Title }
 // An editor's role is 0.
 pub const manager_role = 1
 
-// This keeps a proposal within a few seconds. Slots that are past or released don't count.
+// These keep a proposal within a few seconds. Slots that are past or released don't count, and nor
+// do titles whose files have been sent.
 pub const max_upcoming_slots = 2_000
+pub const max_unsent_titles = 1_000
 
 // `starts_on` leaves out the slots that have been released.
 pub data SlotIndexes { starts_on: store.Index<Date> }
@@ -20,10 +22,12 @@ pub SlotIndexes is store.Indexes<Text, Slot> {
   }
 }
 
-pub data TitleIndexes { slot: store.Index<Text> }
+pub data TitleIndexes { slot: store.Index<Text>, unsent: store.Index<Text> }
 
 pub TitleIndexes is store.Indexes<Text, Title> {
-  fn add_keys(edit self, _id: Text, title: Title) {
+  fn add_keys(edit self, id: Text, title: Title) {
+    if title.files_sent_on is none { @unsent.add(id) }
+
     // This is what keeps two titles out of one slot.
     if title.slot is some(slot_id) { @slot.add_unique(slot_id) }
   }
@@ -45,6 +49,13 @@ pub fn State.occupant(self, slot_id: Str) -> Text? {
   @titles.find(it => it.slot, slot_id).map(((id, _)) => id)
 }
 
+pub fn State.holds_sent_title(self, slot_id: Str) -> Bool {
+  @titles
+    .all_with_key(it => it.slot, slot_id)
+    .values()
+    .any(title => title.files_sent_on is not none)
+}
+
 pub fn State.booked_slot(self, title: Title) -> Slot? {
   @slots.get(try title.slot) else panic("a slot that holds a title is never removed")
 }
@@ -57,6 +68,8 @@ fn State.count_upcoming_slots(self, today: Date) -> Int {
   @slots.all_by(it => it.starts_on).from(today).count()
 }
 
+fn State.count_unsent_titles(self) -> Int { @titles.all_by(it => it.unsent).count() }
+
 pub State is saved_state.Stored {
   keeps_members = true
 
@@ -67,7 +80,10 @@ pub State is saved_state.Stored {
     leaves_production_alone = policy == before.policy
       and printers.all_changes(before.printers, (_, _, _) => false)
       and slots.all_changes(before.slots, (_, _, _) => false)
-      and titles.all_changes(before.titles, (_, was, now) => was?.slot == now?.slot)
+      and titles.all_changes(before.titles, (_, was, now) => {
+        was?.slot == now?.slot and was?.files_sent_on == now?.files_sent_on
+      })
+
     tx.guard_rule(
       "only a manager changes the policy, printers, slots and bookings",
       tx.role >= manager_role or leaves_production_alone,
@@ -99,6 +115,32 @@ pub State is saved_state.Stored {
     })
 
     tx.guard_rule("a slot isn't released or removed with a title in it", booked_slots_stay)
+
+    sent_titles_stay = titles.all_changes(before.titles, (_, was, now) => {
+      sent = was else return true
+      sent.files_sent_on is none
+        or (now is some(title)
+          and title.slot == sent.slot
+          and title.files_sent_on == sent.files_sent_on
+          and title.book.prints_like(sent.book))
+    })
+
+    tx.guard_rule("a title whose files have been sent never moves", sent_titles_stay)
+
+    sent_slots_stay = slots.all_changes(before.slots, (id, was, now) => {
+      not before.holds_sent_title(id)
+        or (was?.reservation.printer == now?.reservation.printer
+          and was?.reservation.starts_on == now?.reservation.starts_on)
+    })
+
+    tx.guard_rule("a slot keeps its printer and day once files have been sent", sent_slots_stay)
+
+    unsent = after.count_unsent_titles()
+    tx.guard_rule(
+      "there's a limit on unsent titles",
+      unsent <= max_unsent_titles,
+      message: "There are too many titles whose files haven't been sent.",
+    )
 
     upcoming = after.count_upcoming_slots(today)
     tx.guard_rule(

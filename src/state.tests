@@ -17,6 +17,13 @@ fn sample_state() -> State {
     slot: "taken",
   })
 
+  state.slots.put("printing", Slot { reservation: reservation(10) })
+  state.titles.put("sent", Title {
+    book: book("Civics", ready: -5, deadline: 25),
+    slot: "printing",
+    files_sent_on: march(0),
+  })
+
   state
 }
 
@@ -87,6 +94,42 @@ test "a slot with a title in it can't be released or removed" {
   expect breaks("with a title in it", manager_role, state => {
     _ = state.slots.update("taken", slot => slot.released = release())
   })
+}
+
+test "an editor can't record that files were sent" {
+  expect breaks("only a manager", editor_role, state => {
+    _ = state.titles.update("booked", title => title.files_sent_on = march(1))
+  })
+}
+
+test "a sent title can't be moved, removed, unsent or made into another job" {
+  expect breaks("never moves", manager_role, state => put_in(edit state, "sent", "empty"))
+  expect breaks("never moves", manager_role, state => state.titles.remove("sent"))
+  expect breaks("never moves", manager_role, state => {
+    _ = state.titles.update("sent", title => title.files_sent_on = none)
+  })
+
+  expect breaks("never moves", manager_role, state => {
+    _ = state.titles.update("sent", title => title.book.binding = :hardcover)
+  })
+}
+
+test "a sent title's slot can't be given another printer or day" {
+  moved = each(reservation(11), reservation(10, "hilltop"))
+  expect breaks("keeps its printer and day", manager_role, state => {
+    state.slots.put("printing", Slot { reservation: moved })
+  })
+}
+
+fn add_titles(edit state: State, count: Int) {
+  for i in 0..count {
+    state.titles.put("{i}", Title { book: book("Reader", ready: 5, deadline: 25) })
+  }
+}
+
+test "only unsent titles count toward the limit" {
+  expect refusal(editor_role, state => add_titles(edit state, 999)) is none
+  expect breaks("too many", editor_role, state => add_titles(edit state, 1_000))
 }
 
 fn add_slots(edit state: State, count: Int, day: Int) {

@@ -19,8 +19,15 @@ pub fn add_routes(edit router: http.Router<Text>) {
   router.write("DELETE /titles/:id", remove)
 }
 
-// `problem` says why the title no longer fits its slot.
-data TitleView { id: Text, book: format.Flat<Book>, slot: Text?, problem: Misfit? }
+// `problem` says why a title whose files haven't been sent no longer fits its slot.
+data TitleView {
+  id: Text,
+  book: format.Flat<Book>,
+  slot: Text?,
+  files_sent_on: Date?,
+  problem: Misfit?,
+}
+
 TitleView is Json { writes_null = true }
 
 fn view(state: State, id: Str, title: Title, today: Date) -> TitleView {
@@ -28,11 +35,13 @@ fn view(state: State, id: Str, title: Title, today: Date) -> TitleView {
     id,
     book: format.Flat(title.book),
     slot: title.slot,
+    files_sent_on: title.files_sent_on,
     problem: problem(state, title, today),
   }
 }
 
 fn problem(state: State, title: Title, today: Date) -> Misfit? {
+  if title.files_sent_on is not none { return none }
   slot = try state.booked_slot(title)
   printing.misfit(title.book, slot.reservation, state.printer_of(slot), today)
 }
@@ -65,7 +74,12 @@ fn change(caller: SignedIn<Text>, request: Request, id: Str, patch: http.Patch<B
     var title = error.found(state.titles.get(id))
 
     // allow(mass-assignment): an editor sets every field of a book.
-    title.book = patch.applied_to(title.book)
+    book = patch.applied_to(title.book)
+    if title.files_sent_on is not none and not book.prints_like(title.book) {
+      fail error.conflict("Only the name and the deadline can still change.", code: "files_sent")
+    }
+
+    title.book = book
     state.titles.put(id, title)
     http.json_of(200, view(state, id, title, state.policy.date_at(tx.now)))
   })
