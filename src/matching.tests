@@ -59,3 +59,11 @@ test "an earlier row gives way, to another column or to none" {
   expect cheapest(Costs { paired, row_alone: [4, 9], column_alone: [0, 0] }) == [none, 0]
   expect cheapest(Costs { paired, row_alone: [4, 9], column_alone: [0, 2] }) == [1, 0]
 }
+
+test "the check refuses dearer picks, a column used twice, and shares that are too high" {
+  costs = Costs { paired: [[0, 5], [0, none]], row_alone: [9, 9], column_alone: [0, 0] }
+  shares = solve(costs).shares
+  expect is_floor(costs, shares) and has_no_excess(costs, shares, [1, 0])
+  expect not has_no_excess(costs, shares, [0, none]) and not has_no_excess(costs, shares, [0, 0])
+  expect not is_floor(costs, Shares { rows: [0, 9], columns: [0, 0] })
+}
