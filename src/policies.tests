@@ -12,3 +12,11 @@ test "the manager sets the time zone to one that exists" {
     expect manager.get("/policy").text_at("time_zone") == "America/Chicago"
   })
 }
+
+test "a weight has to be more than nothing" {
+  with_server(() => {
+    manager = log_in_manager()
+    expect manager.patch("/policy", `{"move_cost":0}`).status() == 400
+    expect manager.patch("/policy", `{"move_cost":99.5}`).json_at("move_cost") == "99.50"
+  })
+}

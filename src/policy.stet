@@ -1,11 +1,25 @@
-// The publisher's own settings.
+// The publisher's own settings, which include the weights that a proposal goes by.
 import json { Json }
 import time { Date }
 import tzdata
+import ./printing { Amount }
 
 pub type TimeZone = Text where tzdata.load(it) is not none, "must be a zone such as America/Chicago"
 
-pub data Policy { time_zone: TimeZone = "UTC" }
+// A charge is never 0, so no title is moved or left without a slot for nothing.
+pub type Charge = Amount where 0 < it <= 1_000_000
+
+pub type Days = Int where 0 <= it <= 365
+
+pub data Policy {
+  time_zone: TimeZone = "UTC",
+  late_day_cost: Charge = 500,        // For each day that a title reaches the schools late
+  move_cost: Charge = 250,            // For taking a title out of its slot
+  printer_change_cost: Charge = 750,  // On top of that, if it leaves its printer
+  rebooking_cost: Charge = 10_000,    // For buying a new slot for a title that has none
+  rebooking_days: Days = 30,          // How long after the reserved slots a new one would deliver
+}
+
 pub Policy is Json
 
 // Fees rise and slots start at the publisher's midnight.

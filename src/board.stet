@@ -1,0 +1,87 @@
+// The titles that may move and the slots that they may take, and what each way of assigning them
+// costs. Costs are in cents.
+import time { Date }
+import ./cancellation
+import ./matching { Picks }
+import ./policy { Policy }
+import ./printing { Book, Printer, Reservation }
+
+// Where a title is now. Its slot isn't on the board if it has passed.
+pub data Booking { slot: Text, printer: Text }
+
+pub data MovableTitle { id: Text, book: Book, booking: Booking? }
+
+pub data OpenSlot { id: Text, reservation: Reservation, printer: Printer }
+
+// An assignment is a `Picks`, with the position of each title's slot.
+pub data Board {
+  today: Date,
+  policy: Policy,
+  titles: List<MovableTitle>,
+  slots: List<OpenSlot>,
+  last_delivery: Date,  // Of any of the slots, or today if there are none
+}
+
+pub fn Board.new(
+  today: Date,
+  take policy: Policy,
+  take titles: List<MovableTitle>,
+  take slots: List<OpenSlot>,
+) -> Board {
+  last_delivery = slots.map(slot => slot.reservation.delivers_on).max() else today
+  Board { today, policy, titles, slots, last_delivery }
+}
+
+// A title with no slot is expected after every reserved one, so that leaving it out never hides its
+// lateness.
+pub fn Board.days_late(self, title: MovableTitle, pick: Size?) -> Int {
+  delivery = if pick is some(at) {
+    @slots[at].reservation.delivers_on.day_number()
+  } else {
+    max(@last_delivery.day_number(), title.book.ready_on.day_number()) + @policy.rebooking_days
+  }
+
+  max(delivery - title.book.deadline.day_number(), 0)
+}
+
+pub fn Board.lateness(self, title: MovableTitle, pick: Size?) -> Int {
+  @days_late(title, pick) * @policy.late_day_cost.units
+}
+
+pub fn Board.disruption(self, title: MovableTitle, pick: Size?) -> Int {
+  booking = title.booking else return 0
+  if pick is some(at) and @slots[at].id == booking.slot { return 0 }
+  if pick is some(at) and @slots[at].reservation.printer == booking.printer {
+    return @policy.move_cost.units
+  }
+
+  @policy.move_cost.units + @policy.printer_change_cost.units
+}
+
+pub fn Board.rebooking(self, pick: Size?) -> Int {
+  if pick is none { @policy.rebooking_cost.units } else { 0 }
+}
+
+// What the slot costs if it's left empty.
+pub fn Board.waste(self, slot: OpenSlot) -> Int {
+  cancellation.fee_on(slot.reservation, @today).units
+}
+
+pub data Cost { lateness: Int = 0, disruption: Int = 0, rebooking: Int = 0, waste: Int = 0 }
+
+pub fn Cost.total(self) -> Int { @lateness + @disruption + @rebooking + @waste }
+
+pub fn Board.cost_of(self, picks: Picks) -> Cost {
+  var cost = Cost {}
+  for row, title in @titles {
+    cost.lateness += @lateness(title, picks[row])
+    cost.disruption += @disruption(title, picks[row])
+    cost.rebooking += @rebooking(picks[row])
+  }
+
+  for at, slot in @slots {
+    if not picks.has(at) { cost.waste += @waste(slot) }
+  }
+
+  cost
+}
