@@ -1,0 +1,57 @@
+// Small random boards for tests. Their days and amounts are close together, so ties are common.
+import random { Rng }
+import ./board { Board, Booking, MovableTitle, OpenSlot }
+import ./policy { Policy }
+import ./printing { Book, FeeStep, Printer, Reservation }
+import ./samples { book, march, printer, reservation }
+
+pub fn random_board(seed: u64) -> Board {
+  var rng = random.new(seed)
+  slots = List.filled_by(rng.below(6), at => random_slot(edit rng, "slot {at}"))
+  var vacant = slots.map(slot => Booking { slot: slot.id, printer: slot.reservation.printer })
+  vacant.push(Booking { slot: "passed", printer: "lakeside" })
+  rng.shuffle(edit vacant)
+
+  titles = List.filled_by(rng.below(5), row => MovableTitle {
+    id: "title {row}",
+    book: random_book(edit rng),
+    booking: if rng.below(5) == 0 { none } else { vacant.pop() },
+  })
+
+  policy = Policy {
+    late_day_cost: hundreds(1 + rng.below(3)),
+    move_cost: hundreds(1 + rng.below(2)),
+    printer_change_cost: hundreds(1 + rng.below(2)),
+    rebooking_cost: hundreds(1 + rng.below(9)),
+    rebooking_days: rng.below(3),
+  }
+
+  Board(march(1), policy, titles, slots)
+}
+
+fn hundreds(count: Int) -> printing.Amount { printing.Amount.units(count * 100_00) }
+
+fn random_slot(edit rng: Rng, id: Str) -> OpenSlot {
+  (day, is_small) = (1 + rng.below(8), rng.below(3) == 0)
+  OpenSlot {
+    id,
+    reservation: Reservation {
+      ..reservation(day, if is_small { "hilltop" } else { "lakeside" }),
+      delivers_on: march(day + rng.below(6)),
+      cancellation_fees: [FeeStep { from: march(day - rng.below(8)), fee: hundreds(rng.below(6)) }],
+    },
+    printer: if is_small {
+      Printer { ..printer("Hilltop"), bindings: [:paperback], max_quantity: 5_000 }
+    } else {
+      printer()
+    },
+  }
+}
+
+fn random_book(edit rng: Rng) -> Book {
+  Book {
+    ..book("Reader", ready: rng.below(6) - 1, deadline: rng.below(14)),
+    binding: if rng.below(5) == 0 { :hardcover } else { :paperback },
+    quantity: [999, 1_000, 1_000, 5_000, 5_000, 5_000, 5_000, 5_001][rng.below(8)],
+  }
+}

@@ -1,0 +1,113 @@
+import ./board { Booking }
+import ./boards { random_board }
+import ./policy { Policy }
+import ./samples { march, movable, open_slot }
+
+// The model follows the words of SPEC.md and README.md, and calls none of the program's functions.
+
+fn model_fits(title: MovableTitle, slot: OpenSlot) -> Bool {
+  title.book.ready_on <= slot.reservation.starts_on
+    and slot.printer.bindings.any(binding => binding == title.book.binding)
+    and slot.printer.min_quantity <= title.book.quantity <= slot.printer.max_quantity
+}
+
+// Lists every workable assignment of the first `count` titles.
+fn model_assignments(board: Board, count: Int) -> List<Picks> {
+  if count == 0 { return [[]] }
+  var all = List<Picks>()
+  for earlier in model_assignments(board, count - 1) {
+    all.push(earlier + [none])
+    for at, slot in board.slots {
+      if model_fits(board.titles[count - 1], slot) and not earlier.has(at) {
+        all.push(earlier + [at])
+      }
+    }
+  }
+
+  all
+}
+
+fn model_cost(board: Board, picks: Picks) -> Int {
+  Policy { late_day_cost, move_cost, printer_change_cost, rebooking_cost, rebooking_days, .. } =
+    board.policy
+  var cost = 0
+  for row, title in board.titles {
+    slot = picks[row].map(at => board.slots[at])
+    waits =
+      board.slots.map(other => other.reservation.delivers_on) + [board.today, title.book.ready_on]
+    delivery = slot?.reservation.delivers_on
+      else waits.max()?.plus_days(rebooking_days)
+      else panic("no date")
+    if delivery > title.book.deadline {
+      cost += late_day_cost.units * (title.book.deadline.through(delivery).size - 1)
+    }
+
+    if slot is none { cost += rebooking_cost.units }
+    if title.booking is some(booking) {
+      if slot?.id != booking.slot { cost += move_cost.units }
+      if slot?.reservation.printer != booking.printer { cost += printer_change_cost.units }
+    }
+  }
+
+  for at, slot in board.slots {
+    if picks.has(at) { continue }
+    begun = slot.reservation.cancellation_fees.filter(step => step.from <= board.today)
+    is_forfeit = slot.reservation.starts_on == board.today
+    cost += if is_forfeit {
+      slot.reservation.price.units
+    } else {
+      begun.map(step => step.fee.units).max() else 0
+    }
+  }
+
+  cost
+}
+
+fn moves_nothing(board: Board, picks: Picks) -> Bool {
+  picks.map(pick => pick.map(at => board.slots[at].id))
+    == board.titles.map(title => title.booking?.slot)
+}
+
+test "a plan is the cheapest workable assignment, and is the current one on a tie" (seed: u64) {
+  board = random_board(seed)
+  made = plan(board)
+  workable = model_assignments(board, board.titles.size)
+  expect workable.has(made.picks) and made.cost.total() == model_cost(board, made.picks)
+  expect workable.all(other => made.cost.total() <= model_cost(board, other))
+
+  current = workable.first_where(picks => moves_nothing(board, picks))
+  expect made.cost_of_keeping?.total() == current.map(picks => model_cost(board, picks))
+  expect (made.cost_of_keeping?.total() == made.cost.total()) == moves_nothing(board, made.picks)
+}
+
+test "no title is left out while a slot that it fits stands empty" (seed: u64) {
+  board = random_board(seed)
+  picks = plan(board).picks
+  for row, title in board.titles {
+    for at, slot in board.slots {
+      expect picks[row] is not none or picks.has(at) or not model_fits(title, slot)
+    }
+  }
+}
+
+test "once a plan is carried out, the next one moves nothing" (seed: u64) {
+  var board = random_board(seed)
+  picks = plan(board).picks
+  for row, pick in picks {
+    slot = pick.map(at => board.slots[at])
+    board.titles[row].booking =
+      slot.map(held => Booking { slot: held.id, printer: held.reservation.printer })
+  }
+
+  expect plan(board).picks == picks
+}
+
+test "a title that slips trades slots with one that's ready early" {
+  titles = [
+    movable("Algebra", ready: 15, deadline: 35, slot: "first"),
+    movable("Biology", ready: 5, deadline: 35, slot: "second"),
+  ]
+  board = Board(march(1), Policy {}, titles, [open_slot("first", 10), open_slot("second", 20)])
+  expect plan(board)
+    == Plan { picks: [1, 0], cost: Cost { disruption: 500_00 }, cost_of_keeping: none }
+}
