@@ -44,11 +44,11 @@ pub fn Board.days_late(self, title: MovableTitle, pick: Size?) -> Int {
   max(delivery - title.book.deadline.day_number(), 0)
 }
 
-pub fn Board.lateness(self, title: MovableTitle, pick: Size?) -> Int {
+fn Board.lateness(self, title: MovableTitle, pick: Size?) -> Int {
   @days_late(title, pick) * @policy.late_day_cost.units
 }
 
-pub fn Board.disruption(self, title: MovableTitle, pick: Size?) -> Int {
+fn Board.disruption(self, title: MovableTitle, pick: Size?) -> Int {
   booking = title.booking else return 0
   if pick is some(at) and @slots[at].id == booking.slot { return 0 }
   if pick is some(at) and @slots[at].reservation.printer == booking.printer {
@@ -58,8 +58,12 @@ pub fn Board.disruption(self, title: MovableTitle, pick: Size?) -> Int {
   @policy.move_cost.units + @policy.printer_change_cost.units
 }
 
-pub fn Board.rebooking(self, pick: Size?) -> Int {
+fn Board.rebooking(self, pick: Size?) -> Int {
   if pick is none { @policy.rebooking_cost.units } else { 0 }
+}
+
+pub fn Board.title_cost(self, title: MovableTitle, pick: Size?) -> Int {
+  @lateness(title, pick) + @disruption(title, pick) + @rebooking(pick)
 }
 
 // What the slot costs if it's left empty.
@@ -71,7 +75,14 @@ pub data Cost { lateness: Int = 0, disruption: Int = 0, rebooking: Int = 0, wast
 
 pub fn Cost.total(self) -> Int { @lateness + @disruption + @rebooking + @waste }
 
+pub spec fn Board.total_cost(self, picks: [Size?]) -> Int {
+  range_list(0, @titles.size).sum(row => @title_cost(@titles[row], picks[row]))
+    + range_list(0, @slots.size).sum(at => if picks.has(at) { 0 } else { @waste(@slots[at]) })
+}
+
 pub fn Board.cost_of(self, picks: Picks) -> Cost {
+  claim result.total() == @total_cost(picks)
+
   var cost = Cost {}
   for row, title in @titles {
     cost.lateness += @lateness(title, picks[row])

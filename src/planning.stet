@@ -6,8 +6,46 @@ import ./printing
 // `cost_of_keeping` is none if the current assignment is no longer workable.
 pub data Plan { picks: Picks, cost: Cost, cost_of_keeping: Cost? }
 
+// This doesn't call `misfit`, so that the two can't share a mistake.
+spec fn fits(board: Board, title: MovableTitle, slot: OpenSlot) -> Bool {
+  board.today <= slot.reservation.starts_on
+    and title.book.ready_on <= slot.reservation.starts_on
+    and slot.printer.bindings.has(title.book.binding)
+    and slot.printer.min_quantity <= title.book.quantity <= slot.printer.max_quantity
+}
+
+// Each title that has a slot fits it, and has it to itself.
+spec fn is_workable(board: Board, picks: [Size?]) -> Bool {
+  picks.size == board.titles.size and every row in 0..picks.size {
+    if picks[row] is some(at) {
+      at < board.slots.size
+        and fits(board, board.titles[row], board.slots[at])
+        and every earlier in 0..row { picks[earlier] != picks[row] }
+    }
+  }
+}
+
 pub fn plan(board: Board) -> Plan {
-  cheapest = matching.cheapest(cost_table(board))
+  claim is_workable(board, result.picks)
+  claim result.cost.total() == board.total_cost(result.picks)
+
+  // That includes the current assignment, if it's workable.
+  claim every other: Picks {
+    if is_workable(board, other) { result.cost.total() <= board.total_cost(other) }
+  }
+
+  // The two costs that the manager is shown never say otherwise.
+  claim if result.cost_of_keeping is some(keeping) { result.cost.total() <= keeping.total() }
+
+  costs = cost_table(board)
+  cheapest = matching.cheapest(costs)
+  prove every picks: Picks {
+    is_workable(board, picks) == matching.is_allowed(costs, picks)
+      and if is_workable(board, picks) { board.total_cost(picks) == matching.total(costs, picks) }
+  } by {
+    table_is_faithful(board, costs, picks)
+  }
+
   cost = board.cost_of(cheapest)
   current = current_picks(board) else return Plan { picks: cheapest, cost, cost_of_keeping: none }
   cost_of_keeping = board.cost_of(current)
@@ -21,15 +59,13 @@ pub fn plan(board: Board) -> Plan {
 }
 
 fn cost_table(board: Board) -> Costs {
+  claim is_table_of(board, result)
+
   Costs {
     paired: board.titles.map(title => List.filled_by(board.slots.size, at => {
-      if can_take(board, title, board.slots[at]) {
-        some(title_cost(board, title, at))
-      } else {
-        none
-      }
+      if can_take(board, title, board.slots[at]) { some(board.title_cost(title, at)) } else { none }
     })),
-    row_alone: board.titles.map(title => title_cost(board, title, none)),
+    row_alone: board.titles.map(title => board.title_cost(title, none)),
     column_alone: board.slots.map(slot => board.waste(slot)),
   }
 }
@@ -38,17 +74,15 @@ fn can_take(board: Board, title: MovableTitle, slot: OpenSlot) -> Bool {
   printing.misfit(title.book, slot.reservation, slot.printer, board.today) is none
 }
 
-fn title_cost(board: Board, title: MovableTitle, pick: Size?) -> Int {
-  board.lateness(title, pick) + board.disruption(title, pick) + board.rebooking(pick)
-}
-
 // Returns none if any title can't stay where it is.
 fn current_picks(board: Board) -> Picks? {
+  claim if result is some(current) { is_workable(board, current) }
+
   var picks = Picks()
   for title in board.titles {
     if title.booking is some(booking) {
       at = try board.slots.find_where(slot => slot.id == booking.slot)
-      if not can_take(board, title, board.slots[at]) { return none }
+      if picks.has(at) or not can_take(board, title, board.slots[at]) { return none }
       picks.push(at)
     } else {
       picks.push(none)
@@ -56,4 +90,37 @@ fn current_picks(board: Board) -> Picks? {
   }
 
   picks
+}
+
+spec fn is_table_of(board: Board, costs: Costs) -> Bool {
+  costs.row_alone.size == board.titles.size
+    and costs.column_alone.size == board.slots.size
+    and (every at, slot in board.slots { costs.column_alone[at] == board.waste(slot) })
+    and every row, title in board.titles {
+      costs.row_alone[row] == board.title_cost(title, none) and every at, slot in board.slots {
+        if fits(board, title, slot) {
+          costs.paired[row][at] == board.title_cost(title, at)
+        } else {
+          costs.paired[row][at] is none
+        }
+      }
+    }
+}
+
+proof fn table_is_faithful(board: Board, costs: Costs, picks: [Size?]) {
+  require is_table_of(board, costs)
+  claim is_workable(board, picks) == matching.is_allowed(costs, picks)
+  claim if is_workable(board, picks) { board.total_cost(picks) == matching.total(costs, picks) }
+
+  if not is_workable(board, picks) { return }
+  sum_same(
+    range_list(0, picks.size),
+    row => board.title_cost(board.titles[row], picks[row]),
+    row => matching.row_cost(costs, row, picks[row]),
+  )
+  sum_same(
+    range_list(0, board.slots.size),
+    at => if picks.has(at) { 0 } else { board.waste(board.slots[at]) },
+    at => if picks.has(at) { 0 } else { costs.column_alone[at] },
+  )
 }
