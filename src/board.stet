@@ -1,17 +1,27 @@
 // The titles that may move and the slots that they may take, and what each way of assigning them
 // costs. Costs are in cents.
+import json { Json }
 import time { Date }
 import ./cancellation
 import ./matching { Picks }
 import ./policy { Policy }
 import ./printing { Book, Printer, Reservation }
 
-// Where a title is now. Its slot isn't on the board if it has passed.
-pub data Booking { slot: Text, printer: Text }
+// Where and when a title is printed.
+pub data Booking { slot: Text, printer: Text, starts_on: Date, delivers_on: Date }
+pub Booking is Json
 
+pub fn Booking.of(slot: Str, reservation: Reservation) -> Booking {
+  Reservation { printer, starts_on, delivers_on, .. } = reservation
+  Booking { slot, printer, starts_on, delivers_on }
+}
+
+// The slot of its `booking` isn't on the board if it has passed.
 pub data MovableTitle { id: Text, book: Book, booking: Booking? }
 
 pub data OpenSlot { id: Text, reservation: Reservation, printer: Printer }
+
+pub fn OpenSlot.booking(self) -> Booking { Booking.of(@id, @reservation) }
 
 // An assignment is a `Picks`, with the position of each title's slot.
 pub data Board {

@@ -7,12 +7,12 @@ fn board_with(title: MovableTitle) -> Board {
 }
 
 test "a title that's on time in its own slot costs nothing" {
-  board = board_with(movable("Algebra", ready: 1, deadline: 13, slot: "early"))
+  board = board_with(movable("Algebra", ready: 1, deadline: 13, slot: open_slot("early", 3)))
   expect board.cost_of([0]) == Cost {}
 }
 
 test "a move costs its late days, its disruption and the fee for the slot that it leaves" {
-  board = board_with(movable("Algebra", ready: 1, deadline: 19, slot: "early"))
+  board = board_with(movable("Algebra", ready: 1, deadline: 19, slot: open_slot("early", 3)))
   expect board.cost_of([1]) == Cost { lateness: 500_00, disruption: 250_00, waste: 500_00 }
   expect board.cost_of([2]) == Cost { lateness: 1_500_00, disruption: 1_000_00, waste: 500_00 }
 }
@@ -22,7 +22,7 @@ test "a title's first slot is no disruption" {
 }
 
 test "a title with no slot is expected 30 days after the last delivery, or after it's ready" {
-  board = board_with(movable("Algebra", ready: 1, deadline: 50, slot: "early"))
+  board = board_with(movable("Algebra", ready: 1, deadline: 50, slot: open_slot("early", 3)))
   expect board.cost_of([none])
     == Cost { lateness: 1_000_00, disruption: 1_000_00, rebooking: 10_000_00, waste: 500_00 }
   expect board.days_late(movable("Biology", ready: 40, deadline: 50), none) == 20

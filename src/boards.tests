@@ -8,8 +8,8 @@ import ./samples { book, march, printer, reservation }
 pub fn random_board(seed: u64) -> Board {
   var rng = random.new(seed)
   slots = List.filled_by(rng.below(6), at => random_slot(edit rng, "slot {at}"))
-  var vacant = slots.map(slot => Booking { slot: slot.id, printer: slot.reservation.printer })
-  vacant.push(Booking { slot: "passed", printer: "lakeside" })
+  var vacant = slots.map(slot => slot.booking())
+  vacant.push(Booking.of("passed", reservation(0)))
   rng.shuffle(edit vacant)
 
   titles = List.filled_by(rng.below(5), row => MovableTitle {

@@ -1,4 +1,3 @@
-import ./board { Booking }
 import ./boards { random_board }
 import ./policy { Policy }
 import ./samples { march, movable, open_slot }
@@ -94,20 +93,19 @@ test "once a plan is carried out, the next one moves nothing" (seed: u64) {
   var board = random_board(seed)
   picks = plan(board).picks
   for row, pick in picks {
-    slot = pick.map(at => board.slots[at])
-    board.titles[row].booking =
-      slot.map(held => Booking { slot: held.id, printer: held.reservation.printer })
+    board.titles[row].booking = pick.map(at => board.slots[at].booking())
   }
 
   expect plan(board).picks == picks
 }
 
 test "a title that slips trades slots with one that's ready early" {
+  slots = [open_slot("first", 10), open_slot("second", 20)]
   titles = [
-    movable("Algebra", ready: 15, deadline: 35, slot: "first"),
-    movable("Biology", ready: 5, deadline: 35, slot: "second"),
+    movable("Algebra", ready: 15, deadline: 35, slot: slots[0]),
+    movable("Biology", ready: 5, deadline: 35, slot: slots[1]),
   ]
-  board = Board(march(1), Policy {}, titles, [open_slot("first", 10), open_slot("second", 20)])
+  board = Board(march(1), Policy {}, titles, slots)
   expect plan(board)
     == Plan { picks: [1, 0], cost: Cost { disruption: 500_00 }, cost_of_keeping: none }
 }

@@ -1,6 +1,6 @@
 // Values for tests.
 import time { Date }
-import ./board { Booking, MovableTitle, OpenSlot }
+import ./board { MovableTitle, OpenSlot }
 import ./printing { Book, FeeStep, Printer, Reservation }
 
 // Day 1 is 2027-03-01.
@@ -37,8 +37,7 @@ pub fn open_slot(id: Str, day: Int, printer_id: Str = "lakeside") -> OpenSlot {
   OpenSlot { id, reservation: reservation(day, printer_id), printer: printer() }
 }
 
-// A title that's named by its id. If it has a slot, that's at Lakeside.
-pub fn movable(id: Str, ready: Int, deadline: Int, slot: Text? = none) -> MovableTitle {
-  booking = slot.map(slot_id => Booking { slot: slot_id, printer: "lakeside" })
-  MovableTitle { id, book: book(id, ready, deadline), booking }
+// A title that's named by its id.
+pub fn movable(id: Str, ready: Int, deadline: Int, slot: OpenSlot? = none) -> MovableTitle {
+  MovableTitle { id, book: book(id, ready, deadline), booking: slot?.booking() }
 }
