@@ -38,8 +38,8 @@ fn give_up_slot(caller: Manager, request: Request, id: Str) -> Response {
 fn record_files_sent(caller: Manager, request: Request, id: Str) -> Response {
   database.write(request, caller, (state, tx) => {
     var title = find_unsent(state, id)
-    slot =
-      state.booked_slot(title) else fail error.conflict("The title has no slot.", code: "no_slot")
+    slot_id = title.slot else fail error.conflict("The title has no slot.", code: "no_slot")
+    slot = state.booked_slot(slot_id)
 
     // The files may have gone in time and only be recorded now, so a slot that has passed will do.
     check_fit(state, title.book, slot, slot.reservation.starts_on)

@@ -12,6 +12,7 @@ import ./accounts
 import ./bookings
 import ./policies
 import ./printers
+import ./proposals
 import ./slots
 import ./state { database, manager_role }
 import ./titles
@@ -23,6 +24,7 @@ fn add_routes(edit router: http.Router<Text>) {
   slots.add_routes(edit router)
   titles.add_routes(edit router)
   bookings.add_routes(edit router)
+  proposals.add_routes(edit router)
   router.health("/healthz", () => true)
 }
 

@@ -2,6 +2,7 @@
 import time { Date }
 import server/saved_state { Tx }
 import server/store
+import ./board { Board, Booking, MovableTitle, OpenSlot }
 import ./policy { Policy }
 import ./printing { Printer, Slot, Title }
 
@@ -56,12 +57,27 @@ pub fn State.holds_sent_title(self, slot_id: Str) -> Bool {
     .any(title => title.files_sent_on is not none)
 }
 
-pub fn State.booked_slot(self, title: Title) -> Slot? {
-  @slots.get(try title.slot) else panic("a slot that holds a title is never removed")
+pub fn State.booked_slot(self, slot_id: Str) -> Slot {
+  @slots.get(slot_id) else panic("a slot that holds a title is never removed")
 }
 
 pub fn State.printer_of(self, slot: Slot) -> Printer {
   @printers.get(slot.reservation.printer) else panic("a printer is never removed")
+}
+
+// Sent titles and their slots are left off the board, and so are slots that are past or released.
+pub fn State.board_at(self, now: Moment) -> Board {
+  today = @policy.date_at(now)
+  titles = @titles.all_by(it => it.unsent).to_list().map(((id, title)) => {
+    booking = title.slot.map(slot_id => Booking.of(slot_id, @booked_slot(slot_id).reservation))
+    MovableTitle { id, book: title.book, booking }
+  })
+
+  upcoming = @slots.all_by(it => it.starts_on).from(today).to_list().map(((id, slot)) => {
+    OpenSlot { id, reservation: slot.reservation, printer: @printer_of(slot) }
+  })
+
+  Board(today, @policy, titles, upcoming.filter(slot => not @holds_sent_title(slot.id)))
 }
 
 fn State.count_upcoming_slots(self, today: Date) -> Int {

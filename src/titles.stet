@@ -42,7 +42,7 @@ fn view(state: State, id: Str, title: Title, today: Date) -> TitleView {
 
 fn problem(state: State, title: Title, today: Date) -> Misfit? {
   if title.files_sent_on is not none { return none }
-  slot = try state.booked_slot(title)
+  slot = state.booked_slot(try title.slot)
   printing.misfit(title.book, slot.reservation, state.printer_of(slot), today)
 }
 

@@ -1,0 +1,63 @@
+// What the manager is asked to approve.
+import codec
+import json { Json }
+import sha256
+import ./board { Board, Cost }
+import ./exchanges { Chain }
+import ./matching { Picks }
+import ./planning
+import ./printing { Amount }
+
+// `cost_of_keeping` is none if the current assignment is no longer workable.
+pub data Proposal { chains: List<Chain>, at_risk: List<Risk>, cost: Bill, cost_of_keeping: Bill? }
+pub Proposal is Json { writes_null = true }
+
+// A title that would be late or have no slot, whether or not it moves.
+pub data Risk { title: Text, name: Text, slot: Text?, days_late: Int }
+pub Risk is Json { writes_null = true }
+
+pub data Bill {
+  total: Amount,
+  lateness: Amount,
+  disruption: Amount,
+  rebooking: Amount,
+  waste: Amount,
+}
+
+pub fn propose(board: Board) -> Proposal {
+  claim if result.cost_of_keeping is some(keeping) { result.cost.total <= keeping.total }
+
+  plan = planning.plan(board)
+  Proposal {
+    chains: exchanges.chains(board, plan.picks),
+    at_risk: risks(board, plan.picks),
+    cost: bill(plan.cost),
+    cost_of_keeping: plan.cost_of_keeping.map(cost => bill(cost)),
+  }
+}
+
+// Proposals aren't stored. The id is a hash of all that one shows, so it lasts until that changes.
+pub fn Proposal.id(self) -> Text { codec.hex(sha256.sha256(json.encode(self))) }
+
+fn risks(board: Board, picks: Picks) -> List<Risk> {
+  var found = List<Risk>()
+  for row, title in board.titles {
+    slot = picks[row].map(at => board.slots[at].id)
+    days_late = board.days_late(title, picks[row])
+    if slot is none or days_late > 0 {
+      found.push(Risk { title: title.id, name: title.book.name, slot, days_late })
+    }
+  }
+
+  found
+}
+
+fn bill(cost: Cost) -> Bill {
+  Bill {
+    total: Amount.units(cost.total()),
+    lateness: Amount.units(cost.lateness),
+    disruption: Amount.units(cost.disruption),
+    rebooking: Amount.units(cost.rebooking),
+    waste: Amount.units(cost.waste),
+  }
+}
