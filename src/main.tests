@@ -4,8 +4,8 @@ import server/access_test { Customer }
 import server/request_search
 import server/scenarios
 import ./scenes {
-  add_printer, add_slot, add_title, book, hire_editor, log_in, log_in_manager, send_files,
-  with_server,
+  add_printer, add_slot, add_title, approve, book, hire_editor, log_in, log_in_manager, proposal_id,
+  send_files, with_server,
 }
 
 with scenarios
@@ -35,6 +35,9 @@ fn set_up_publisher(name: Str) -> Customer {
   _ = book(manager, sent, add_slot(manager, printer, 11))
   _ = send_files(manager, sent)
   _ = add_title(editor, name, ready: 8, deadline: 25)
+  _ = add_slot(manager, printer, 13)
+  _ = approve(manager, proposal_id(manager))
+  _ = add_title(editor, name, ready: 9, deadline: 25)
   Customer {
     people: [manager, editor],
     refused: [

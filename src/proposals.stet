@@ -1,14 +1,18 @@
 // The routes that solve the assignment.
+import error
 import format
 import json { Json }
-import server/http { Request, SignedIn }
+import server/http { Request, Response, SignedIn }
 import server/verbs { Verbs }
+import ./accounts { Manager }
+import ./bookings
 import ./proposal { Proposal, propose }
 import ./state { database }
 
 pub fn add_routes(edit router: http.Router<Text>) {
   router.with(http.Options { cpu: 30s, time_limit: 60s }, group => {
     group.read("GET /proposal", show)
+    group.write("POST /proposal/approval", carry_out)
   })
 }
 
@@ -19,5 +23,31 @@ fn show(_: SignedIn<Text>, request: Request) -> ProposalView {
   database.read(request, state => {
     proposal = propose(state.board_at(now))
     ProposalView { id: proposal.id(), proposal: format.Flat(proposal) }
+  })
+}
+
+data Approval is Json { id: Text }
+
+fn carry_out(caller: Manager, request: Request, approval: Approval) -> Response {
+  // Other writers would have to wait if this were solved inside the change.
+  now = Clock.now()
+  (board, proposal) = database.read(request, state => {
+    seen = state.board_at(now)
+    (seen, propose(seen))
+  })
+
+  is_as_shown = proposal.id() == approval.id
+  database.write(request, caller, (state, tx) => {
+    if not is_as_shown or state.board_at(tx.now) != board {
+      fail error.conflict("The proposal has changed. Look at it again.", code: "stale_proposal")
+    }
+
+    for chain in proposal.chains {
+      for move in chain.moves {
+        bookings.move_title(edit state, move.title, move.to?.slot, board.today)
+      }
+    }
+
+    http.empty(204)
   })
 }

@@ -1,5 +1,9 @@
-import server/scenarios { TestClient, day, move_clock }
-import ./scenes { add_printer, add_slot, add_title, book, log_in_manager, send_files, with_server }
+import tasks
+import server/scenarios { TestClient, day, move_clock, power_loss, start }
+import ./scenes {
+  add_printer, add_slot, add_title, approve, book, expect_conflict, log_in_manager, proposal_id,
+  send_files, with_server,
+}
 
 with scenarios
 
@@ -9,7 +13,7 @@ data Publisher { manager: TestClient, slots: List<Text>, algebra: Text, biology:
 fn set_up() -> Publisher {
   manager = log_in_manager()
   printer = add_printer(manager)
-  slots = [4, 14, 24].map(start => add_slot(manager, printer, start))
+  slots = [4, 14, 24].map(starts => add_slot(manager, printer, starts))
   algebra = add_title(manager, "Algebra", ready: 2, deadline: 24)
   biology = add_title(manager, "Biology", ready: 10, deadline: 32)
   _ = book(manager, algebra, slots[0])
@@ -19,6 +23,11 @@ fn set_up() -> Publisher {
 
 fn Publisher.delay_algebra(self) {
   expect @manager.patch("/titles/{@algebra}", `{"ready_on":"2027-03-12"}`).status() == 200
+}
+
+// Returns the positions of Algebra's slot and Biology's.
+fn Publisher.bookings(self) -> List<Size?> {
+  [@algebra, @biology].map(title => @slots.find(@manager.get("/titles/{title}").text_at("slot")))
 }
 
 test "while all is well, nothing is proposed" {
@@ -70,5 +79,89 @@ test "a released slot isn't offered, nor one that has passed" {
     expect proposal.json_at("chains.0.moves.0.to") == "null"
     expect proposal.json_at("at_risk.0.slot") == "null"
     expect proposal.text_at("chains.0.moves.1.to.slot") == publisher.slots[1]
+  })
+}
+
+test "nothing moves until the proposal is approved, and then there's no more to propose" {
+  with_server(() => {
+    publisher = set_up()
+    publisher.delay_algebra()
+    id = proposal_id(publisher.manager)
+    expect publisher.bookings() == [0, 1]
+    expect approve(publisher.manager, id).status() == 204
+    expect publisher.bookings() == [1, 2]
+    expect publisher.manager.get("/proposal").json_at("chains") == "[]"
+    expect_conflict(approve(publisher.manager, id), "stale_proposal")
+  })
+}
+
+test "two titles swap slots in one approval" {
+  with_server(() => {
+    publisher = set_up()
+    publisher.delay_algebra()
+    _ = publisher.manager.patch("/titles/{publisher.biology}", `{"ready_on":"2027-03-01"}`)
+    expect publisher.manager.get("/proposal").json_at("chains.0.is_circle") == "true"
+    _ = approve(publisher.manager, proposal_id(publisher.manager))
+    expect publisher.bookings() == [1, 0]
+  })
+}
+
+test "a proposal can't be approved once anything that it showed has changed" {
+  with_server(() => {
+    publisher = set_up()
+    Publisher { manager, slots, biology, .. } = publisher
+    publisher.delay_algebra()
+    id = proposal_id(manager)
+    _ = match each(0..4) {
+      0 => send_files(manager, biology)
+      1 => manager.post("/slots/{slots[2]}/release", "")
+      2 => manager.patch("/slots/{slots[2]}", `{"starts_on":"2027-03-25"}`)
+      else => manager.patch("/policy", `{"late_day_cost":501}`)
+    }
+
+    expect_conflict(approve(manager, id), "stale_proposal")
+    expect publisher.bookings() == [0, 1]
+  })
+}
+
+test "an edit that changes nothing in a proposal doesn't spoil it" {
+  with_server(() => {
+    publisher = set_up()
+    publisher.delay_algebra()
+    id = proposal_id(publisher.manager)
+    _ = publisher.manager.patch("/titles/{publisher.algebra}", `{"quantity":6000}`)
+    expect approve(publisher.manager, id).status() == 204
+  })
+}
+
+test "of two approvals that race with a release of a slot that they need, just one wins" {
+  with_server(() => {
+    publisher = set_up()
+    Publisher { manager, slots, .. } = publisher
+    publisher.delay_algebra()
+    id = proposal_id(manager)
+    statuses = simulate(only: [], () => tasks.map_index(3, i => {
+      if i < 2 {
+        approve(manager, id).status()
+      } else {
+        manager.post("/slots/{slots[2]}/release", "").status()
+      }
+    }))
+
+    expect statuses.count(status => status == 409) == 2
+    expect publisher.bookings() == if statuses[2] == 200 { [0, 1] } else { [1, 2] }
+  })
+}
+
+test "whatever fails, an approval makes all of its moves or none" {
+  with_server(() => {
+    publisher = set_up()
+    publisher.delay_algebra()
+    id = proposal_id(publisher.manager)
+    reply = simulate(() => approve(publisher.manager, id))
+    power_loss()
+    start([])
+    bookings = publisher.bookings()
+    expect bookings == [1, 2] or (bookings == [0, 1] and reply.end is not :status(204))
   })
 }

@@ -44,6 +44,12 @@ pub fn send_files(manager: TestClient, title: Str) -> Reply {
   manager.post("/titles/{title}/files-sent", "")
 }
 
+pub fn proposal_id(client: TestClient) -> Text { client.get("/proposal").text_at("id") }
+
+pub fn approve(manager: TestClient, id: Str) -> Reply {
+  manager.post("/proposal/approval", json.object().put("id", id).finish())
+}
+
 pub fn expect_conflict(reply: Reply, code: Str) {
   expect reply.status() == 409 and reply.text_at("error") == code
 }
