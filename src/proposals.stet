@@ -2,17 +2,21 @@
 import error
 import format
 import json { Json }
+import time { Date }
 import server/http { Request, Response, SignedIn }
 import server/verbs { Verbs }
 import ./accounts { Manager }
 import ./bookings
+import ./planning
 import ./proposal { Proposal, propose }
 import ./state { database }
+import ./unused { UnusedSlot, unused_slots }
 
 pub fn add_routes(edit router: http.Router<Text>) {
   router.with(http.Options { cpu: 30s, time_limit: 60s }, group => {
     group.read("GET /proposal", show)
     group.write("POST /proposal/approval", carry_out)
+    group.read("GET /unused-slots", list_unused)
   })
 }
 
@@ -49,5 +53,17 @@ fn carry_out(caller: Manager, request: Request, approval: Approval) -> Response 
     }
 
     http.empty(204)
+  })
+}
+
+data UnusedList is Json { today: Date, items: List<UnusedSlot> }
+
+// This goes by the proposal and not by the current bookings, so it never advises releasing an empty
+// slot that a slipped title is about to need.
+fn list_unused(_: SignedIn<Text>, request: Request) -> UnusedList {
+  now = Clock.now()
+  database.read(request, state => {
+    board = state.board_at(now)
+    UnusedList { today: board.today, items: unused_slots(board, planning.plan(board).picks) }
   })
 }

@@ -165,3 +165,35 @@ test "whatever fails, an approval makes all of its moves or none" {
     expect bookings == [1, 2] or (bookings == [0, 1] and reply.end is not :status(204))
   })
 }
+
+test "the unused slots are those that the proposal leaves empty" {
+  with_server(() => {
+    publisher = set_up()
+    Publisher { manager, slots, algebra, .. } = publisher
+    before = manager.get("/unused-slots")
+    expect before.int_at("items.size") == 1 and before.text_at("items.0.slot") == slots[2]
+    expect before.text_at("items.0.last_cheap_day") == "2027-03-18"
+
+    publisher.delay_algebra()
+    after = manager.get("/unused-slots")
+    expect after.int_at("items.size") == 1 and after.text_at("items.0.slot") == slots[0]
+    expect after.text_at("items.0.held_by") == algebra
+
+    _ = approve(manager, proposal_id(manager))
+    expect manager.get("/unused-slots").json_at("items.0.held_by") == "null"
+    _ = manager.post("/slots/{slots[0]}/release", "")
+    expect manager.get("/unused-slots").json_at("items") == "[]"
+  })
+}
+
+test "a release costs today's fee on the last cheap day, and the higher one a day later" {
+  with_server(() => {
+    Publisher { manager, slots, .. } = set_up()
+    advice = manager.get("/unused-slots")
+    (days, fee) = each((17, "items.0.fee_today"), (18, "items.0.fee_after"))
+    move_clock(day * days)
+    released = log_in_manager().post("/slots/{slots[2]}/release", "")
+    expect released.json_at("released.fee") == advice.json_at(fee)
+    expect advice.json_at("items.0.fee_today") != advice.json_at("items.0.fee_after")
+  })
+}
