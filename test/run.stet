@@ -1,9 +1,13 @@
-// Runs the built server, on real sockets and files. It starts in an empty folder, with the
-// program's path in PROGRAM, a free port in PORT, and its address in URL.
+// Runs the built server at its largest size, on real sockets and files. It starts in an empty
+// folder, with the program's path in PROGRAM, a free port in PORT, and its address in URL.
 import exec
 import json { Json }
 import settings
+import time { Date }
 import web
+
+const title_count = 1_000
+const slot_count = 2_000
 
 data Session is Json { token: Text }
 data Row is Json { id: Text }
@@ -26,13 +30,67 @@ fn start() -> exec.Child {
   server
 }
 
+// Day 0 is in 2243, so no slot has passed.
+fn day(number: Int) -> Date { Date.from_day_number(100_000 + number) }
+
+fn slot_body(printer: Str, number: Int) -> Text {
+  fees = List.filled_by(20, step => "\{\"from\":\"{day(step - 20)}\",\"fee\":{step}}")
+  "\{\"printer\":\"{printer}\",\"starts_on\":\"{day(number)}\",\"delivers_on\":\"{day(number + 9)}\","
+    + "\"price\":10000000,\"cancellation_fees\":[{fees.join(",")}]}"
+}
+
+// Every title fits every slot and is late in all of them, so they all want the same ones. That's
+// the solver's worst case.
+fn title_body() -> Text {
+  json.object()
+    .put("name", "𝔸".repeat(200))
+    .put("ready_on", day(0))
+    .put("binding", "spiral")
+    .put("quantity", 100_000_000)
+    .put("deadline", "0000-01-01")
+    .finish()
+}
+
+fn fill(api: web.Client) {
+  _ = api.request("/policy", web.Request {
+    method: "PATCH",
+    body: :json(`{"late_day_cost":1000000}`),
+  })
+
+  printer = api.post_json<Row>(
+    "/printers",
+    `{"name":"Lakeside","bindings":["spiral"],"min_quantity":1,"max_quantity":100000000}`,
+  )
+  for number in 0..slot_count {
+    _ = api.post_json<Row>("/slots", slot_body(printer.id, number))
+  }
+
+  for _ in 0..title_count { _ = api.post_json<Row>("/titles", title_body()) }
+}
+
+fn expect_count(api: web.Client, path: Url, field: Str, wanted: Int) {
+  started = Clock.now()
+  count = json.parse(api.get(path).body).at(field).items().count()
+  Console.print("{Str(path)} took {Clock.now() - started}")
+  if count != wanted { panic("{Str(path)} has {count} {field}, and not {wanted}") }
+}
+
 fn main() {
   url = settings.url("URL") else panic("URL isn't set")
-  var api = web.Client { site: web.site(url) }, server = start()
+  var api = web.Client { site: web.site(url), timeout: 60s }, server = start()
   session = api.post_json<Session>("/login", `{"name":"morgan","password":"a long password"}`)
   api.auth = web.bearer_from_secret(copy session.token, url)
-  printer = `{"name":"Lakeside","bindings":["spiral"],"min_quantity":1,"max_quantity":9}`
-  _ = api.post_json<Row>("/printers", printer)
+  fill(api)
+
+  expect_count(api, "/slots?limit=500", "items", 500)
+  expect_count(api, "/titles?limit=500", "items", 500)
+  expect_count(api, "/unused-slots", "items", slot_count - title_count)
+  expect_count(api, "/proposal", "chains", title_count)
+  _ = api.post("/proposal/approval", :json(json.encode(api.get_json<Row>("/proposal"))))
+
+  _ = exec.stop(server, :kill, 10s)
+  server = start()
+  expect_count(api, "/proposal", "chains", 0)
 
   if exec.stop(server, :term, 10s) is not :exited(0) { panic("the server didn't stop cleanly") }
 }
