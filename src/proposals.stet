@@ -41,15 +41,15 @@ fn carry_out(caller: Manager, request: Request, approval: Approval) -> Response 
   })
 
   is_as_shown = proposal.id() == approval.id
+  moves = proposal.chains.flat_map(chain => chain.moves)
   database.write(request, caller, (state, tx) => {
     if not is_as_shown or state.board_at(tx.now) != board {
       fail error.conflict("The proposal has changed. Look at it again.", code: "stale_proposal")
     }
 
-    for chain in proposal.chains {
-      for move in chain.moves {
-        bookings.move_title(edit state, move.title, move.to?.slot, board.today)
-      }
+    today = state.policy.date_at(tx.now)
+    for move in moves {
+      bookings.move_title(edit state, move.title, move.to?.slot, today)
     }
 
     http.empty(204)

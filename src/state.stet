@@ -100,15 +100,17 @@ pub State is saved_state.Stored {
         was?.slot == now?.slot and was?.files_sent_on == now?.files_sent_on
       })
 
-    tx.guard_rule(
+    kept_roles = tx.keeps_rule(
       "only a manager changes the policy, printers, slots and bookings",
       tx.role >= manager_role or leaves_production_alone,
     )
+    proved require kept_roles
 
-    tx.guard_rule(
+    kept_releases = tx.keeps_rule(
       "a release is final",
       slots.all_old_rows(before.slots, slot => slot.released is none),
     )
+    proved require kept_releases
 
     // This doesn't call `misfit`, so that a mistake there can't get past it.
     bookings_fit = titles.all_changes(before.titles, (_, was, now) => {
@@ -124,13 +126,16 @@ pub State is saved_state.Stored {
           and printer.min_quantity <= title.book.quantity <= printer.max_quantity)
     })
 
-    tx.guard_rule("a title is only put in a slot that it fits", bookings_fit)
+    kept_bookings_fit = tx.keeps_rule("a title is only put in a slot that it fits", bookings_fit)
+    proved require kept_bookings_fit
 
     booked_slots_stay = slots.all_changes(before.slots, (id, _, now) => {
       (now is some(slot) and slot.released is none) or titles.count_by(it => it.slot, id) == 0
     })
 
-    tx.guard_rule("a slot isn't released or removed with a title in it", booked_slots_stay)
+    kept_booked_slots_stay =
+      tx.keeps_rule("a slot isn't released or removed with a title in it", booked_slots_stay)
+    proved require kept_booked_slots_stay
 
     sent_titles_stay = titles.all_changes(before.titles, (_, was, now) => {
       sent = was else return true
@@ -141,15 +146,20 @@ pub State is saved_state.Stored {
           and title.book.prints_like(sent.book))
     })
 
-    tx.guard_rule("a title whose files have been sent never moves", sent_titles_stay)
+    kept_sent_titles_stay =
+      tx.keeps_rule("a title whose files have been sent never moves", sent_titles_stay)
+    proved require kept_sent_titles_stay
 
     sent_slots_stay = slots.all_changes(before.slots, (id, was, now) => {
+      agreed = was?.reservation else return true
       not before.holds_sent_title(id)
-        or (was?.reservation.printer == now?.reservation.printer
-          and was?.reservation.starts_on == now?.reservation.starts_on)
+        or (now?.reservation.printer == agreed.printer
+          and now?.reservation.starts_on == agreed.starts_on)
     })
 
-    tx.guard_rule("a slot keeps its printer and day once files have been sent", sent_slots_stay)
+    kept_sent_slots_stay =
+      tx.keeps_rule("a slot keeps its printer and day once files have been sent", sent_slots_stay)
+    proved require kept_sent_slots_stay
 
     unsent = after.count_unsent_titles()
     tx.guard_rule(
