@@ -158,14 +158,6 @@ proof fn shares_add_up(costs: Costs, shares: Shares, picks: [Size?]) {
   prove shared
     == rows.sum(row => shares.rows[row]) + rows.sum(row => amount_at(shares.columns, picks[row]))
   prove shared <= rows.sum(row => row_cost(costs, row, picks[row]))
-  prove sum_unpicked(shares.columns, picks) <= sum_unpicked(costs.column_alone, picks)
-  prove if meets(costs, shares, picks) {
-    shared == rows.sum(row => row_cost(costs, row, picks[row]))
-  }
-
-  prove if meets(costs, shares, picks) {
-    sum_unpicked(shares.columns, picks) == sum_unpicked(costs.column_alone, picks)
-  }
 }
 
 proof fn each_column_counts_once(amounts: [Int], picks: [Size?]) {

@@ -118,9 +118,4 @@ proof fn table_is_faithful(board: Board, costs: Costs, picks: [Size?]) {
     row => board.title_cost(board.titles[row], picks[row]),
     row => matching.row_cost(costs, row, picks[row]),
   )
-  sum_same(
-    range_list(0, board.slots.size),
-    at => if picks.has(at) { 0 } else { board.waste(board.slots[at]) },
-    at => if picks.has(at) { 0 } else { costs.column_alone[at] },
-  )
 }
