@@ -1,5 +1,6 @@
 // The assignment problem: pair rows with columns at the least total cost. Any of them may be left
 // alone, which has a cost too.
+import ./hungarian
 
 // `paired[row][column]` is none if the two can't be paired.
 pub data Costs { paired: List<List<Int?>>, row_alone: List<Int>, column_alone: List<Int> }
@@ -39,7 +40,7 @@ pub fn cheapest(costs: Costs) -> Picks {
     if is_allowed(costs, other) { total(costs, result) <= total(costs, other) }
   }
 
-  Solver { picks, shares, .. } = solve(costs)
+  (picks, shares) = hungarian.solve(costs)
   if not (is_floor(costs, shares) and has_no_excess(costs, shares, picks)) {
     panic("the solver's answer failed its check")
   }
@@ -54,23 +55,11 @@ pub fn cheapest(costs: Costs) -> Picks {
   picks
 }
 
-// This is the Hungarian method, which takes up to rows * rows * columns steps.
-fn solve(costs: Costs) -> Solver {
-  var solver = Solver {
-    picks: List.filled(costs.row_alone.size, none),
-    owners: List.filled(costs.column_alone.size, none),
-    shares: Shares { rows: List.filled(costs.row_alone.size, 0), columns: costs.column_alone },
-  }
-
-  for row in 0..costs.row_alone.size { solver.add_row(costs, row) }
-
-  solver
-}
-
 // The total cost, split among the rows and the columns. No pair costs less than its two shares, and
 // nothing costs less alone than its share. What an option costs above that is its *excess*.
-data Shares { rows: List<Int>, columns: List<Int> }
+pub data Shares { rows: List<Int>, columns: List<Int> }
 
+// Whether no option has a negative excess, so that no picks can cost less than all of the shares.
 fn is_floor(costs: Costs, shares: Shares) -> Bool {
   claim if result { floors(costs, shares) }
 
@@ -92,6 +81,7 @@ fn is_floor(costs: Costs, shares: Shares) -> Bool {
   true
 }
 
+// Whether the picks are allowed, and cost just the shares.
 fn has_no_excess(costs: Costs, shares: Shares, picks: [Size?]) -> Bool {
   proved require floors(costs, shares)
   claim if result { is_allowed(costs, picks) and meets(costs, shares, picks) }
@@ -113,6 +103,7 @@ fn has_no_excess(costs: Costs, shares: Shares, picks: [Size?]) -> Bool {
   true
 }
 
+// `floors` and `meets` say what the two checks above establish.
 spec fn floors(costs: Costs, shares: Shares) -> Bool {
   shares.rows.size == costs.row_alone.size
     and shares.columns.size == costs.column_alone.size
@@ -182,86 +173,5 @@ proof fn each_column_counts_once(amounts: [Int], picks: [Size?]) {
         column => if rest.has(column) { 0 } else { amounts[column] },
       )
     }
-  }
-}
-
-// The cheapest picks for the rows that have been added, none of which has any excess.
-data Solver { picks: Picks, owners: List<Size?>, shares: Shares }
-
-// The cheapest way to make room for a new row. It takes a column, whose owner takes another, and so
-// on, until `last_row` takes `last_pick`, which is a free column or none.
-data Detour {
-  excess: Int,
-  last_row: Size,
-  last_pick: Size?,
-  taker: List<Size>,             // The row that would take each column
-  contested: List<(Size, Int)>,  // Owned columns, with the excess of reaching each, if that's less
-}
-
-fn Solver.add_row(edit self, costs: Costs, new_row: Size) {
-  detour = @find_detour(costs, new_row)
-
-  @shares.rows[new_row] = detour.excess
-  for (column, excess) in detour.contested {
-    owner = @owners[column] else panic("a contested column has an owner")
-    @shares.rows[owner] += detour.excess - excess
-    @shares.columns[column] -= detour.excess - excess
-  }
-
-  var row = detour.last_row, pick = detour.last_pick
-  loop {
-    if pick is some(column) { @owners[column] = row }
-    vacated = replace(edit @picks[row], pick) else return  // Only the new row had no column.
-    (row, pick) = (detour.taker[vacated], vacated)
-  }
-}
-
-const unreached = Int.max_value()
-
-// This is Dijkstra's search, by excess.
-fn Solver.find_detour(self, costs: Costs, new_row: Size) -> Detour {
-  count = costs.column_alone.size
-  var best = Detour {
-    excess: unreached,
-    last_row: new_row,
-    last_pick: none,
-    taker: List.filled(count, new_row),
-    contested: [],
-  }
-
-  var excess_to = List.filled(count, unreached), is_settled = List.filled(count, false)
-  var row = new_row, excess = 0
-  loop {
-    base = excess - @shares.rows[row]
-    if base + costs.row_alone[row] < best.excess {
-      (best.excess, best.last_row, best.last_pick) = (base + costs.row_alone[row], row, none)
-    }
-
-    var nearest = 0, least = unreached
-    for column, paired in costs.paired[row] {
-      if is_settled[column] { continue }
-      if paired is some(cost) and base + cost - @shares.columns[column] < excess_to[column] {
-        excess_to[column] = base + cost - @shares.columns[column]
-        best.taker[column] = row
-      }
-
-      // On a tie, a free column ends the search sooner.
-      if excess_to[column] < least
-          or (excess_to[column] == least
-            and @owners[column] is none
-            and @owners[nearest] is not none) {
-        (nearest, least) = (column, excess_to[column])
-      }
-    }
-
-    if least > best.excess { return best }
-    owner = @owners[nearest] else {
-      (best.excess, best.last_row, best.last_pick) = (least, best.taker[nearest], nearest)
-      return best
-    }
-
-    is_settled[nearest] = true
-    best.contested.push((nearest, least))
-    (row, excess) = (owner, least)
   }
 }

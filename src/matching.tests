@@ -62,7 +62,7 @@ test "an earlier row gives way, to another column or to none" {
 
 test "the check refuses dearer picks, a column used twice, and shares that are too high" {
   costs = Costs { paired: [[0, 5], [0, none]], row_alone: [9, 9], column_alone: [0, 0] }
-  shares = solve(costs).shares
+  (_, shares) = hungarian.solve(costs)
   expect is_floor(costs, shares) and has_no_excess(costs, shares, [1, 0])
   expect not has_no_excess(costs, shares, [0, none]) and not has_no_excess(costs, shares, [0, 0])
   expect not is_floor(costs, Shares { rows: [0, 9], columns: [0, 0] })
