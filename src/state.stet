@@ -150,9 +150,11 @@ pub State is saved_state.Stored {
       tx.keeps_rule("a title whose files have been sent never moves", sent_titles_stay)
     proved require kept_sent_titles_stay
 
+    // This doesn't call `holds_sent_title`, which the route goes by.
     sent_slots_stay = slots.all_changes(before.slots, (id, was, now) => {
       agreed = was?.reservation else return true
-      not before.holds_sent_title(id)
+      occupants = before.titles.all_with_key(it => it.slot, id).values()
+      occupants.all(title => title.files_sent_on is none)
         or (now?.reservation.printer == agreed.printer
           and now?.reservation.starts_on == agreed.starts_on)
     })
