@@ -26,3 +26,26 @@ SPEC.md is a short brief. These are the readings that were chosen, for the owner
 5. Only a manager changes bookings, and approving a proposal makes just the exchanges that it showed.
 6. Releasing a slot by its last cheap day costs no more than releasing it today.
 7. A slot is never released with a title in it.
+
+## Other rules
+- A slot can be used through its `starts_on`, by a title that's ready on or before that day. Days
+  turn at midnight in the policy's time zone, which is UTC at first.
+- A title whose slot passes before its files are recorded as sent is treated as having missed it.
+  Files can still be recorded afterward, as long as the title hasn't been moved.
+- Once its files have been sent, only a title's name and deadline can change. Its slot's delivery
+  day, price and fees still can. Proposals leave out both, along with their costs.
+- Changing a slot or a printer may break a booking, just as an editor's change may.
+- An assignment in which some titles have no slot still counts as workable.
+- Giving a title its first slot isn't a disruption.
+- If the current assignment is workable and nothing is cheaper, no moves are proposed.
+- A proposal is approved whole. Its id stays good until something that it shows changes, such as a
+  cost. An approval that races with an edit may be refused as stale, and can be sent again.
+- Releasing a slot is free before its first fee, and costs its whole price from `starts_on`. It has
+  up to 20 fees, which never fall or pass the price. If the fee can't rise, there's no last cheap day.
+- A manager may release any empty slot, even one that the proposal would use.
+- A title or a slot can't be deleted while it's booked, and a printer is never deleted.
+- Any editor may change any title, and everyone with an account sees all of the slots and costs.
+- Amounts are in one currency, with two decimals. A price is at most 10,000,000, and a weight is
+  over 0 and at most 1,000,000.
+- There may be 1,000 titles whose files haven't been sent, and 2,000 slots that aren't past or
+  released. One more gets 409.

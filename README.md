@@ -1,3 +1,93 @@
 # Reserved Printing Slot Exchange
 
-An HTTP service that reassigns a textbook publisher's prebooked printing slots as books slip.
+An HTTP service that reassigns a textbook publisher's prebooked printing slots as books slip. It
+finds the cheapest assignment of titles to slots, presents it as chains of exchanges for the
+production manager to approve, and lists the unused slots with the last cheap day to release each.
+
+## Running it
+```sh
+stet build
+MANAGER_NAME=morgan MANAGER_PASSWORD='a long password' tmp/main
+```
+That adds the first manager. The server listens on `HOST` (127.0.0.1) and `PORT` (8080), and keeps
+its data in the folder `DATA` (data).
+
+Here a title slips past its slot, and is moved to a later one:
+```sh
+url=http://127.0.0.1:8080
+field() { python3 -c "import json, sys; print(json.load(sys.stdin)['$1'])"; }
+token=$(curl -s $url/login -d 'name=morgan&password=a+long+password' | field token)
+call() { curl -s -X "$1" "$url$2" -H "authorization: Bearer $token" ${3:+--json "$3"}; }
+
+printer=$(call POST /printers '{"name": "Lakeside", "bindings": ["paperback"],
+  "min_quantity": 1000, "max_quantity": 50000}' | field id)
+add_slot() {
+  call POST /slots '{"printer": "'$printer'", "starts_on": "'$1'", "delivers_on": "'$2'",
+    "price": 5000, "cancellation_fees": [{"from": "2035-04-01", "fee": 500}]}' | field id
+}
+may=$(add_slot 2035-05-01 2035-05-20)
+june=$(add_slot 2035-06-01 2035-06-20)
+title=$(call POST /titles '{"name": "Algebra", "ready_on": "2035-04-20", "binding": "paperback",
+  "quantity": 5000, "deadline": "2035-08-01"}' | field id)
+call PUT /titles/$title/slot '{"slot": "'$may'"}'
+
+call PATCH /titles/$title '{"ready_on": "2035-05-15"}'
+id=$(call GET /proposal | field id)  # Algebra moves from May to June.
+call POST /proposal/approval '{"id": "'$id'"}'
+call GET /unused-slots               # May is free to release until 2035-03-31.
+```
+
+## Routes
+| Route | Who | What |
+|-|-|-|
+| `POST /login`, `/logout`, `/password` | All | A login takes `name` and `password`, and a change takes `old_password` and `password` |
+| `GET /titles`, `/slots`, `/printers` | All | Pages, by `limit` and `from`, which is the last page's `next`. Titles and slots also have `/:id` |
+| `POST /titles`, `PATCH` and `DELETE /titles/:id` | All | The bindings are `hardcover`, `paperback`, `spiral`, `saddle_stitch` and `loose_leaf` |
+| `GET /proposal` | All | The `chains` of moves, the titles `at_risk` of being late or having no slot, the `cost`, and the `cost_of_keeping`, which is null if the current assignment isn't workable |
+| `GET /unused-slots` | All | The slots that the proposal leaves empty, most urgent first, with `fee_today`, `last_cheap_day` and `fee_after`. `held_by` is a title that's there until approval |
+| `GET /policy` | All | The weights below, and the `time_zone` |
+| `POST /proposal/approval` | Manager | Makes all of the proposal's moves at once, or answers 409 `stale_proposal` |
+| `PUT` and `DELETE /titles/:id/slot` | Manager | Books a title by hand, or takes it out of its slot |
+| `POST /titles/:id/files-sent` | Manager | Fixes the title in its slot for good |
+| `POST /slots`, `PATCH` and `DELETE /slots/:id` | Manager | Files are due on `starts_on`, and books reach the schools on `delivers_on` |
+| `POST /slots/:id/release` | Manager | Records the release and its fee. Telling the printer is up to you |
+| `POST /printers`, `PATCH /printers/:id`, `PATCH /policy` | Manager | |
+| `GET` and `POST /editors`, `DELETE /editors/:id` | Manager | A new editor has a `name` and a `password` |
+
+"All" is anyone who has an account. An error is `{"error": code, "message": text}`.
+
+In a chain, each move takes the slot that the one before it left. If `is_circle` is true, the first
+takes the last one's slot, so they only work together.
+
+## What an assignment costs
+| For | It costs | At first |
+|-|-|-|
+| Each day that a title is late | `late_day_cost` | 500 |
+| A title that leaves its slot | `move_cost` | 250 |
+| A title that leaves its printer too | `printer_change_cost` more | 750 |
+| A title with no slot | `rebooking_cost`, and its lateness if it came `rebooking_days` after the last open slot's delivery, or after it's ready if that's later | 10,000 and 30 days |
+| An empty slot | Its cancellation fee today | |
+
+## What's checked
+**Proved**
+- No route moves a title whose files have been sent, or gives its slot another printer or day.
+- No route puts a title in a slot that it isn't ready for, that doesn't suit it, or that's past or
+  released. None releases a slot with a title in it, or undoes a release.
+- Only a manager's request changes the policy, printers, slots or bookings.
+- A slot's fee stays at today's through its last cheap day, and is higher on every day after.
+
+Those about routes take the store's word for what it saves.
+
+**Checked on every call**
+- The solver's search isn't proved, so each answer is checked, and a request fails if it's wrong. An
+  answer that passes is proved to give each title a slot of its own that it fits, or none, and to
+  cost no more than any other workable assignment, which includes the current one.
+- The store refuses any change that leaves two titles in one slot.
+
+**Only tested**
+- Pricing a title's lateness and disruption, which is compared with a model that tries every
+  assignment.
+- Gathering the titles and slots that the solver is given, laying its answer out as chains, and
+  choosing the unused slots to list.
+- That an approval makes all of the moves that were shown or none, through races and power failures.
+- Signing in, and the largest size: 1,000 titles and 2,000 slots, where a proposal takes about 2 s.
