@@ -39,6 +39,12 @@ pub fn advise(reservation: Reservation, today: Date) -> Advice {
     }
   }
 
+  // `fee_after` is what it costs to be one day late.
+  claim (result.fee_after is none) == (result.last_cheap_day is none)
+  claim if result.last_cheap_day is some(last) {
+    last.plus_days(1) is some(next) and result.fee_after == fee_on(reservation, next)
+  }
+
   fee_today = fee_on(reservation, today)
   rise = next_rise(reservation, today)
     else return Advice { fee_today, last_cheap_day: none, fee_after: none }
@@ -54,3 +60,9 @@ fn next_rise(reservation: Reservation, today: Date) -> Date? {
 }
 
 fn day_before(day: Date) -> Date { day.plus_days(-1) else panic("a fee only rises after today") }
+
+// Releasing a slot early never costs more than waiting, or than the slot itself.
+pub proof fn waiting_never_pays(reservation: Reservation, early: Date, late: Date) {
+  require early <= late
+  claim fee_on(reservation, early) <= fee_on(reservation, late) <= reservation.price
+}

@@ -2,6 +2,7 @@
 import error
 import format
 import json { Json }
+import time { Date }
 import server/http { Created, Reply, Request, Response, SignedIn }
 import server/verbs { Verbs }
 import ./accounts { Manager }
@@ -84,12 +85,27 @@ fn remove(caller: Manager, request: Request, id: Str) -> Response {
 
 fn release(caller: Manager, request: Request, id: Str) -> Response {
   database.write(request, caller, (state, tx) => {
-    var slot = find_empty(state, id)
-    today = state.policy.date_at(tx.now)
-    slot.released = Release { on: today, fee: cancellation.fee_on(slot.reservation, today) }
-    state.slots.put(id, slot)
+    slot = release_slot(edit state, id, state.policy.date_at(tx.now))
     http.json_of(200, view(state, id, slot))
   })
+}
+
+fn release_slot(edit state: State, id: Str, today: Date) -> Slot {
+  // Any empty slot that's still reserved can be released.
+  claim succeeds
+    == old (state.slots.row(id) is some(slot)
+      and slot.released is none
+      and state.titles.count_by(it => it.slot, id) == 0)
+  claim if succeeds {
+    state.slots.row(id) == result
+      and result.released
+        == Release { on: today, fee: cancellation.fee_on(result.reservation, today) }
+  }
+
+  var slot = find_empty(state, id)
+  slot.released = Release { on: today, fee: cancellation.fee_on(slot.reservation, today) }
+  state.slots.put(id, slot)
+  slot
 }
 
 fn check_printer(state: State, reservation: Reservation) {

@@ -3,6 +3,7 @@ import time { Date }
 import server/saved_state { Tx }
 import server/store
 import ./board { Board, Booking, MovableTitle, OpenSlot }
+import ./cancellation
 import ./policy { Policy }
 import ./printing { Printer, Slot, Title }
 
@@ -111,6 +112,17 @@ pub State is saved_state.Stored {
       slots.all_old_rows(before.slots, slot => slot.released is none),
     )
     proved require kept_releases
+
+    fees_are_due = slots.all_changes(before.slots, (_, was, now) => {
+      release = now?.released else return true
+      agreed = was?.reservation else return false
+      now?.reservation == agreed
+        and release.on == today
+        and release.fee == cancellation.fee_on(agreed, today)
+    })
+
+    kept_fees_are_due = tx.keeps_rule("a release records its day and that day's fee", fees_are_due)
+    proved require kept_fees_are_due
 
     // This doesn't call `misfit`, so that a mistake there can't get past it.
     bookings_fit = titles.all_changes(before.titles, (_, was, now) => {

@@ -56,6 +56,20 @@ test "a release is final" {
   })
 }
 
+test "a release can't record another day or fee, or change the terms that it goes by" {
+  honest = Slot { reservation: reservation(10), released: release() }
+  expect refusal(manager_role, state => state.slots.put("empty", honest)) is none
+
+  (id, slot) = each(
+    ("empty", Slot { ..honest, released: Release { on: march(2), fee: 0 } }),
+    ("empty", Slot { ..honest, released: Release { on: march(1), fee: 500 } }),
+    ("empty", Slot { ..honest, reservation: reservation(11) }),
+    ("passed", Slot { ..honest, reservation: reservation(0) }),
+    ("unknown", honest),
+  )
+  expect breaks("that day's fee", manager_role, state => state.slots.put(id, slot))
+}
+
 fn put_in(edit state: State, title_id: Str, slot_id: Text?) {
   expect state.titles.update(title_id, title => title.slot = slot_id)
 }
