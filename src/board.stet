@@ -24,13 +24,14 @@ pub data OpenSlot { id: Text, reservation: Reservation, printer: Printer }
 pub fn OpenSlot.booking(self) -> Booking { Booking.of(@id, @reservation) }
 
 // An assignment is a `Picks`, with the position of each title's slot.
-pub data Board {
-  today: Date,
-  policy: Policy,
-  titles: List<MovableTitle>,
-  slots: List<OpenSlot>,
-  last_delivery: Date,  // Of any of the slots, or today if there are none
+pub type Board {
+  pub readonly today: Date,
+  pub readonly policy: Policy,
+  pub readonly titles: List<MovableTitle>,
+  pub readonly slots: List<OpenSlot>,
+  pub readonly last_delivery: Date,  // Of any of the slots, or today if there are none
 }
+  claim @titles.all_distinct(title => title.id), @slots.all_distinct(slot => slot.id)
 
 pub fn Board.new(
   today: Date,
@@ -38,6 +39,8 @@ pub fn Board.new(
   take titles: List<MovableTitle>,
   take slots: List<OpenSlot>,
 ) -> Board {
+  proved require titles.all_distinct(title => title.id), slots.all_distinct(slot => slot.id)
+
   last_delivery = slots.map(slot => slot.reservation.delivers_on).max() else today
   Board { today, policy, titles, slots, last_delivery }
 }

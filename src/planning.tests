@@ -90,13 +90,14 @@ test "no title is left out while a slot that it fits stands empty" (seed: u64) {
 }
 
 test "once a plan is carried out, the next one moves nothing" (seed: u64) {
-  var board = random_board(seed)
+  board = random_board(seed)
   picks = plan(board).picks
+  var titles = copy board.titles
   for row, pick in picks {
-    board.titles[row].booking = pick.map(at => board.slots[at].booking())
+    titles[row].booking = pick.map(at => board.slots[at].booking())
   }
 
-  expect plan(board).picks == picks
+  expect plan(Board(board.today, board.policy, titles, board.slots)).picks == picks
 }
 
 test "a title that slips trades slots with one that's ready early" {

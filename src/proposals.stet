@@ -7,6 +7,7 @@ import server/http { Request, Response, SignedIn }
 import server/verbs { Verbs }
 import ./accounts { Manager }
 import ./bookings
+import ./gathering { board_at }
 import ./planning
 import ./proposal { Proposal, propose }
 import ./state { database }
@@ -25,7 +26,7 @@ data ProposalView is Json { id: Text, proposal: format.Flat<Proposal> }
 fn show(_: SignedIn<Text>, request: Request) -> ProposalView {
   now = Clock.now()
   database.read(request, state => {
-    proposal = propose(state.board_at(now))
+    proposal = propose(board_at(state, now))
     ProposalView { id: proposal.id(), proposal: format.Flat(proposal) }
   })
 }
@@ -36,14 +37,14 @@ fn carry_out(caller: Manager, request: Request, approval: Approval) -> Response 
   // Other writers would have to wait if this were solved inside the change.
   now = Clock.now()
   (board, proposal) = database.read(request, state => {
-    seen = state.board_at(now)
+    seen = board_at(state, now)
     (seen, propose(seen))
   })
 
   is_as_shown = proposal.id() == approval.id
   moves = proposal.chains.flat_map(chain => chain.moves)
   database.write(request, caller, (state, tx) => {
-    if not is_as_shown or state.board_at(tx.now) != board {
+    if not is_as_shown or board_at(state, tx.now) != board {
       fail error.conflict("The proposal has changed. Look at it again.", code: "stale_proposal")
     }
 
@@ -63,7 +64,7 @@ data UnusedList is Json { today: Date, items: List<UnusedSlot> }
 fn list_unused(_: SignedIn<Text>, request: Request) -> UnusedList {
   now = Clock.now()
   database.read(request, state => {
-    board = state.board_at(now)
+    board = board_at(state, now)
     UnusedList { today: board.today, items: unused_slots(board, planning.plan(board).picks) }
   })
 }

@@ -2,7 +2,6 @@
 import time { Date }
 import server/saved_state { Tx }
 import server/store
-import ./board { Board, Booking, MovableTitle, OpenSlot }
 import ./cancellation
 import ./policy { Policy }
 import ./printing { Printer, Slot, Title }
@@ -15,12 +14,13 @@ pub const manager_role = 1
 pub const max_upcoming_slots = 2_000
 pub const max_unsent_titles = 1_000
 
-// `starts_on` leaves out the slots that have been released.
-pub data SlotIndexes { starts_on: store.Index<Date> }
+// `starts_on` leaves out the slots that have been released. It has day numbers, since a proof can't
+// tell which rows are in a range of Dates.
+pub data SlotIndexes { starts_on: store.Index<Int> }
 
 pub SlotIndexes is store.Indexes<Text, Slot> {
   fn add_keys(edit self, _id: Text, slot: Slot) {
-    if slot.released is none { @starts_on.add(slot.reservation.starts_on) }
+    if slot.released is none { @starts_on.add(slot.reservation.starts_on.day_number()) }
   }
 }
 
@@ -52,6 +52,10 @@ pub fn State.occupant(self, slot_id: Str) -> Text? {
 }
 
 pub fn State.holds_sent_title(self, slot_id: Str) -> Bool {
+  claim result == any id: Text {
+    @titles.row(id) is some(title) and title.slot == slot_id and title.files_sent_on is not none
+  }
+
   @titles
     .all_with_key(it => it.slot, slot_id)
     .values()
@@ -66,23 +70,8 @@ pub fn State.printer_of(self, slot: Slot) -> Printer {
   @printers.get(slot.reservation.printer) else panic("a printer is never removed")
 }
 
-// Sent titles and their slots are left off the board, and so are slots that are past or released.
-pub fn State.board_at(self, now: Moment) -> Board {
-  today = @policy.date_at(now)
-  titles = @titles.all_by(it => it.unsent).to_list().map(((id, title)) => {
-    booking = title.slot.map(slot_id => Booking.of(slot_id, @booked_slot(slot_id).reservation))
-    MovableTitle { id, book: title.book, booking }
-  })
-
-  upcoming = @slots.all_by(it => it.starts_on).from(today).to_list().map(((id, slot)) => {
-    OpenSlot { id, reservation: slot.reservation, printer: @printer_of(slot) }
-  })
-
-  Board(today, @policy, titles, upcoming.filter(slot => not @holds_sent_title(slot.id)))
-}
-
 fn State.count_upcoming_slots(self, today: Date) -> Int {
-  @slots.all_by(it => it.starts_on).from(today).count()
+  @slots.all_by(it => it.starts_on).from(today.day_number()).count()
 }
 
 fn State.count_unsent_titles(self) -> Int { @titles.all_by(it => it.unsent).count() }
