@@ -45,6 +45,11 @@ pub fn Board.new(
   Board { today, policy, titles, slots, last_delivery }
 }
 
+// The id of the slot that's picked, if one is.
+pub spec fn Board.slot_id(self, pick: Size?) -> Text? {
+  if pick is some(at) and at < @slots.size { @slots[at].id } else { none }
+}
+
 // A title with no slot is expected after every reserved one, so that leaving it out never hides its
 // lateness.
 pub fn Board.days_late(self, title: MovableTitle, pick: Size?) -> Int {

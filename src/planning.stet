@@ -25,6 +25,12 @@ spec fn is_workable(board: Board, picks: [Size?]) -> Bool {
   }
 }
 
+// Each title stays in the slot that it has, or stays without one, and that's still workable.
+spec fn can_keep(board: Board, picks: [Size?]) -> Bool {
+  is_workable(board, picks)
+    and every row, title in board.titles { board.slot_id(picks[row]) == title.booking?.slot }
+}
+
 pub fn plan(board: Board) -> Plan {
   claim is_workable(board, result.picks)
   claim result.cost.total() == board.total_cost(result.picks)
@@ -33,6 +39,20 @@ pub fn plan(board: Board) -> Plan {
   claim every other: Picks {
     if is_workable(board, other) { result.cost.total() <= board.total_cost(other) }
   }
+
+  // `cost_of_keeping` is given just when the current assignment is workable, and is its cost.
+  claim every current: Picks {
+    if can_keep(board, current) {
+      result.cost_of_keeping is some(keeping) and keeping.total() == board.total_cost(current)
+    }
+  }
+
+  claim if result.cost_of_keeping is not none {
+    any current: Picks { can_keep(board, current) }
+  }
+
+  // Nobody is asked to approve exchanges that save nothing.
+  claim if result.cost_of_keeping?.total() == result.cost.total() { can_keep(board, result.picks) }
 
   // The two costs that the manager is shown never say otherwise.
   claim if result.cost_of_keeping is some(keeping) { result.cost.total() <= keeping.total() }
@@ -49,8 +69,6 @@ pub fn plan(board: Board) -> Plan {
   cost = board.cost_of(cheapest)
   current = current_picks(board) else return Plan { picks: cheapest, cost, cost_of_keeping: none }
   cost_of_keeping = board.cost_of(current)
-
-  // Nobody is asked to approve exchanges that save nothing.
   if cost_of_keeping.total() == cost.total() {
     return Plan { picks: current, cost: cost_of_keeping, cost_of_keeping }
   }
@@ -76,10 +94,20 @@ fn can_take(board: Board, title: MovableTitle, slot: OpenSlot) -> Bool {
 
 // Returns none if any title can't stay where it is.
 fn current_picks(board: Board) -> Picks? {
-  claim if result is some(current) { is_workable(board, current) }
+  claim if result is some(current) { can_keep(board, current) }
+  claim every current: Picks {
+    if can_keep(board, current) { result == current }
+  }
 
   var picks = Picks()
-  for title in board.titles {
+  for row, title in board.titles {
+    invariant picks.size == row
+    invariant every current: Picks {
+      if can_keep(board, current) {
+        every done in 0..row { picks[done] == current[done] }
+      }
+    }
+
     if title.booking is some(booking) {
       at = try board.slots.find_where(slot => slot.id == booking.slot)
       if picks.has(at) or not can_take(board, title, board.slots[at]) { return none }
