@@ -1,6 +1,6 @@
 // Turns an assignment into the chains of exchanges that lead to it.
 import json { Json }
-import ./board { Board, Booking }
+import ./board { Board, Booking, MovableTitle }
 import ./matching { Picks }
 
 // `days_late` is how late the title will be once it has moved.
@@ -12,10 +12,51 @@ pub Move is Json { writes_null = true }
 pub data Chain { is_circle: Bool, moves: List<Move> }
 pub Chain is Json
 
+// There's one move for each title that the picks take somewhere else, and no other.
+pub spec fn are_the_moves(board: Board, picks: [Size?], moves: [Move]) -> Bool {
+  moves.all_distinct(move => move.title)
+    and (every row, title in board.titles {
+      if is_moved(board, title, picks[row]) {
+        any move in moves { move.title == title.id }
+      }
+    })
+    and every move in moves {
+      any row, title in board.titles { is_move_of(board, title, picks[row], move) }
+    }
+}
+
+spec fn is_moved(board: Board, title: MovableTitle, pick: Size?) -> Bool {
+  board.slot_id(pick) != title.booking?.slot
+}
+
+spec fn is_move_of(board: Board, title: MovableTitle, pick: Size?, move: Move) -> Bool {
+  is_moved(board, title, pick)
+    and move.title == title.id
+    and move.name == title.book.name
+    and move.from == title.booking
+    and move.to?.slot == board.slot_id(pick)
+    and if pick is some(at) {
+      at < board.slots.size and move.to == board.slots[at].booking()
+    }
+}
+
+spec fn is_linked(moves: [Move]) -> Bool {
+  moves.size > 0 and every step in 1..moves.size {
+    moves[step - 1].from is some(left) and moves[step].to?.slot == left.slot
+  }
+}
+
 pub fn chains(board: Board, picks: Picks) -> List<Chain> {
-  var waiting = moves(board, picks), found = List<Chain>()
+  proved require picks.size == board.titles.size
+  claim are_the_moves(board, picks, result.flat_map(chain => chain.moves))
+  claim every chain in result { is_linked(chain.moves) }
+
+  var waiting = list_moves(board, picks), found = List<Chain>()
+  spec all = waiting
   vacated = Set.of(waiting.filter_map(move => move.from?.slot))
   while not waiting.is_empty() {
+    invariant is_permutation(found.flat_map(chain => chain.moves) + waiting, all)
+
     unblocked = waiting.find_where(move => not (move.to is some(to) and vacated.has(to.slot)))
     found.push(Chain {
       is_circle: unblocked is none,
@@ -26,7 +67,10 @@ pub fn chains(board: Board, picks: Picks) -> List<Chain> {
   found
 }
 
-fn moves(board: Board, picks: Picks) -> List<Move> {
+fn list_moves(board: Board, picks: Picks) -> List<Move> {
+  proved require picks.size == board.titles.size
+  claim are_the_moves(board, picks, result)
+
   var found = List<Move>()
   for row, title in board.titles {
     to = picks[row].map(at => board.slots[at].booking())
@@ -44,6 +88,9 @@ fn moves(board: Board, picks: Picks) -> List<Move> {
 }
 
 fn take_chain(edit waiting: List<Move>, first: Size) -> List<Move> {
+  claim is_permutation(result + waiting, old waiting)
+  claim is_linked(result)
+
   var chain: List<Move> = [waiting.remove(first)]
   while chain.last()?.from is some(left) {
     next = waiting.find_where(move => move.to?.slot == left.slot) else break

@@ -29,6 +29,8 @@ test "the chains lead to the plan, and no move takes a slot that's still held" (
   picks = planning.plan(board).picks
   var slot_of = Map.of(board.titles, title => (title.id, title.booking?.slot))
   for chain in chains(board, picks) {
+    closes = chain.moves[0].to is some(to) and chain.moves.last()?.from?.slot == to.slot
+    expect chain.is_circle == closes
     for step, move in chain.moves {
       expect slot_of.get(move.title) == some(move.from?.slot) and move.from != move.to
       is_held = move.to is some(to) and slot_of.values().has(to.slot)

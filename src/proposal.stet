@@ -26,6 +26,7 @@ pub data Bill {
 
 pub fn propose(board: Board) -> Proposal {
   spec planned = planning.plan(board)
+  claim exchanges.are_the_moves(board, planned.picks, result.chains.flat_map(chain => chain.moves))
   claim result.cost.total.units == planned.cost.total()
   claim result.cost_of_keeping?.total.units == planned.cost_of_keeping?.total()
   claim if result.cost_of_keeping is some(keeping) { result.cost.total <= keeping.total }
