@@ -49,9 +49,30 @@ fn record_files_sent(caller: Manager, request: Request, id: Str) -> Response {
   })
 }
 
+// The title's files haven't been sent, and it goes to no slot, or to a reserved one that it fits.
+pub spec fn can_move(state: State, id: Str, to: Text?, today: Date) -> Bool {
+  state.titles.row(id) is some(title)
+    and title.files_sent_on is none
+    and if to is some(slot_id) {
+      state.slots.row(slot_id) is some(slot)
+        and state.printers.row(slot.reservation.printer) is some(printer)
+        and slot.released is none
+        and printing.misfit(title.book, slot.reservation, printer, today) is none
+    }
+}
+
 // This doesn't look at who else is in the slot, so that one change can swap two titles. The store
 // refuses a change that ends with two in one slot.
 pub fn move_title(edit state: State, id: Str, to: Text?, today: Date) {
+  claim succeeds == can_move(old state, id, to, today)
+  claim if succeeds {
+    (old state).titles.row(id) is some(was)
+      and state.titles.row(id) == Title { book: was.book, slot: to }
+  }
+
+  claim state.titles.differs_only_at((old state).titles, id)
+  claim identical(state, State { ..old state, titles: state.titles })
+
   var title = find_unsent(state, id)
   if to is some(slot_id) {
     slot = state.slots.get(slot_id)

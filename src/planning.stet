@@ -31,14 +31,16 @@ spec fn can_keep(board: Board, picks: [Size?]) -> Bool {
     and every row, title in board.titles { board.slot_id(picks[row]) == title.booking?.slot }
 }
 
-pub fn plan(board: Board) -> Plan {
-  claim is_workable(board, result.picks)
-  claim result.cost.total() == board.total_cost(result.picks)
-
-  // That includes the current assignment, if it's workable.
-  claim every other: Picks {
-    if is_workable(board, other) { result.cost.total() <= board.total_cost(other) }
+// The others include the current assignment, if it's workable.
+pub spec fn is_cheapest(board: Board, picks: [Size?]) -> Bool {
+  is_workable(board, picks) and every other: Picks {
+    if is_workable(board, other) { board.total_cost(picks) <= board.total_cost(other) }
   }
+}
+
+pub fn plan(board: Board) -> Plan {
+  claim is_cheapest(board, result.picks)
+  claim result.cost.total() == board.total_cost(result.picks)
 
   // `cost_of_keeping` is given just when the current assignment is workable, and is its cost.
   claim every current: Picks {

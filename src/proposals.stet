@@ -1,12 +1,11 @@
 // The routes that solve the assignment.
-import error
 import format
 import json { Json }
 import time { Date }
 import server/http { Request, Response, SignedIn }
 import server/verbs { Verbs }
 import ./accounts { Manager }
-import ./bookings
+import ./approval { Solution }
 import ./gathering { board_at }
 import ./planning
 import ./proposal { Proposal, propose }
@@ -33,26 +32,12 @@ fn show(_: SignedIn<Text>, request: Request) -> ProposalView {
 
 data Approval is Json { id: Text }
 
-fn carry_out(caller: Manager, request: Request, approval: Approval) -> Response {
+fn carry_out(caller: Manager, request: Request, approved: Approval) -> Response {
   // Other writers would have to wait if this were solved inside the change.
   now = Clock.now()
-  (board, proposal) = database.read(request, state => {
-    seen = board_at(state, now)
-    (seen, propose(seen))
-  })
-
-  is_as_shown = proposal.id() == approval.id
-  moves = proposal.chains.flat_map(chain => chain.moves)
+  solution = database.read(request, state => Solution(board_at(state, now)))
   database.write(request, caller, (state, tx) => {
-    if not is_as_shown or board_at(state, tx.now) != board {
-      fail error.conflict("The proposal has changed. Look at it again.", code: "stale_proposal")
-    }
-
-    today = state.policy.date_at(tx.now)
-    for move in moves {
-      bookings.move_title(edit state, move.title, move.to?.slot, today)
-    }
-
+    approval.approve(edit state, solution, approved.id, tx.now)
     http.empty(204)
   })
 }
