@@ -51,6 +51,8 @@ pub fn approve(edit state: State, solution: Solution, approved_id: Str, now: Mom
     }
   }
 
+  claim if succeeds and (old state).has_no_double_booking() { state.has_no_double_booking() }
+
   // Nothing else changes.
   claim if succeeds {
     every id: Text {

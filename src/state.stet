@@ -30,7 +30,7 @@ pub TitleIndexes is store.Indexes<Text, Title> {
   fn add_keys(edit self, id: Text, title: Title) {
     if title.files_sent_on is none { @unsent.add(id) }
 
-    // This is what keeps two titles out of one slot.
+    // The store refuses a change that would leave two titles in one slot.
     if title.slot is some(slot_id) { @slot.add_unique(slot_id) }
   }
 }
@@ -75,6 +75,22 @@ fn State.count_upcoming_slots(self, today: Date) -> Int {
 }
 
 fn State.count_unsent_titles(self) -> Int { @titles.all_by(it => it.unsent).count() }
+
+pub spec fn State.has_no_double_booking(self) -> Bool {
+  every one: Text {
+    every other: Text {
+      if @titles.row(one)?.slot is some(slot_id) and @titles.row(other)?.slot == slot_id {
+        one == other
+      }
+    }
+  }
+}
+
+// A new server has no titles.
+pub proof fn starts_with_no_double_booking(state: State) {
+  require state.titles.size() == 0
+  claim state.has_no_double_booking()
+}
 
 pub State is saved_state.Stored {
   keeps_members = true
@@ -163,6 +179,11 @@ pub State is saved_state.Stored {
     kept_sent_slots_stay =
       tx.keeps_rule("a slot keeps its printer and day once files have been sent", sent_slots_stay)
     proved require kept_sent_slots_stay
+
+    // The unique index is this rule's guard, so it's also true of data that's older than the proof.
+    if not tx.skips_proof {
+      proved require if before.has_no_double_booking() { after.has_no_double_booking() }
+    }
 
     unsent = after.count_unsent_titles()
     tx.guard_rule(
