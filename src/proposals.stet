@@ -7,10 +7,9 @@ import server/verbs { Verbs }
 import ./accounts { Manager }
 import ./approval { Solution }
 import ./gathering { board_at }
-import ./planning
 import ./proposal { Proposal, propose }
 import ./state { database }
-import ./unused { UnusedSlot, unused_slots }
+import ./unused { UnusedSlot, slots_to_release }
 
 pub fn add_routes(edit router: http.Router<Text>) {
   router.with(http.Options { cpu: 30s, time_limit: 60s }, group => {
@@ -44,12 +43,10 @@ fn carry_out(caller: Manager, request: Request, approved: Approval) -> Response 
 
 data UnusedList is Json { today: Date, items: List<UnusedSlot> }
 
-// This goes by the proposal and not by the current bookings, so it never advises releasing an empty
-// slot that a slipped title is about to need.
 fn list_unused(_: SignedIn<Text>, request: Request) -> UnusedList {
   now = Clock.now()
   database.read(request, state => {
     board = board_at(state, now)
-    UnusedList { today: board.today, items: unused_slots(board, planning.plan(board).picks) }
+    UnusedList { today: board.today, items: slots_to_release(board) }
   })
 }

@@ -1,16 +1,66 @@
 // The slots that an assignment leaves empty, which the manager may want to release.
 import format
 import json { Json }
-import ./board { Board, Booking }
+import ./board { Board, Booking, OpenSlot }
 import ./cancellation { Advice }
 import ./matching { Picks }
+import ./planning
+import ./proposal
 
 // `held_by` is a title that's in the slot until the proposal is approved.
 pub data UnusedSlot { which: format.Flat<Booking>, advice: format.Flat<Advice>, held_by: Text? }
 pub UnusedSlot is Json { writes_null = true }
 
-// The most urgent come first, and those whose fee can't rise any more come last.
-pub fn unused_slots(board: Board, picks: Picks) -> List<UnusedSlot> {
+// Each slot that no title is given is listed once, with its own advice, and no other is.
+spec fn are_the_empty_slots(board: Board, picks: [Size?], listed: [UnusedSlot]) -> Bool {
+  listed.all_distinct(item => item.which.value.slot)
+    and (every at, slot in board.slots {
+      picks.has(at) or any item in listed { item.which.value.slot == slot.id }
+    })
+    and every item in listed {
+      any at, slot in board.slots { not picks.has(at) and describes(board, slot, item) }
+    }
+}
+
+spec fn describes(board: Board, slot: OpenSlot, item: UnusedSlot) -> Bool {
+  item.which.value == slot.booking()
+    and item.advice.value == cancellation.advise(slot.reservation, board.today)
+    and if item.held_by is some(id) {
+      any title in board.titles { title.id == id and title.booking?.slot == slot.id }
+    } else {
+      every title in board.titles { title.booking?.slot != slot.id }
+    }
+}
+
+// Those whose fee can't rise any more come last.
+spec fn is_most_urgent_first(listed: [UnusedSlot]) -> Bool {
+  every at in 1..listed.size {
+    if listed[at].advice.value.last_cheap_day is some(day) {
+      listed[at - 1].advice.value.last_cheap_day is some(earlier) and earlier <= day
+    }
+  }
+}
+
+// This goes by the proposal and not by the current bookings, so it never advises releasing an empty
+// slot that a slipped title is about to need.
+pub fn slots_to_release(board: Board) -> List<UnusedSlot> {
+  claim are_the_empty_slots(board, planning.plan(board).picks, result)
+  claim is_most_urgent_first(result)
+
+  // Nobody is told both to release a slot and to move a title into it.
+  claim if proposal.propose(board) returns shown {
+    every move in shown.chains.flat_map(chain => chain.moves) {
+      every item in result { move.to?.slot != item.which.value.slot }
+    }
+  }
+
+  unused_slots(board, planning.plan(board).picks)
+}
+
+fn unused_slots(board: Board, picks: Picks) -> List<UnusedSlot> {
+  claim are_the_empty_slots(board, picks, result)
+  claim is_most_urgent_first(result)
+
   var unused = List<UnusedSlot>()
   for at, slot in board.slots {
     if picks.has(at) { continue }
@@ -21,10 +71,13 @@ pub fn unused_slots(board: Board, picks: Picks) -> List<UnusedSlot> {
     })
   }
 
+  prove are_the_empty_slots(board, picks, unused)
+  spec unsorted = unused
   unused.sort_by(slot => {
     last_cheap_day = slot.advice.value.last_cheap_day
     (last_cheap_day is none, last_cheap_day else board.today)
   })
 
+  prove every item in unsorted { unused.has(item) }
   unused
 }
