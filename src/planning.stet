@@ -15,7 +15,7 @@ spec fn fits(board: Board, title: MovableTitle, slot: OpenSlot) -> Bool {
 }
 
 // Each title that has a slot fits it, and has it to itself.
-spec fn is_workable(board: Board, picks: [Size?]) -> Bool {
+pub spec fn is_workable(board: Board, picks: [Size?]) -> Bool {
   picks.size == board.titles.size and every row in 0..picks.size {
     if picks[row] is some(at) {
       at < board.slots.size

@@ -2,7 +2,7 @@
 import codec
 import json { Json }
 import sha256
-import ./board { Board, Cost }
+import ./board { Board, Cost, MovableTitle }
 import ./exchanges { Chain }
 import ./matching { Picks }
 import ./planning
@@ -24,9 +24,29 @@ pub data Bill {
   waste: Amount,
 }
 
+// Every title that would have no slot or miss its deadline is listed, and no other.
+spec fn are_the_risks(board: Board, picks: [Size?], listed: [Risk]) -> Bool {
+  (every row, title in board.titles {
+    is_on_time(board, title, picks[row]) or any risk in listed { risk.title == title.id }
+  })
+    and every risk in listed {
+      any row, title in board.titles {
+        risk.title == title.id
+          and risk.slot == board.slot_id(picks[row])
+          and not is_on_time(board, title, picks[row])
+      }
+    }
+}
+
+// This doesn't call `days_late`, so that the two can't share a mistake.
+spec fn is_on_time(board: Board, title: MovableTitle, pick: Size?) -> Bool {
+  pick is some(at) and board.slots[at].reservation.delivers_on <= title.book.deadline
+}
+
 pub fn propose(board: Board) -> Proposal {
   spec planned = planning.plan(board)
   claim exchanges.are_the_moves(board, planned.picks, result.chains.flat_map(chain => chain.moves))
+  claim are_the_risks(board, planned.picks, result.at_risk)
   claim result.cost.total.units == planned.cost.total()
   claim result.cost_of_keeping?.total.units == planned.cost_of_keeping?.total()
   claim if result.cost_of_keeping is some(keeping) { result.cost.total <= keeping.total }
@@ -44,6 +64,9 @@ pub fn propose(board: Board) -> Proposal {
 pub fn Proposal.id(self) -> Text { codec.hex(sha256.sha256(json.encode(self))) }
 
 fn risks(board: Board, picks: Picks) -> List<Risk> {
+  proved require planning.is_workable(board, picks)
+  claim are_the_risks(board, picks, result)
+
   var found = List<Risk>()
   for row, title in board.titles {
     slot = picks[row].map(at => board.slots[at].id)

@@ -48,6 +48,8 @@ test "a slip brings a chain of exchanges, with its cost" {
     expect proposal.text_at("chains.0.moves.0.to.starts_on") == "2027-03-24"
     expect proposal.text_at("chains.0.moves.1.title") == publisher.algebra
     expect proposal.text_at("chains.0.moves.1.to.slot") == publisher.slots[1]
+    expect proposal.int_at("chains.0.moves.0.days_late") == 2
+    expect proposal.int_at("chains.0.moves.1.days_late") == 0
     expect proposal.int_at("at_risk.size") == 1 and proposal.int_at("at_risk.0.days_late") == 2
     expect proposal.json_at("cost")
       == `{"total":2000.00,"lateness":1000.00,"disruption":500.00,"rebooking":0.00,"waste":500.00}`
