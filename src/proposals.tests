@@ -155,6 +155,34 @@ test "of two approvals that race with a release of a slot that they need, just o
   })
 }
 
+test "an approval that races with a booking or with sending files is whole or stale" {
+  with_server(() => {
+    publisher = set_up()
+    Publisher { manager, slots, algebra, biology } = publisher
+    publisher.delay_algebra()
+    id = proposal_id(manager)
+    is_booking = each(false, true)
+    statuses = simulate(only: [], () => tasks.map_index(2, i => {
+      if i == 0 {
+        approve(manager, id).status()
+      } else if is_booking {
+        book(manager, algebra, slots[2]).status()
+      } else {
+        send_files(manager, biology).status()
+      }
+    }))
+
+    if statuses[0] == 204 {
+      // Files can still be sent for Biology's new slot.
+      expect statuses[1] == if is_booking { 409 } else { 204 }
+      expect publisher.bookings() == [1, 2]
+    } else {
+      expect statuses == [409, 204]
+      expect publisher.bookings() == if is_booking { [2, 1] } else { [0, 1] }
+    }
+  })
+}
+
 test "whatever fails, an approval makes all of its moves or none" {
   with_server(() => {
     publisher = set_up()

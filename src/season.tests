@@ -1,0 +1,142 @@
+// Takes the real server through a random season. The proofs stop short of the handlers and their
+// JSON, so this goes by the replies alone, and calls none of the program's functions.
+import json { Json }
+import random { Rng }
+import time { Date }
+import server/scenarios { TestClient, day, move_clock }
+import ./printing { Amount }
+import ./samples { march }
+import ./scenes {
+  add_printer, add_slot, add_title, approve, book, log_in_manager, send_files, with_server,
+}
+
+with scenarios
+
+data Title is Json { id: Text, ready_on: Date, slot: Text?, files_sent_on: Date? }
+data Slot is Json { id: Text, starts_on: Date, released: Release? }
+data Release { on: Date, fee: Amount }
+data Unused is Json { slot: Text, fee_today: Amount, held_by: Text? }
+data Place { slot: Text }
+data Move { title: Text, from: Place?, to: Place? }
+data Chain { moves: List<Move> }
+data Bill { total: Amount }
+data Proposal is Json { id: Text, chains: List<Chain>, cost: Bill, cost_of_keeping: Bill? }
+
+// What the manager sees on one day.
+data Desk {
+  today: Date,
+  titles: List<Title>,
+  slots: List<Slot>,
+  unused: List<Unused>,
+  proposal: Proposal,
+}
+
+fn look(manager: TestClient, today: Int) -> Desk {
+  Desk {
+    today: march(today),
+    titles: json.decode<List<Title>>(manager.get("/titles").json_at("items")),
+    slots: json.decode<List<Slot>>(manager.get("/slots").json_at("items")),
+    unused: json.decode<List<Unused>>(manager.get("/unused-slots").json_at("items")),
+    proposal: json.decode<Proposal>(manager.get("/proposal").body),
+  }
+}
+
+fn Desk.is_upcoming(self, slot: Slot) -> Bool { slot.released is none and @today <= slot.starts_on }
+
+// Every title here suits every printer.
+fn Desk.fits(self, title: Title, slot: Slot) -> Bool {
+  @is_upcoming(slot) and title.ready_on <= slot.starts_on
+}
+
+fn Desk.is_workable(self, titles: [Title]) -> Bool {
+  @slots.all(slot => {
+    inside = titles.filter(title => title.slot == slot.id)
+    inside.size <= 1 and inside.all(title => title.files_sent_on is not none or @fits(title, slot))
+  })
+}
+
+fn Desk.titles_as_proposed(self) -> List<Title> {
+  var titles = copy @titles
+  for move in @proposal.chains.flat_map(chain => chain.moves) {
+    edit title = titles.first_where(other => other.id == move.title) else panic("no such title")
+    expect title.files_sent_on is none and title.slot == move.from?.slot
+    title.slot = move.to?.slot
+  }
+
+  titles
+}
+
+fn Desk.expect_agreement(self) {
+  proposed = @titles_as_proposed()
+  expect @is_workable(proposed)
+  expect (@proposal.cost_of_keeping is not none) == @is_workable(@titles)
+  if @proposal.cost_of_keeping is some(keeping) {
+    expect @proposal.cost.total <= keeping.total
+    expect @proposal.chains.is_empty() == (@proposal.cost == keeping)
+  }
+
+  empty = @slots.filter(slot => @is_upcoming(slot) and proposed.all(title => title.slot != slot.id))
+  expect @unused.map(item => item.slot).sorted() == empty.map(slot => slot.id).sorted()
+  for item in @unused {
+    expect item.held_by == @titles.first_where(title => title.slot == item.slot)?.id
+  }
+}
+
+type Action = slip | book_by_hand | send | release | approval
+
+fn act(manager: TestClient, desk: Desk, edit rng: Rng) {
+  title = desk.titles[rng.below(desk.titles.size)]
+  match Action.all[rng.below(Action.all.size)] {
+    :slip => {
+      change = json.object().put("ready_on", march(rng.below(12))).finish()
+      _ = manager.patch("/titles/{title.id}", change)
+    }
+    :book_by_hand => {
+      slot = desk.slots[rng.below(desk.slots.size)]
+      is_free = desk.titles.all(other => other.id == title.id or other.slot != slot.id)
+      is_valid = is_free and title.files_sent_on is none and desk.fits(title, slot)
+      expect book(manager, title.id, slot.id).status() == if is_valid { 204 } else { 409 }
+    }
+    :send => _ = send_files(manager, title.id)
+    :release => if rng.choice(desk.unused) is some(item) {
+      reply = manager.post("/slots/{item.slot}/release", "")
+      if item.held_by is none {
+        expect json.decode<Slot>(reply.body).released
+          == Release { on: desk.today, fee: item.fee_today }
+      } else {
+        expect reply.status() == 409
+      }
+    }
+    :approval => {
+      expect approve(manager, desk.proposal.id).status() == 204
+      stored = json.decode<List<Title>>(manager.get("/titles").json_at("items"))
+      expect stored == desk.titles_as_proposed()
+    }
+  }
+}
+
+test "the proposal, the unused slots and the bookings agree all season" (seed: u64) {
+  set_time_limit(120s)
+  with_server(() => {
+    var rng = random.new(seed), today = 1
+    manager = log_in_manager()
+    printers = [add_printer(manager, "Lakeside"), add_printer(manager, "Hilltop")]
+    for _ in 0..6 {
+      _ = add_slot(manager, printers[rng.below(2)], 1 + rng.below(12))
+    }
+
+    for name in ["Algebra", "Biology", "Civics", "Drama"] {
+      _ = add_title(manager, name, ready: rng.below(6), deadline: 12 + rng.below(12))
+    }
+
+    for _ in 0..20 {
+      desk = look(manager, today)
+      desk.expect_agreement()
+      act(manager, desk, edit rng)
+      if rng.below(3) == 0 {
+        move_clock(day)
+        today += 1
+      }
+    }
+  })
+}
