@@ -180,6 +180,18 @@ pub State is saved_state.Stored {
       tx.keeps_rule("a slot keeps its printer and day once files have been sent", sent_slots_stay)
     proved require kept_sent_slots_stay
 
+    // One slot without its printer would stop every proposal.
+    printers_exist = printers.all_changes(before.printers, (_, _, now) => now is not none)
+      and slots.all_new_values(
+        before.slots,
+        slot => slot.reservation.printer,
+        id => printers.has(id),
+      )
+
+    kept_printers_exist =
+      tx.keeps_rule("a slot's printer exists, and is never removed", printers_exist)
+    proved require kept_printers_exist
+
     // The unique index is this rule's guard, so it's also true of data that's older than the proof.
     if not tx.skips_proof {
       proved require if before.has_no_double_booking() { after.has_no_double_booking() }

@@ -135,6 +135,13 @@ test "a sent title's slot can't be given another printer or day" {
   })
 }
 
+test "a slot can't be left without its printer" {
+  expect breaks("printer exists", manager_role, state => state.printers.remove("lakeside"))
+  expect breaks("printer exists", manager_role, state => {
+    state.slots.put(each("empty", "new"), Slot { reservation: reservation(10, "nobody") })
+  })
+}
+
 fn add_titles(edit state: State, count: Int) {
   for i in 0..count {
     state.titles.put("{i}", Title { book: book("Reader", ready: 5, deadline: 25) })
