@@ -26,6 +26,9 @@ SPEC.md is a short brief. These are the readings that were chosen, for the owner
 5. Only a manager changes bookings, and approving a proposal makes just the exchanges that it showed.
 6. Releasing a slot by its last cheap day costs no more than releasing it today.
 7. A slot is never released with a title in it.
+8. A release records its day and that day's fee.
+9. The unused list has just the open slots that the proposal leaves empty.
+10. Every slot has a printer, so a printer is never deleted.
 
 ## Other rules
 - A slot can be used through its `starts_on`, by a title that's ready on or before that day. Days
@@ -43,7 +46,7 @@ SPEC.md is a short brief. These are the readings that were chosen, for the owner
 - Releasing a slot is free before its first fee, and costs its whole price from `starts_on`. It has
   up to 20 fees, which never fall or pass the price. If the fee can't rise, there's no last cheap day.
 - A manager may release any empty slot, even one that the proposal would use.
-- A title or a slot can't be deleted while it's booked, and a printer is never deleted.
+- A title or a slot can't be deleted while it's booked.
 - Any editor may change any title, and everyone with an account sees all of the slots and costs.
 - Amounts are in one currency, with two decimals. A price is at most 10,000,000, and a weight is
   over 0 and at most 1,000,000.

@@ -69,25 +69,54 @@ takes the last one's slot, so they only work together.
 | An empty slot | Its cancellation fee today | |
 
 ## What's checked
-**Proved**
-- No route moves a title whose files have been sent, or gives its slot another printer or day.
-- No route puts a title in a slot that it isn't ready for, that doesn't suit it, or that's past or
-  released. None releases a slot with a title in it, or undoes a release.
+**Proved of every route**
+- None puts two titles in one slot.
+- None moves a title whose files have been sent, or gives its slot another printer or starting day.
+- None puts a title in a slot that it isn't ready for, that doesn't suit it, or that's past or
+  released.
+- None releases a slot with a title in it, or undoes a release. A release records its day and that
+  day's fee.
+- None leaves a slot without its printer.
 - Only a manager's request changes the policy, printers, slots or bookings.
-- A slot's fee stays at today's through its last cheap day, and is higher on every day after.
 
-Those about routes take the store's word for what it saves.
+The store also refuses any change that would break one of those.
 
 **Checked on every call**
 - The solver's search isn't proved, so each answer is checked, and a request fails if it's wrong. An
   answer that passes is proved to give each title a slot of its own that it fits, or none, and to
   cost no more than any other workable assignment, which includes the current one.
-- The store refuses any change that leaves two titles in one slot.
+- The limits of 1,000 unsent titles and 2,000 upcoming slots.
+
+**Proved of the functions that the routes call**
+- The solver is given every unsent title with its booking, and every slot that isn't past, released
+  or held by a sent title. It gets each once, as it's stored, and gets no others.
+- The chains have one move for each title that the cheapest assignment moves, and no others. Each
+  move after a chain's first takes the slot that the one before it left.
+- The total in `cost` is that assignment's. `cost_of_keeping` is null just when the current
+  assignment isn't workable, and otherwise has its total. If the two tie, nothing moves.
+- `at_risk` has just the unsent titles that would miss their deadline or have no slot.
+- An approval stores that assignment, and changes nothing else. It's refused just when its id isn't
+  the current proposal's, or the solver's input changed while it was being solved.
+- The unused list has just the open slots that the proposal leaves empty, once each and most urgent
+  first, with the right `held_by`. It never has a slot that a proposed move takes.
+- A slot's fee stays at today's through its last cheap day, is `fee_after` on the next, and is higher
+  than today's from then on. It never falls, or passes the price.
+- Any empty slot that's still reserved can be released.
+
+**Where the proofs stop**
+- They take the store's word for what it saves and what its indexes find.
+- They say nothing about a request that panics, as one does if the solver's check fails.
+- They take as given what day it is, what a title's lateness and disruption cost, and a proposal's id.
 
 **Only tested**
-- Pricing a title's lateness and disruption, which is compared with a model that tries every
-  assignment.
-- Gathering the titles and slots that the solver is given, laying its answer out as chains, and
-  choosing the unused slots to list.
-- That an approval makes all of the moves that were shown or none, through races and power failures.
+- That the solver always finds an answer that passes its check.
+- Pricing an assignment, which is compared with a model that tries every one. Splitting a total into
+  its parts, and `days_late`, have only examples.
+- That the advice, the release fee and a slot's passing all turn at midnight in the policy's time
+  zone. That's tried east and west of UTC, and on the day that the clocks go forward.
+- That the routes call the proved functions and send their answers. Random seasons check that the
+  proposal, the unused list and the bookings agree, and that a valid booking is accepted.
+- Which move starts a chain, and `is_circle`.
+- That a proposal's id changes when what it shows does.
+- That an approval is saved whole or not at all, through races and power failures.
 - Signing in, and the largest size: 1,000 titles and 2,000 slots, where a proposal takes about 2 s.
