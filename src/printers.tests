@@ -1,5 +1,8 @@
-import server/scenarios { anonymous }
-import ./scenes { add_printer, hire_editor, log_in_manager, with_server }
+import server/scenarios { anonymous, day, move_clock }
+import ./scenes {
+  add_printer, add_slot, add_title, book, expect_conflict, hire_editor, log_in_manager, send_files,
+  with_server,
+}
 
 with scenarios
 
@@ -44,5 +47,31 @@ test "printers are listed a page at a time" {
     second = manager.get("/printers?limit=2&from={first.text_at("next")}")
     expect first.int_at("items.size") == 2
     expect second.text_at("items.0.name") == "C" and second.json_at("next") == "null"
+  })
+}
+
+test "a printer has to suit a sent title until its slot has passed" {
+  with_server(() => {
+    manager = log_in_manager()
+    (printer, other) = (add_printer(manager), add_printer(manager, "Hilltop"))
+    sent = add_title(manager, "Algebra", ready: 1, deadline: 25)
+    _ = book(manager, sent, add_slot(manager, printer, 2))
+    expect send_files(manager, sent).status() == 204
+    unsent = add_title(manager, "Biology", ready: 1, deadline: 25)
+    _ = book(manager, unsent, add_slot(manager, other, 2))
+
+    move_clock(day)
+    unsuitable = each(`{"bindings":["spiral"]}`, `{"min_quantity":5001}`, `{"max_quantity":4999}`)
+    expect_conflict(manager.patch("/printers/{printer}", unsuitable), "files_sent")
+
+    just_suitable = `{"bindings":["paperback"],"min_quantity":5000,"max_quantity":5000}`
+    expect manager.patch("/printers/{printer}", just_suitable).status() == 200
+    _ = manager.patch("/printers/{printer}", `{"min_quantity":1000,"max_quantity":50000}`)
+
+    // An unsent title can still move, so it doesn't hold its printer to anything.
+    expect manager.patch("/printers/{other}", unsuitable).status() == 200
+
+    move_clock(day)
+    expect manager.patch("/printers/{printer}", unsuitable).status() == 200
   })
 }
