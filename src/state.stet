@@ -92,6 +92,24 @@ pub proof fn starts_with_no_double_booking(state: State) {
   claim state.has_no_double_booking()
 }
 
+// The title can never move, and it isn't in a slot that it's ready for, at a printer that it suits.
+// This doesn't call `misfit`, which the routes go by.
+spec fn State.is_stranded(self, id: Text) -> Bool {
+  @titles.row(id) is some(title)
+    and title.files_sent_on is not none
+    and not (@sent_slot(id) is some(slot)
+      and @printers.row(slot.reservation.printer) is some(printer)
+      and title.book.ready_on <= slot.reservation.starts_on
+      and printer.bindings.has(title.book.binding)
+      and printer.min_quantity <= title.book.quantity <= printer.max_quantity)
+}
+
+// The slot for which the title's files have been sent.
+spec fn State.sent_slot(self, id: Text) -> Slot? {
+  title = try @titles.row(id)
+  if title.files_sent_on is none { none } else { @slots.row(try title.slot) }
+}
+
 pub State is saved_state.Stored {
   keeps_members = true
 
@@ -192,9 +210,16 @@ pub State is saved_state.Stored {
       tx.keeps_rule("a slot's printer exists, and is never removed", printers_exist)
     proved require kept_printers_exist
 
-    // The unique index is this rule's guard, so it's also true of data that's older than the proof.
     if not tx.skips_proof {
+      // The unique index is this rule's guard, so it's also true of data older than the proof.
       proved require if before.has_no_double_booking() { after.has_no_double_booking() }
+
+      // No change strands a title, unless its files had gone and its slot has passed.
+      proved require every id: Text {
+        if after.is_stranded(id) and not before.is_stranded(id) {
+          before.sent_slot(id) is some(slot) and slot.reservation.starts_on < today
+        }
+      }
     }
 
     unsent = after.count_unsent_titles()
