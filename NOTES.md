@@ -20,7 +20,7 @@ SPEC.md is a short brief. These are the readings that were chosen, for the owner
 1. No slot holds two titles.
 2. A title is only put in a slot that is still reserved, that it is ready for, and whose printer
    does its binding and quantity.
-3. A title whose files have been sent never moves.
+3. A title whose files have been sent never moves, and suits its slot until that has passed.
 4. A proposal is the cheapest workable assignment, so it never costs more than keeping the current
    one, if that is still workable.
 5. Only a manager changes bookings, and approving a proposal makes just the exchanges that it showed.
@@ -37,7 +37,8 @@ SPEC.md is a short brief. These are the readings that were chosen, for the owner
   Files can still be recorded afterward, as long as the title hasn't been moved.
 - Once its files have been sent, only a title's name and deadline can change. Its slot's delivery
   day, price and fees still can. Proposals leave out both, along with their costs.
-- Changing a slot or a printer may break a booking, just as an editor's change may.
+- Changing a slot or a printer may break an unsent title's booking, just as an editor's change may.
+  If a printer would stop suiting a sent title whose slot hasn't passed, it's 409 `files_sent`.
 - An assignment in which some titles have no slot still counts as workable.
 - Giving a title its first slot isn't a disruption.
 - If the current assignment is workable and nothing is cheaper, no moves are proposed.

@@ -78,8 +78,10 @@ takes the last one's slot, so they only work together.
   day's fee.
 - None leaves a slot without its printer.
 - Only a manager's request changes the policy, printers, slots or bookings.
+- None sends files for a slot that the title isn't ready for or doesn't suit, or makes a sent title
+  stop fitting its slot before that has passed.
 
-The store also refuses any change that would break one of those.
+The store also refuses any change that would break one of those, apart from the last.
 
 **Checked on every call**
 - The solver's search isn't proved, so each answer is checked, and a request fails if it's wrong. An

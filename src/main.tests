@@ -23,6 +23,10 @@ fn set_up_publisher(name: Str) -> Customer {
   _ = manager.patch("/policy", `{"time_zone":"America/Chicago"}`)
   _ = manager.patch("/policy", `{"time_zone":"UTC"}`)
   printer = add_printer(manager, name)
+  _ = manager.patch(
+    "/printers/{add_printer(manager, name)}",
+    `{"bindings":["hardcover","paperback","spiral","saddle_stitch","loose_leaf"]}`,
+  )
   slot = add_slot(manager, printer, 10)
   _ = manager.patch("/slots/{slot}", `{"price":6000}`)
   _ = manager.patch(
