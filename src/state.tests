@@ -31,7 +31,10 @@ fn release() -> Release { Release { on: march(1), fee: 0 } }
 
 // Returns the name or the message of the rule that refuses this edit on March 1.
 fn refusal(role: Int, make_edit: fn(edit State)) -> Text? {
-  before = sample_state()
+  refusal_from(sample_state(), role, make_edit)
+}
+
+fn refusal_from(before: State, role: Int, make_edit: fn(edit State)) -> Text? {
   var after = copy before, tx = saved_state.fake_tx("someone", march(1).start_of_day(), role)
   make_edit(edit after)
   saved_state.run_rules(before, after, edit tx)
@@ -164,4 +167,11 @@ test "only upcoming slots count toward the limit" {
   expect refusal(manager_role, state => add_slots(edit state, 2_000 - held, 1)) is none
   expect breaks("too many", manager_role, state => add_slots(edit state, 2_001 - held, 1))
   expect refusal(manager_role, state => add_slots(edit state, 2_001, 0)) is none
+}
+
+test "a time zone where it's still yesterday can't bring back more slots than the limit" {
+  var before = sample_state()
+  add_slots(edit before, 2_001, 0)
+  refused = refusal_from(before, manager_role, state => state.policy.time_zone = "America/Chicago")
+  expect refused is some(text) and text.contains("too many")
 }
