@@ -175,3 +175,23 @@ test "a time zone where it's still yesterday can't bring back more slots than th
   refused = refusal_from(before, manager_role, state => state.policy.time_zone = "America/Chicago")
   expect refused is some(text) and text.contains("too many")
 }
+
+test "a change is refused just when it leaves too many upcoming slots, and more than there were" {
+  // Each zone is listed with the day of March that it is there.
+  zones = [("UTC", 1), ("America/Chicago", 0)]
+  ((old_zone, old_day), (new_zone, new_day)) = (each(zones), each(zones))
+  (count, starts, added) = (each(2_000, 2_001), each(0, 1), each(0, 1))
+
+  var before = State {}
+  before.policy.time_zone = old_zone
+  before.printers.put("lakeside", printer())
+  add_slots(edit before, count, starts)
+  refused = refusal_from(before, manager_role, state => {
+    state.policy.time_zone = new_zone
+    add_slots(edit state, count + added, starts)
+  })
+
+  had = if old_day <= starts { count } else { 0 }
+  left = if new_day <= starts { count + added } else { 0 }
+  expect (refused is not none) == (left > max(had, 2_000))
+}
