@@ -52,4 +52,4 @@ SPEC.md is a short brief. These are the readings that were chosen, for the owner
 - Amounts are in one currency, with two decimals. A price is at most 10,000,000, and a weight is
   over 0 and at most 1,000,000.
 - There may be 1,000 titles whose files haven't been sent, and 2,000 slots that aren't past or
-  released. One more gets 409.
+  released. One more gets 409, as does a change of time zone that brings back too many.

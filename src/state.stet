@@ -1,5 +1,4 @@
 // The stored data, and the rules that every change to it has to follow.
-import time { Date }
 import server/saved_state { Tx }
 import server/store
 import ./cancellation
@@ -70,8 +69,8 @@ pub fn State.printer_of(self, slot: Slot) -> Printer {
   @printers.get(slot.reservation.printer) else panic("a printer is never removed")
 }
 
-fn State.count_upcoming_slots(self, today: Date) -> Int {
-  @slots.all_by(it => it.starts_on).from(today.day_number()).count()
+fn State.count_upcoming_slots(self, now: Moment) -> Int {
+  @slots.all_by(it => it.starts_on).from(@policy.date_at(now).day_number()).count()
 }
 
 fn State.count_unsent_titles(self) -> Int { @titles.all_by(it => it.unsent).count() }
@@ -229,10 +228,10 @@ pub State is saved_state.Stored {
       message: "There are too many titles whose files haven't been sent.",
     )
 
-    upcoming = after.count_upcoming_slots(today)
+    upcoming = after.count_upcoming_slots(tx.now)
     tx.guard_rule(
       "there's a limit on upcoming slots",
-      upcoming <= max_upcoming_slots or upcoming <= before.count_upcoming_slots(today),
+      upcoming <= max_upcoming_slots or upcoming <= before.count_upcoming_slots(tx.now),
       message: "There are too many upcoming slots.",
     )
   }

@@ -163,7 +163,7 @@ fn add_slots(edit state: State, count: Int, day: Int) {
 }
 
 test "only upcoming slots count toward the limit" {
-  held = sample_state().count_upcoming_slots(march(1))
+  held = sample_state().count_upcoming_slots(march(1).start_of_day())
   expect refusal(manager_role, state => add_slots(edit state, 2_000 - held, 1)) is none
   expect breaks("too many", manager_role, state => add_slots(edit state, 2_001 - held, 1))
   expect refusal(manager_role, state => add_slots(edit state, 2_001, 0)) is none
