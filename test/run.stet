@@ -3,6 +3,7 @@
 import exec
 import json { Json }
 import settings
+import tasks
 import time { Date }
 import web
 
@@ -75,17 +76,59 @@ fn expect_count(api: web.Client, path: Url, field: Str, wanted: Int) {
   if count != wanted { panic("{Str(path)} has {count} {field}, and not {wanted}") }
 }
 
+fn log_in(url: Url, name: Str) -> web.Client {
+  var api = web.Client { site: web.site(url), timeout: 60s }
+  session = api.post_json<Session>("/login", account_body(name))
+  api.auth = web.bearer_from_secret(copy session.token, url)
+  api
+}
+
+fn account_body(name: Str) -> Text {
+  json.object().put("name", name).put("password", "a long password").finish()
+}
+
+// Returns none if the request fails.
+fn time_proposal(api: web.Client) -> Duration? {
+  started = Clock.monotonic()
+  _ = api.get("/proposal") catch _ { return none }
+  Clock.monotonic() - started
+}
+
+fn flood(api: web.Client) {
+  _ = tasks.map_index(200, i => {
+    _ = api.get(if i % 2 == 0 { "/proposal" } else { "/unused-slots" }) catch _ { return }
+  })
+}
+
+// Sharing a single core with one other solver would double the time. The rest is for noise.
+fn expect_a_fair_share(manager: web.Client, editor: web.Client) {
+  alone = time_proposal(manager) else panic("there's no proposal")
+  (crowded, _) = tasks.race(
+    () => {
+      _ = tasks.sleep(1s)
+      time_proposal(manager)
+    },
+    () => flood(editor),
+  )
+  took = crowded else panic("an editor's flood left the manager without a proposal")
+  Console.print("/proposal took {took} during an editor's flood, and {alone} alone")
+  if took > alone * 5 { panic("an editor's flood held up the manager") }
+}
+
 fn main() {
   url = settings.url("URL") else panic("URL isn't set")
-  var api = web.Client { site: web.site(url), timeout: 60s }, server = start()
-  session = api.post_json<Session>("/login", `{"name":"morgan","password":"a long password"}`)
-  api.auth = web.bearer_from_secret(copy session.token, url)
+  var server = start()
+  api = log_in(url, "morgan")
   fill(api)
 
   expect_count(api, "/slots?limit=500", "items", 500)
   expect_count(api, "/titles?limit=500", "items", 500)
   expect_count(api, "/unused-slots", "items", slot_count - title_count)
   expect_count(api, "/proposal", "chains", title_count)
+
+  _ = api.post_json<Row>("/editors", account_body("eve"))
+  expect_a_fair_share(api, log_in(url, "eve"))
+
   _ = api.post("/proposal/approval", :json(json.encode(api.get_json<Row>("/proposal"))))
 
   _ = exec.stop(server, :kill, 10s)
