@@ -53,3 +53,5 @@ SPEC.md is a short brief. These are the readings that were chosen, for the owner
   over 0 and at most 1,000,000.
 - There may be 1,000 titles whose files haven't been sent, and 2,000 slots that aren't past or
   released. One more gets 409, as does a change of time zone that brings back too many.
+- An account's proposals, unused lists and approvals are solved one at a time. One that has waited
+  45 s for its turn gets 429 `busy`.

@@ -1,11 +1,14 @@
 // The routes that solve the assignment.
+import error
 import format
 import json { Json }
 import time { Date }
 import server/http { Request, Response, SignedIn }
+import server/slots
 import server/verbs { Verbs }
 import ./accounts { Manager }
 import ./approval { Solution }
+import ./board { Board }
 import ./gathering { board_at }
 import ./proposal { Proposal, propose }
 import ./state { database }
@@ -19,12 +22,20 @@ pub fn add_routes(edit router: http.Router<Text>) {
   })
 }
 
+// Runs `solve` on the current board. That can take a core for seconds, so each account's requests
+// take turns, and can't crowd out anyone else's.
+fn solve_in_turn<T: Copy + Owned>(request: Request, account: Str, solve: pure fn(Board) -> T) -> T {
+  slots.run_when_free("solver {account}", () => 1, 45s, () => {
+    now = Clock.now()
+    database.read(request, state => solve(board_at(state, now)))
+  }) else fail error.new(429, "Your earlier requests are still being solved.", code: "busy")
+}
+
 data ProposalView is Json { id: Text, proposal: format.Flat<Proposal> }
 
-fn show(_: SignedIn<Text>, request: Request) -> ProposalView {
-  now = Clock.now()
-  database.read(request, state => {
-    proposal = propose(board_at(state, now))
+fn show(caller: SignedIn<Text>, request: Request) -> ProposalView {
+  solve_in_turn(request, caller.id, board => {
+    proposal = propose(board)
     ProposalView { id: proposal.id(), proposal: format.Flat(proposal) }
   })
 }
@@ -33,8 +44,7 @@ data Approval is Json { id: Text }
 
 fn carry_out(caller: Manager, request: Request, approved: Approval) -> Response {
   // Other writers would have to wait if this were solved inside the change.
-  now = Clock.now()
-  solution = database.read(request, state => Solution(board_at(state, now)))
+  solution = solve_in_turn(request, caller.id, board => Solution(board))
   database.write(request, caller, (state, tx) => {
     approval.approve(edit state, solution, approved.id, tx.now)
     http.empty(204)
@@ -43,10 +53,8 @@ fn carry_out(caller: Manager, request: Request, approved: Approval) -> Response 
 
 data UnusedList is Json { today: Date, items: List<UnusedSlot> }
 
-fn list_unused(_: SignedIn<Text>, request: Request) -> UnusedList {
-  now = Clock.now()
-  database.read(request, state => {
-    board = board_at(state, now)
+fn list_unused(caller: SignedIn<Text>, request: Request) -> UnusedList {
+  solve_in_turn(request, caller.id, board => {
     UnusedList { today: board.today, items: slots_to_release(board) }
   })
 }

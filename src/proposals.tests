@@ -227,3 +227,14 @@ test "a release costs today's fee on the last cheap day, and the higher one a da
     expect advice.json_at("items.0.fee_today") != advice.json_at("items.0.fee_after")
   })
 }
+
+test "an account's requests that arrive together are all answered" {
+  with_server(() => {
+    manager = set_up().manager
+    statuses = simulate(only: [], () => tasks.map_index(10, i => {
+      manager.get(if i % 2 == 0 { "/proposal" } else { "/unused-slots" }).status()
+    }))
+
+    expect statuses.all(status => status == 200)
+  })
+}
