@@ -71,7 +71,8 @@ takes the last one's slot, so they only work together.
 ## What's checked
 **Proved of every route**
 - None puts two titles in one slot.
-- None moves a title whose files have been sent, or gives its slot another printer or starting day.
+- None moves a title whose files have been sent, changes more than its name and deadline, or gives
+  its slot another printer or starting day.
 - None puts a title in a slot that it isn't ready for, that doesn't suit it, or that's past or
   released.
 - None releases a slot with a title in it, or undoes a release. A release records its day and that

@@ -3,7 +3,7 @@ import server/saved_state { Tx }
 import server/store
 import ./cancellation
 import ./policy { Policy }
-import ./printing { Printer, Slot, Title }
+import ./printing { Book, Printer, Slot, Title }
 
 // An editor's role is 0.
 pub const manager_role = 1
@@ -171,13 +171,15 @@ pub State is saved_state.Stored {
       tx.keeps_rule("a slot isn't released or removed with a title in it", booked_slots_stay)
     proved require kept_booked_slots_stay
 
+    // This doesn't call `prints_like`, which the route goes by.
     sent_titles_stay = titles.all_changes(before.titles, (_, was, now) => {
       sent = was else return true
       sent.files_sent_on is none
         or (now is some(title)
           and title.slot == sent.slot
           and title.files_sent_on == sent.files_sent_on
-          and title.book.prints_like(sent.book))
+          and title.book
+            == Book { ..sent.book, name: title.book.name, deadline: title.book.deadline })
     })
 
     kept_sent_titles_stay =

@@ -129,6 +129,10 @@ test "a sent title can't be moved, removed, unsent or made into another job" {
   expect breaks("never moves", manager_role, state => {
     _ = state.titles.update("sent", title => title.book.binding = :hardcover)
   })
+
+  expect breaks("never moves", manager_role, state => {
+    _ = state.titles.update("sent", title => title.book.ready_on = march(-6))
+  })
 }
 
 test "a sent title's slot can't be given another printer or day" {
