@@ -97,7 +97,8 @@ The store also refuses any change that would break one of those, apart from the 
   move after a chain's first takes the slot that the one before it left.
 - The total in `cost` is that assignment's. `cost_of_keeping` is null just when the current
   assignment isn't workable, and otherwise has its total. If the two tie, nothing moves.
-- `at_risk` has just the unsent titles that would miss their deadline or have no slot.
+- `at_risk` has just the unsent titles that would miss their deadline or have no slot. There and in
+  each move, `days_late` is the number that the title was priced by.
 - An approval stores that assignment, and changes nothing else. It's refused just when its id isn't
   the current proposal's, or the solver's input changed while it was being solved.
 - The unused list has just the open slots that the proposal leaves empty, once each and most urgent

@@ -38,6 +38,7 @@ spec fn is_move_of(board: Board, title: MovableTitle, pick: Size?, move: Move) -
     and if pick is some(at) {
       at < board.slots.size and move.to == board.slots[at].booking()
     }
+    and move.days_late == board.days_late(title, pick)
 }
 
 spec fn is_linked(moves: [Move]) -> Bool {

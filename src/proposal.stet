@@ -33,6 +33,7 @@ spec fn are_the_risks(board: Board, picks: [Size?], listed: [Risk]) -> Bool {
       any row, title in board.titles {
         risk.title == title.id
           and risk.slot == board.slot_id(picks[row])
+          and risk.days_late == board.days_late(title, picks[row])
           and not is_on_time(board, title, picks[row])
       }
     }
