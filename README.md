@@ -96,7 +96,8 @@ The store also refuses any change that would break one of those, apart from the 
 - The chains have one move for each title that the cheapest assignment moves, and no others. Each
   move after a chain's first takes the slot that the one before it left.
 - The total in `cost` is that assignment's. `cost_of_keeping` is null just when the current
-  assignment isn't workable, and otherwise has its total. If the two tie, nothing moves.
+  assignment isn't workable, and otherwise has its total. If the two tie, nothing moves. Each
+  total is the sum of the parts beside it.
 - `at_risk` has just the unsent titles that would miss their deadline or have no slot. There and in
   each move, `days_late` is the number that the title was priced by.
 - An approval stores that assignment, and changes nothing else. It's refused just when its id isn't
@@ -114,8 +115,7 @@ The store also refuses any change that would break one of those, apart from the 
 
 **Only tested**
 - That the solver always finds an answer that passes its check.
-- Pricing an assignment, which is compared with a model that tries every one. Splitting a total into
-  its parts, and `days_late`, have only examples.
+- Pricing an assignment, which is compared part by part with a model that tries every one.
 - That the advice, the release fee and a slot's passing all turn at midnight in the policy's time
   zone. That's tried east and west of UTC, and on the day that the clocks go forward.
 - That the routes call the proved functions and send their answers. Random seasons check that the

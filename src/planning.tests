@@ -26,10 +26,10 @@ fn model_assignments(board: Board, count: Int) -> List<Picks> {
   all
 }
 
-fn model_cost(board: Board, picks: Picks) -> Int {
+fn model_cost(board: Board, picks: Picks) -> Cost {
   Policy { late_day_cost, move_cost, printer_change_cost, rebooking_cost, rebooking_days, .. } =
     board.policy
-  var cost = 0
+  var cost = Cost {}
   for row, title in board.titles {
     slot = picks[row].map(at => board.slots[at])
     waits =
@@ -38,13 +38,15 @@ fn model_cost(board: Board, picks: Picks) -> Int {
       else waits.max()?.plus_days(rebooking_days)
       else panic("no date")
     if delivery > title.book.deadline {
-      cost += late_day_cost.units * (title.book.deadline.through(delivery).size - 1)
+      cost.lateness += late_day_cost.units * (title.book.deadline.through(delivery).size - 1)
     }
 
-    if slot is none { cost += rebooking_cost.units }
+    if slot is none { cost.rebooking += rebooking_cost.units }
     if title.booking is some(booking) {
-      if slot?.id != booking.slot { cost += move_cost.units }
-      if slot?.reservation.printer != booking.printer { cost += printer_change_cost.units }
+      if slot?.id != booking.slot { cost.disruption += move_cost.units }
+      if slot?.reservation.printer != booking.printer {
+        cost.disruption += printer_change_cost.units
+      }
     }
   }
 
@@ -52,7 +54,7 @@ fn model_cost(board: Board, picks: Picks) -> Int {
     if picks.has(at) { continue }
     begun = slot.reservation.cancellation_fees.filter(step => step.from <= board.today)
     is_forfeit = slot.reservation.starts_on == board.today
-    cost += if is_forfeit {
+    cost.waste += if is_forfeit {
       slot.reservation.price.units
     } else {
       begun.map(step => step.fee.units).max() else 0
@@ -71,11 +73,11 @@ test "a plan is the cheapest workable assignment, and is the current one on a ti
   board = random_board(seed)
   made = plan(board)
   workable = model_assignments(board, board.titles.size)
-  expect workable.has(made.picks) and made.cost.total() == model_cost(board, made.picks)
-  expect workable.all(other => made.cost.total() <= model_cost(board, other))
+  expect workable.has(made.picks) and made.cost == model_cost(board, made.picks)
+  expect workable.all(other => made.cost.total() <= model_cost(board, other).total())
 
   current = workable.first_where(picks => moves_nothing(board, picks))
-  expect made.cost_of_keeping?.total() == current.map(picks => model_cost(board, picks))
+  expect made.cost_of_keeping == current.map(picks => model_cost(board, picks))
   expect (made.cost_of_keeping?.total() == made.cost.total()) == moves_nothing(board, made.picks)
 }
 

@@ -81,6 +81,8 @@ fn risks(board: Board, picks: Picks) -> List<Risk> {
 }
 
 fn bill(cost: Cost) -> Bill {
+  claim result.total == result.lateness + result.disruption + result.rebooking + result.waste
+
   Bill {
     total: Amount.units(cost.total()),
     lateness: Amount.units(cost.lateness),
