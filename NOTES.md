@@ -5,16 +5,35 @@ SPEC.md is a short brief. These are the readings that were chosen, for the owner
 
 - **What does a title with no slot cost?** The brief doesn't say what happens when slots run short.
   Such a title is priced as if a new slot had to be bought: a rebooking fee, plus its lateness if
-  that slot delivered some days after the last reserved one. So leaving a title out is never a way
-  to hide its lateness.
+  that slot delivered some days after the last open one. So leaving a title out is never a way to
+  hide its lateness. But a slot that no title can use counts too. Say two titles want one slot, and
+  a slot is added 300 days out at a printer that suits neither. The proposal then takes the booked
+  title out, calls it 240 days late, and advises releasing the new slot, which ends that lateness.
+  It could count just the slots that the title fits, or count from today.
 - **What does a wasted reservation cost?** The fee for releasing it today. The price of a slot that
-  is used isn't weighed, since the brief names only lateness, disruption and waste.
+  is used isn't weighed, since the brief names only lateness, disruption and waste. So a title is
+  moved from a slot priced 1,000 to one priced 100,000 to avoid that one's fee of 2,000. If "never
+  costs more" means money paid, prices have to be weighed too.
+- **Is the whole price always owed from `starts_on`?** Yes. A lower fee that's entered for that very
+  day is accepted and never applies: with a fee of 2,500 and a price of 5,000, a release that day
+  records 5,000. Such a fee could be honored, or refused.
+- **Should a sent title that will be late be shown?** It isn't, since nothing can move it. If its
+  slot's delivery slips past its deadline, neither `at_risk` nor its `problem` says so.
+- **May a slot that the proposal needs be released?** Yes, with no warning, so a manager who goes by
+  an old unused list can lose a title its only slot for good. A release could take the proposal's id.
+- **What if a printer really can't print a title whose files it has?** The brief says that the title
+  never moves and must suit its printer, so that change to the printer is refused until the slot
+  has passed. It could be accepted, and shown as the title's `problem`.
 - **Is the school deadline a hard limit?** No. Being ready and suiting the printer are hard limits,
   and lateness is a cost.
 - **May an editor's change break a booking?** Yes, since a slip is a fact. The title keeps its slot
   and is shown with the problem until the manager approves a proposal or rebooks it. Its files can't
   be sent meanwhile.
 - **Can sending files be undone?** No, as the brief says "never". So only a manager records it.
+  It's accepted even before the title's `ready_on`, and for whichever slot the title has just then,
+  though an approval may have moved it a moment before. It could have to name the slot.
+- **How does a manager lose access?** They can't. Starting the server with a new `MANAGER_NAME` adds
+  a second manager, who can't remove the first. Managers could be allowed to remove each other.
 
 ## Rules that must always hold
 1. No slot holds two titles.
@@ -46,7 +65,6 @@ SPEC.md is a short brief. These are the readings that were chosen, for the owner
   cost. An approval that races with an edit may be refused as stale, and can be sent again.
 - Releasing a slot is free before its first fee, and costs its whole price from `starts_on`. It has
   up to 20 fees, which never fall or pass the price. If the fee can't rise, there's no last cheap day.
-- A manager may release any empty slot, even one that the proposal would use.
 - A title or a slot can't be deleted while it's booked.
 - Any editor may change any title, and everyone with an account sees all of the slots and costs.
 - Amounts are in one currency, with two decimals. A price is at most 10,000,000, and a weight is

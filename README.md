@@ -43,7 +43,7 @@ call GET /unused-slots               # May is free to release until 2035-03-31.
 | `POST /login`, `/logout`, `/password` | All | A login takes `name` and `password`, and a change takes `old_password` and `password` |
 | `GET /titles`, `/slots`, `/printers` | All | Pages, by `limit` and `from`, which is the last page's `next`. Titles and slots also have `/:id` |
 | `POST /titles`, `PATCH` and `DELETE /titles/:id` | All | The bindings are `hardcover`, `paperback`, `spiral`, `saddle_stitch` and `loose_leaf` |
-| `GET /proposal` | All | The `chains` of moves, the titles `at_risk` of being late or having no slot, the `cost`, and the `cost_of_keeping`, which is null if the current assignment isn't workable |
+| `GET /proposal` | All | The `chains` of moves, the unsent titles `at_risk` of being late or having no slot, the `cost`, and the `cost_of_keeping`, which is null if the current assignment isn't workable |
 | `GET /unused-slots` | All | The slots that the proposal leaves empty, most urgent first, with `fee_today`, `last_cheap_day` and `fee_after`. `held_by` is a title that's there until approval |
 | `GET /policy` | All | The weights below, and the `time_zone` |
 | `POST /proposal/approval` | Manager | Makes all of the proposal's moves at once, or answers 409 `stale_proposal` |
@@ -111,7 +111,8 @@ The store also refuses any change that would break one of those, apart from the 
 **Where the proofs stop**
 - They take the store's word for what it saves and what its indexes find.
 - They say nothing about a request that panics, as one does if the solver's check fails.
-- They take as given what day it is, what a title's lateness and disruption cost, and a proposal's id.
+- They take as given what day it is, how many days late a title is, what lateness, disruption,
+  rebooking and an empty slot cost, and a proposal's id.
 
 **Only tested**
 - That the solver always finds an answer that passes its check.
@@ -120,7 +121,8 @@ The store also refuses any change that would break one of those, apart from the 
   zone. That's tried east and west of UTC, and on the day that the clocks go forward.
 - That the routes call the proved functions and send their answers. Random seasons check that the
   proposal, the unused list and the bookings agree, and that a valid booking is accepted.
-- Which move starts a chain, and `is_circle`.
+- Which move starts a chain, that a chain isn't cut short, and `is_circle`.
 - That a proposal's id changes when what it shows does.
 - That an approval is saved whole or not at all, through races and power failures.
-- Signing in, and the largest size: 1,000 titles and 2,000 slots, where a proposal takes about 2 s.
+- Signing in, and the largest size: 1,000 titles and 2,000 slots, where a proposal took 2 to 6 s.
+- That one account's requests for proposals don't hold up another's.

@@ -40,8 +40,8 @@ fn slot_body(printer: Str, number: Int) -> Text {
     + "\"price\":10000000,\"cancellation_fees\":[{fees.join(",")}]}"
 }
 
-// Every title fits every slot and is late in all of them, so they all want the same ones. That's
-// the solver's worst case.
+// Every title fits every slot and is late in all of them, so they all want the same ones. That
+// gives the solver its longest searches.
 fn title_body() -> Text {
   json.object()
     .put("name", "𝔸".repeat(200))
