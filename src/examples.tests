@@ -1,0 +1,61 @@
+// The owner's worked examples. Days count from the day that a scene starts.
+import json
+import time { Date }
+import server/scenarios { Reply, TestClient }
+import ./printing { FeeStep, Money, Printer, Reservation }
+import ./samples { march }
+import ./scenes { add_printer, add_title, book, log_in_manager, with_server }
+
+with scenarios
+
+fn on_day(number: Int) -> Date { march(1 + number) }
+
+data Office { manager: TestClient, printer: Text, algebra: Text }
+
+// Algebra is ready on day 10, and its deadline is on day 90.
+fn set_up() -> Office {
+  manager = log_in_manager()
+  algebra = add_title(manager, "Algebra", ready: 1 + 10, deadline: 1 + 90)
+  Office { manager, printer: add_printer(manager), algebra }
+}
+
+fn fee_from(number: Int, fee: Money) -> FeeStep { FeeStep { from: on_day(number), fee } }
+
+// The slot delivers 20 days after it starts.
+fn Office.reserve(self, starts: Int, price: Money, fees: [FeeStep] = []) -> Reply {
+  reservation = Reservation {
+    printer: @printer,
+    starts_on: on_day(starts),
+    delivers_on: on_day(starts + 20),
+    price,
+    cancellation_fees: fees,
+  }
+
+  @manager.post("/slots", json.encode(reservation))
+}
+
+fn Office.book_algebra_in_a(self) -> Text {
+  slot = @reserve(30, 8_000, [fee_from(0, 800)]).text_at("id")
+  expect book(@manager, @algebra, slot).status() == 204
+  slot
+}
+
+fn Office.proposal(self) -> Reply { @manager.get("/proposal") }
+
+test "a slot that nobody can use takes no title out of its own" {
+  with_server(() => {
+    office = set_up()
+    _ = office.book_algebra_in_a()
+    biology = add_title(office.manager, "Biology", ready: 1 + 10, deadline: 1 + 80)
+    before = office.proposal()
+    expect before.json_at("chains") == "[]"
+    expect before.int_at("at_risk.size") == 1 and before.text_at("at_risk.0.title") == biology
+    expect before.json_at("at_risk.0.slot") == "null" and before.int_at("at_risk.0.days_late") == 0
+
+    spiral_only = json.encode(Printer { ..samples.printer("Hilltop"), bindings: [:spiral] })
+    printer = office.manager.post("/printers", spiral_only).text_at("id")
+    expect Office { ..office, printer }.reserve(300, 40_000).status() == 201
+    expect office.proposal().body == before.body
+    expect before.json_at("cost.rebooking") == "18000.00"
+  })
+}
