@@ -33,12 +33,14 @@ fn hundreds(count: Int) -> printing.Amount { printing.Amount.units(count * 100_0
 
 fn random_slot(edit rng: Rng, id: Str) -> OpenSlot {
   (day, is_small) = (1 + rng.below(8), rng.below(3) == 0)
+  fee = rng.below(6)
   OpenSlot {
     id,
     reservation: Reservation {
       ..reservation(day, if is_small { "hilltop" } else { "lakeside" }),
       delivers_on: march(day + rng.below(6)),
-      cancellation_fees: [FeeStep { from: march(day - rng.below(8)), fee: hundreds(rng.below(6)) }],
+      price: hundreds([fee, fee + 1, fee + 3, 50][rng.below(4)]),
+      cancellation_fees: [FeeStep { from: march(day - rng.below(8)), fee: hundreds(fee) }],
     },
     printer: if is_small {
       Printer { ..printer("Hilltop"), bindings: [:paperback], max_quantity: 5_000 }

@@ -91,6 +91,22 @@ test "no title is left out while a slot that it fits stands empty" (seed: u64) {
   }
 }
 
+test "a slot that no title fits adds its own fee, and changes nothing else" (seed: u64) {
+  board = random_board(seed)
+  var useless = open_slot("useless", each(3, 300))
+  useless.reservation.price = each(500, 40_000)
+  if each(false, true) {
+    useless.printer.bindings = [:spiral]
+  } else {
+    useless.printer.min_quantity = 6_000
+  }
+
+  before = plan(board)
+  after = plan(Board(board.today, board.policy, board.titles, [useless] + board.slots))
+  expect after.picks == before.picks.map(pick => pick.map(at => Size(at + 1)))
+  expect after.cost == Cost { ..before.cost, waste: before.cost.waste + board.waste(useless) }
+}
+
 test "once a plan is carried out, the next one moves nothing" (seed: u64) {
   board = random_board(seed)
   picks = plan(board).picks
