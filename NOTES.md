@@ -3,13 +3,6 @@
 ## Open questions
 SPEC.md is a short brief. These are the readings that were chosen, for the owner to confirm.
 
-- **What does a title with no slot cost?** The brief doesn't say what happens when slots run short.
-  Such a title is priced as if a new slot had to be bought: a rebooking fee, plus its lateness if
-  that slot delivered some days after the last open one. So leaving a title out is never a way to
-  hide its lateness. But a slot that no title can use counts too. Say two titles want one slot, and
-  a slot is added 300 days out at a printer that suits neither. The proposal then takes the booked
-  title out, calls it 240 days late, and advises releasing the new slot, which ends that lateness.
-  It could count just the slots that the title fits, or count from today.
 - **What does a wasted reservation cost?** The fee for releasing it today. The price of a slot that
   is used isn't weighed, since the brief names only lateness, disruption and waste. So a title is
   moved from a slot priced 1,000 to one priced 100,000 to avoid that one's fee of 2,000. If "never

@@ -65,8 +65,13 @@ takes the last one's slot, so they only work together.
 | Each day that a title is late | `late_day_cost` | 500 |
 | A title that leaves its slot | `move_cost` | 250 |
 | A title that leaves its printer too | `printer_change_cost` more | 750 |
-| A title with no slot | `rebooking_cost`, and its lateness if it came `rebooking_days` after the last open slot's delivery, or after it's ready if that's later | 10,000 and 30 days |
+| A title with no slot | `rebooking_cost`, the price of a new slot, and its lateness if it came `rebooking_days` after it's ready, or after today if that's later | 10,000 and 30 days |
 | An empty slot | Its cancellation fee today | |
+
+The price and the date for a title with no slot are estimates. The price is one figure for all
+titles: the highest among the open slots that at least one unsent title fits, or 0 if there are none.
+A slot is open unless it's past, released or held by a sent title. A title may be left to be rebooked
+when the only slot for it is very late.
 
 ## What's checked
 **Proved of every route**

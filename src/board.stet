@@ -5,7 +5,7 @@ import time { Date }
 import ./cancellation
 import ./matching { Picks }
 import ./policy { Policy }
-import ./printing { Book, Printer, Reservation }
+import ./printing { Book, Money, Printer, Reservation }
 
 // Where and when a title is printed.
 pub data Booking { slot: Text, printer: Text, starts_on: Date, delivers_on: Date }
@@ -23,13 +23,17 @@ pub data OpenSlot { id: Text, reservation: Reservation, printer: Printer }
 
 pub fn OpenSlot.booking(self) -> Booking { Booking.of(@id, @reservation) }
 
+pub fn MovableTitle.can_take(self, slot: OpenSlot, today: Date) -> Bool {
+  printing.misfit(@book, slot.reservation, slot.printer, today) is none
+}
+
 // An assignment is a `Picks`, with the position of each title's slot.
 pub type Board {
   pub readonly today: Date,
   pub readonly policy: Policy,
   pub readonly titles: List<MovableTitle>,
   pub readonly slots: List<OpenSlot>,
-  pub readonly last_delivery: Date,  // Of any of the slots, or today if there are none
+  pub readonly new_slot_price: Money,  // An estimate, for each title that's left without a slot
 }
   claim @titles.all_distinct(title => title.id), @slots.all_distinct(slot => slot.id)
 
@@ -41,8 +45,19 @@ pub fn Board.new(
 ) -> Board {
   proved require titles.all_distinct(title => title.id), slots.all_distinct(slot => slot.id)
 
-  last_delivery = slots.map(slot => slot.reservation.delivers_on).max() else today
-  Board { today, policy, titles, slots, last_delivery }
+  new_slot_price = highest_usable_price(today, titles, slots)
+  Board { today, policy, titles, slots, new_slot_price }
+}
+
+fn highest_usable_price(today: Date, titles: [MovableTitle], slots: [OpenSlot]) -> Money {
+  var highest: Money = 0
+  for slot in slots {
+    if slot.reservation.price > highest and titles.any(title => title.can_take(slot, today)) {
+      highest = slot.reservation.price
+    }
+  }
+
+  highest
 }
 
 // The id of the slot that's picked, if one is.
@@ -50,13 +65,12 @@ pub spec fn Board.slot_id(self, pick: Size?) -> Text? {
   if pick is some(at) and at < @slots.size { @slots[at].id } else { none }
 }
 
-// A title with no slot is expected after every reserved one, so that leaving it out never hides its
-// lateness.
+// For a title with no slot, this is an estimate.
 pub fn Board.days_late(self, title: MovableTitle, pick: Size?) -> Int {
   delivery = if pick is some(at) {
     @slots[at].reservation.delivers_on.day_number()
   } else {
-    max(@last_delivery.day_number(), title.book.ready_on.day_number()) + @policy.rebooking_days
+    max(@today.day_number(), title.book.ready_on.day_number()) + @policy.rebooking_days
   }
 
   max(delivery - title.book.deadline.day_number(), 0)
@@ -77,7 +91,7 @@ fn Board.disruption(self, title: MovableTitle, pick: Size?) -> Int {
 }
 
 fn Board.rebooking(self, pick: Size?) -> Int {
-  if pick is none { @policy.rebooking_cost.units } else { 0 }
+  if pick is none { @policy.rebooking_cost.units + @new_slot_price.units } else { 0 }
 }
 
 pub fn Board.title_cost(self, title: MovableTitle, pick: Size?) -> Int {

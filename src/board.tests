@@ -21,9 +21,9 @@ test "a title's first slot is no disruption" {
   expect board_with(movable("Algebra", ready: 1, deadline: 13)).cost_of([0]) == Cost {}
 }
 
-test "a title with no slot is expected 30 days after the last delivery, or after it's ready" {
-  board = board_with(movable("Algebra", ready: 1, deadline: 50, slot: open_slot("early", 3)))
+test "a title with no slot is expected 30 days after it's ready, or after today" {
+  board = board_with(movable("Algebra", ready: -9, deadline: 29, slot: open_slot("early", 3)))
   expect board.cost_of([none])
-    == Cost { lateness: 1_000_00, disruption: 1_000_00, rebooking: 10_000_00, waste: 500_00 }
+    == Cost { lateness: 1_000_00, disruption: 1_000_00, rebooking: 15_000_00, waste: 500_00 }
   expect board.days_late(movable("Biology", ready: 40, deadline: 50), none) == 20
 }

@@ -40,6 +40,11 @@ fn Office.book_algebra_in_a(self) -> Text {
   slot
 }
 
+fn Office.set_algebra(self, field: Str, number: Int) {
+  change = json.object().put(field, on_day(number)).finish()
+  expect @manager.patch("/titles/{@algebra}", change).status() == 200
+}
+
 fn Office.proposal(self) -> Reply { @manager.get("/proposal") }
 
 test "a slot that nobody can use takes no title out of its own" {
@@ -57,5 +62,31 @@ test "a slot that nobody can use takes no title out of its own" {
     expect Office { ..office, printer }.reserve(300, 40_000).status() == 201
     expect office.proposal().body == before.body
     expect before.json_at("cost.rebooking") == "18000.00"
+  })
+}
+
+fn Office.expect_no_slot(self, days_late: Int, total: Str) {
+  proposal = @proposal()
+  expect proposal.json_at("chains") == "[]" and proposal.json_at("at_risk.0.slot") == "null"
+  expect proposal.int_at("at_risk.0.days_late") == days_late
+  expect proposal.json_at("cost.total") == total
+}
+
+test "a title is left to be rebooked when its only slot is very late" {
+  with_server(() => {
+    office = set_up()
+    slot = office.reserve(400, 8_000).text_at("id")
+    office.expect_no_slot(days_late: 0, total: "18000.00")
+    expect office.manager.get("/unused-slots").text_at("items.0.slot") == slot
+
+    office.set_algebra("deadline", 35)
+    office.expect_no_slot(days_late: 5, total: "20500.00")
+
+    expect office.manager.delete("/slots/{slot}").status() == 204
+    office.expect_no_slot(days_late: 5, total: "12500.00")
+
+    office.set_algebra("ready_on", -20)
+    office.set_algebra("deadline", 28)
+    office.expect_no_slot(days_late: 2, total: "11000.00")
   })
 }

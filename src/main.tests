@@ -42,6 +42,7 @@ fn set_up_publisher(name: Str) -> Customer {
   _ = add_slot(manager, printer, 13)
   _ = approve(manager, proposal_id(manager))
   _ = add_title(editor, name, ready: 9, deadline: 25)
+  _ = add_slot(manager, printer, 14)
   Customer {
     people: [manager, editor],
     refused: [

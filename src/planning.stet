@@ -1,7 +1,6 @@
 // Finds the cheapest assignment of titles to slots.
 import ./board { Board, Cost, MovableTitle, OpenSlot }
 import ./matching { Costs, Picks }
-import ./printing
 
 // `cost_of_keeping` is none if the current assignment is no longer workable.
 pub data Plan { picks: Picks, cost: Cost, cost_of_keeping: Cost? }
@@ -83,15 +82,15 @@ fn cost_table(board: Board) -> Costs {
 
   Costs {
     paired: board.titles.map(title => List.filled_by(board.slots.size, at => {
-      if can_take(board, title, board.slots[at]) { some(board.title_cost(title, at)) } else { none }
+      if title.can_take(board.slots[at], board.today) {
+        some(board.title_cost(title, at))
+      } else {
+        none
+      }
     })),
     row_alone: board.titles.map(title => board.title_cost(title, none)),
     column_alone: board.slots.map(slot => board.waste(slot)),
   }
-}
-
-fn can_take(board: Board, title: MovableTitle, slot: OpenSlot) -> Bool {
-  printing.misfit(title.book, slot.reservation, slot.printer, board.today) is none
 }
 
 // Returns none if any title can't stay where it is.
@@ -112,7 +111,7 @@ fn current_picks(board: Board) -> Picks? {
 
     if title.booking is some(booking) {
       at = try board.slots.find_where(slot => slot.id == booking.slot)
-      if picks.has(at) or not can_take(board, title, board.slots[at]) { return none }
+      if picks.has(at) or not title.can_take(board.slots[at], board.today) { return none }
       picks.push(at)
     } else {
       picks.push(none)

@@ -29,11 +29,12 @@ fn model_assignments(board: Board, count: Int) -> List<Picks> {
 fn model_cost(board: Board, picks: Picks) -> Cost {
   Policy { late_day_cost, move_cost, printer_change_cost, rebooking_cost, rebooking_days, .. } =
     board.policy
+  usable = board.slots.filter(slot => board.titles.any(title => model_fits(title, slot)))
+  dearest = usable.map(slot => slot.reservation.price.units).max() else 0
   var cost = Cost {}
   for row, title in board.titles {
     slot = picks[row].map(at => board.slots[at])
-    waits =
-      board.slots.map(other => other.reservation.delivers_on) + [board.today, title.book.ready_on]
+    waits = [board.today, title.book.ready_on]
     delivery = slot?.reservation.delivers_on
       else waits.max()?.plus_days(rebooking_days)
       else panic("no date")
@@ -41,7 +42,7 @@ fn model_cost(board: Board, picks: Picks) -> Cost {
       cost.lateness += late_day_cost.units * (title.book.deadline.through(delivery).size - 1)
     }
 
-    if slot is none { cost.rebooking += rebooking_cost.units }
+    if slot is none { cost.rebooking += rebooking_cost.units + dearest }
     if title.booking is some(booking) {
       if slot?.id != booking.slot { cost.disruption += move_cost.units }
       if slot?.reservation.printer != booking.printer {
@@ -81,12 +82,13 @@ test "a plan is the cheapest workable assignment, and is the current one on a ti
   expect (made.cost_of_keeping?.total() == made.cost.total()) == moves_nothing(board, made.picks)
 }
 
-test "no title is left out while a slot that it fits stands empty" (seed: u64) {
+test "no title is left out while a slot that would deliver it on time stands empty" (seed: u64) {
   board = random_board(seed)
   picks = plan(board).picks
   for row, title in board.titles {
     for at, slot in board.slots {
-      expect picks[row] is not none or picks.has(at) or not model_fits(title, slot)
+      would_do = model_fits(title, slot) and slot.reservation.delivers_on <= title.book.deadline
+      expect picks[row] is not none or picks.has(at) or not would_do
     }
   }
 }

@@ -16,8 +16,8 @@ pub data Policy {
   late_day_cost: Charge = 500,        // For each day that a title reaches the schools late
   move_cost: Charge = 250,            // For taking a title out of its slot
   printer_change_cost: Charge = 750,  // On top of that, if it leaves its printer
-  rebooking_cost: Charge = 10_000,    // For buying a new slot for a title that has none
-  rebooking_days: Days = 30,          // How long after the reserved slots a new one would deliver
+  rebooking_cost: Charge = 10_000,    // For a title with no slot, on top of a new one's price
+  rebooking_days: Days = 30,          // How long a new slot would take to deliver a ready title
 }
 
 pub Policy is Json

@@ -34,10 +34,12 @@ fn start() -> exec.Child {
 // Day 0 is in 2243, so no slot has passed.
 fn day(number: Int) -> Date { Date.from_day_number(100_000 + number) }
 
+// They all deliver within a year, which beats rebooking, and each costs more than the one before.
 fn slot_body(printer: Str, number: Int) -> Text {
+  (starts, price) = (number / 6, 10_000_000 - (slot_count - 1 - number))
   fees = List.filled_by(20, step => "\{\"from\":\"{day(step - 20)}\",\"fee\":{step}}")
-  "\{\"printer\":\"{printer}\",\"starts_on\":\"{day(number)}\",\"delivers_on\":\"{day(number + 9)}\","
-    + "\"price\":10000000,\"cancellation_fees\":[{fees.join(",")}]}"
+  "\{\"printer\":\"{printer}\",\"starts_on\":\"{day(starts)}\",\"delivers_on\":\"{day(starts + 9)}\","
+    + "\"price\":{price},\"cancellation_fees\":[{fees.join(",")}]}"
 }
 
 // Every title fits every slot and is late in all of them, so they all want the same ones. That
@@ -55,7 +57,7 @@ fn title_body() -> Text {
 fn fill(api: web.Client) {
   _ = api.request("/policy", web.Request {
     method: "PATCH",
-    body: :json(`{"late_day_cost":1000000}`),
+    body: :json(`{"late_day_cost":1000000,"rebooking_days":365}`),
   })
 
   printer = api.post_json<Row>(
