@@ -40,6 +40,8 @@ fn Office.book_algebra_in_a(self) -> Text {
   slot
 }
 
+fn Office.add_b(self) -> Text { @reserve(45, 40_000, [fee_from(0, 4_000)]).text_at("id") }
+
 fn Office.set_algebra(self, field: Str, number: Int) {
   change = json.object().put(field, on_day(number)).finish()
   expect @manager.patch("/titles/{@algebra}", change).status() == 200
@@ -88,5 +90,38 @@ test "a title is left to be rebooked when its only slot is very late" {
     office.set_algebra("ready_on", -20)
     office.set_algebra("deadline", 28)
     office.expect_no_slot(days_late: 2, total: "11000.00")
+  })
+}
+
+test "a title isn't moved to a dear slot to save that slot's fee" {
+  with_server(() => {
+    office = set_up()
+    (a, b) = (office.book_algebra_in_a(), office.add_b())
+    staying = office.proposal()
+    expect staying.json_at("chains") == "[]"
+    for bill in ["cost", "cost_of_keeping"] {
+      expect staying.json_at("{bill}.printing") == "8000.00"
+      expect staying.json_at("{bill}.waste") == "4000.00"
+      expect staying.json_at("{bill}.total") == "12000.00"
+    }
+
+    expect book(office.manager, office.algebra, b).status() == 204
+    moving = office.proposal()
+    expect moving.text_at("chains.0.moves.0.to.slot") == a
+    expect moving.json_at("cost.total") == "12250.00"
+    expect moving.json_at("cost_of_keeping.total") == "40800.00"
+  })
+}
+
+test "a title is given a dear slot, since a new one would cost as much" {
+  with_server(() => {
+    office = set_up()
+    b = office.add_b()
+    proposal = office.proposal()
+    expect proposal.text_at("chains.0.moves.0.to.slot") == b
+    expect proposal.json_at("cost.total") == "40000.00"
+    expect proposal.json_at("cost_of_keeping.rebooking") == "50000.00"
+    expect proposal.json_at("cost_of_keeping.waste") == "4000.00"
+    expect proposal.json_at("cost_of_keeping.total") == "54000.00"
   })
 }
