@@ -112,8 +112,22 @@ pub spec fn Board.total_cost(self, picks: [Size?]) -> Int {
     + range_list(0, @slots.size).sum(at => if picks.has(at) { 0 } else { @waste(@slots[at]) })
 }
 
+// What the printers are paid: the price of each slot that's used, and today's fee for each other.
+spec fn Board.money_paid(self, picks: [Size?]) -> Int {
+  range_list(0, @titles.size).sum(row => {
+    if picks[row] is some(at) { @slots[at].reservation.price.units } else { 0 }
+  })
+    + range_list(0, @slots.size).sum(at => {
+      if picks.has(at) { 0 } else { cancellation.fee_on(@slots[at].reservation, @today).units }
+    })
+}
+
 pub fn Board.cost_of(self, picks: Picks) -> Cost {
   claim result.total() == @total_cost(picks)
+
+  // No money is left out of the total, so spending more can't pass for a saving.
+  claim result.total()
+    == @money_paid(picks) + result.lateness + result.disruption + result.rebooking
 
   var cost = Cost {}
   for row, title in @titles {
