@@ -3,10 +3,6 @@
 ## Open questions
 SPEC.md is a short brief. These are the readings that were chosen, for the owner to confirm.
 
-- **What does a wasted reservation cost?** The fee for releasing it today. The price of a slot that
-  is used isn't weighed, since the brief names only lateness, disruption and waste. So a title is
-  moved from a slot priced 1,000 to one priced 100,000 to avoid that one's fee of 2,000. If "never
-  costs more" means money paid, prices have to be weighed too.
 - **Is the whole price always owed from `starts_on`?** Yes. A lower fee that's entered for that very
   day is accepted and never applies: with a fee of 2,500 and a price of 5,000, a release that day
   records 5,000. Such a fee could be honored, or refused.
@@ -33,8 +29,8 @@ SPEC.md is a short brief. These are the readings that were chosen, for the owner
 2. A title is only put in a slot that is still reserved, that it is ready for, and whose printer
    does its binding and quantity.
 3. A title whose files have been sent never moves, and suits its slot until that has passed.
-4. A proposal is the cheapest workable assignment, so it never costs more than keeping the current
-   one, if that is still workable.
+4. A proposal is the cheapest workable assignment, with prices counted as well as fees. So it never
+   costs more than keeping the current one, if that is still workable.
 5. Only a manager changes bookings, and approving a proposal makes just the exchanges that it showed.
 6. Releasing a slot by its last cheap day costs no more than releasing it today.
 7. A slot is never released with a title in it.

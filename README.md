@@ -62,6 +62,7 @@ takes the last one's slot, so they only work together.
 ## What an assignment costs
 | For | It costs | At first |
 |-|-|-|
+| A slot that an unsent title has | Its price, which a bill shows under `printing` | |
 | Each day that a title is late | `late_day_cost` | 500 |
 | A title that leaves its slot | `move_cost` | 250 |
 | A title that leaves its printer too | `printer_change_cost` more | 750 |

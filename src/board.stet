@@ -94,8 +94,12 @@ fn Board.rebooking(self, pick: Size?) -> Int {
   if pick is none { @policy.rebooking_cost.units + @new_slot_price.units } else { 0 }
 }
 
+fn Board.printing(self, pick: Size?) -> Int {
+  if pick is some(at) { @slots[at].reservation.price.units } else { 0 }
+}
+
 pub fn Board.title_cost(self, title: MovableTitle, pick: Size?) -> Int {
-  @lateness(title, pick) + @disruption(title, pick) + @rebooking(pick)
+  @printing(pick) + @lateness(title, pick) + @disruption(title, pick) + @rebooking(pick)
 }
 
 // What the slot costs if it's left empty.
@@ -103,9 +107,15 @@ pub fn Board.waste(self, slot: OpenSlot) -> Int {
   cancellation.fee_on(slot.reservation, @today).units
 }
 
-pub data Cost { lateness: Int = 0, disruption: Int = 0, rebooking: Int = 0, waste: Int = 0 }
+pub data Cost {
+  printing: Int = 0,
+  lateness: Int = 0,
+  disruption: Int = 0,
+  rebooking: Int = 0,
+  waste: Int = 0,
+}
 
-pub fn Cost.total(self) -> Int { @lateness + @disruption + @rebooking + @waste }
+pub fn Cost.total(self) -> Int { @printing + @lateness + @disruption + @rebooking + @waste }
 
 pub spec fn Board.total_cost(self, picks: [Size?]) -> Int {
   range_list(0, @titles.size).sum(row => @title_cost(@titles[row], picks[row]))
@@ -131,6 +141,7 @@ pub fn Board.cost_of(self, picks: Picks) -> Cost {
 
   var cost = Cost {}
   for row, title in @titles {
+    cost.printing += @printing(picks[row])
     cost.lateness += @lateness(title, picks[row])
     cost.disruption += @disruption(title, picks[row])
     cost.rebooking += @rebooking(picks[row])

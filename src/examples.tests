@@ -63,7 +63,9 @@ test "a slot that nobody can use takes no title out of its own" {
     printer = office.manager.post("/printers", spiral_only).text_at("id")
     expect Office { ..office, printer }.reserve(300, 40_000).status() == 201
     expect office.proposal().body == before.body
+    expect before.json_at("cost.printing") == "8000.00"
     expect before.json_at("cost.rebooking") == "18000.00"
+    expect before.json_at("cost.total") == "26000.00"
   })
 }
 

@@ -42,7 +42,11 @@ fn model_cost(board: Board, picks: Picks) -> Cost {
       cost.lateness += late_day_cost.units * (title.book.deadline.through(delivery).size - 1)
     }
 
-    if slot is none { cost.rebooking += rebooking_cost.units + dearest }
+    match slot {
+      some(used) => cost.printing += used.reservation.price.units
+      none => cost.rebooking += rebooking_cost.units + dearest
+    }
+
     if title.booking is some(booking) {
       if slot?.id != booking.slot { cost.disruption += move_cost.units }
       if slot?.reservation.printer != booking.printer {
@@ -127,6 +131,9 @@ test "a title that slips trades slots with one that's ready early" {
     movable("Biology", ready: 5, deadline: 35, slot: slots[1]),
   ]
   board = Board(march(1), Policy {}, titles, slots)
-  expect plan(board)
-    == Plan { picks: [1, 0], cost: Cost { disruption: 500_00 }, cost_of_keeping: none }
+  expect plan(board) == Plan {
+    picks: [1, 0],
+    cost: Cost { printing: 10_000_00, disruption: 500_00 },
+    cost_of_keeping: none,
+  }
 }

@@ -18,6 +18,7 @@ pub Risk is Json { writes_null = true }
 
 pub data Bill {
   total: Amount,
+  printing: Amount,
   lateness: Amount,
   disruption: Amount,
   rebooking: Amount,
@@ -81,10 +82,12 @@ fn risks(board: Board, picks: Picks) -> List<Risk> {
 }
 
 fn bill(cost: Cost) -> Bill {
-  claim result.total == result.lateness + result.disruption + result.rebooking + result.waste
+  claim result.total
+    == result.printing + result.lateness + result.disruption + result.rebooking + result.waste
 
   Bill {
     total: Amount.units(cost.total()),
+    printing: Amount.units(cost.printing),
     lateness: Amount.units(cost.lateness),
     disruption: Amount.units(cost.disruption),
     rebooking: Amount.units(cost.rebooking),

@@ -52,7 +52,8 @@ test "a slip brings a chain of exchanges, with its cost" {
     expect proposal.int_at("chains.0.moves.1.days_late") == 0
     expect proposal.int_at("at_risk.size") == 1 and proposal.int_at("at_risk.0.days_late") == 2
     expect proposal.json_at("cost")
-      == `{"total":2000.00,"lateness":1000.00,"disruption":500.00,"rebooking":0.00,"waste":500.00}`
+      == `{"total":12000.00,"printing":10000.00,"lateness":1000.00,"disruption":500.00,`
+        + `"rebooking":0.00,"waste":500.00}`
     expect proposal.json_at("cost_of_keeping") == "null"
   })
 }
