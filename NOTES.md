@@ -37,6 +37,8 @@ SPEC.md is a short brief. These are the readings that were chosen, for the owner
 8. A release records its day and that day's fee.
 9. The unused list has just the open slots that the proposal leaves empty.
 10. Every slot has a printer, so a printer is never deleted.
+11. A proposal never leaves a title without a slot if it fits an unused one that would deliver it on
+    time.
 
 ## Other rules
 - A slot can be used through its `starts_on`, by a title that's ready on or before that day. Days

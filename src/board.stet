@@ -37,6 +37,13 @@ pub type Board {
 }
   claim @titles.all_distinct(title => title.id), @slots.all_distinct(slot => slot.id)
 
+  // A new slot never looks cheaper than a reserved one that a title could take.
+  claim every slot in @slots {
+    every title in @titles {
+      if title.can_take(slot, @today) { slot.reservation.price <= @new_slot_price }
+    }
+  }
+
 pub fn Board.new(
   today: Date,
   take policy: Policy,

@@ -37,6 +37,10 @@ pub spec fn is_cheapest(board: Board, picks: [Size?]) -> Bool {
   }
 }
 
+spec fn would_be_on_time(board: Board, title: MovableTitle, slot: OpenSlot) -> Bool {
+  fits(board, title, slot) and slot.reservation.delivers_on <= title.book.deadline
+}
+
 pub fn plan(board: Board) -> Plan {
   claim is_cheapest(board, result.picks)
   claim result.cost.total() == board.total_cost(result.picks)
@@ -57,6 +61,15 @@ pub fn plan(board: Board) -> Plan {
 
   // The two costs that the manager is shown never say otherwise.
   claim if result.cost_of_keeping is some(keeping) { result.cost.total() <= keeping.total() }
+
+  // No title is left without a slot while one that would do stands empty.
+  claim every row, title in board.titles {
+    every at, slot in board.slots {
+      if result.picks[row] is none and would_be_on_time(board, title, slot) { result.picks.has(at) }
+    }
+  } by {
+    an_empty_slot_beats_rebooking(board, result.picks, row, at)
+  }
 
   costs = cost_table(board)
   cheapest = matching.cheapest(costs)
@@ -147,4 +160,30 @@ proof fn table_is_faithful(board: Board, costs: Costs, picks: [Size?]) {
     row => board.title_cost(board.titles[row], picks[row]),
     row => matching.row_cost(costs, row, picks[row]),
   )
+}
+
+proof fn an_empty_slot_beats_rebooking(board: Board, picks: Picks, row: Size, at: Size) {
+  require is_cheapest(board, picks), row < board.titles.size, at < board.slots.size
+  claim if picks[row] is none and would_be_on_time(board, board.titles[row], board.slots[at]) {
+    picks.has(at)
+  }
+
+  spec title = board.titles[row]
+  if picks[row] is not none or picks.has(at) { return }
+  if not would_be_on_time(board, title, board.slots[at]) { return }
+  spec other: Picks = picks.with_item_at(row, some(at))
+  prove is_workable(board, other)
+  prove board.title_cost(title, at) < board.title_cost(title, none)
+  sum_differs_at(
+    range_list(0, board.titles.size),
+    row,
+    each_row => board.title_cost(board.titles[each_row], other[each_row]),
+    each_row => board.title_cost(board.titles[each_row], picks[each_row]),
+  )
+  sum_le(
+    range_list(0, board.slots.size),
+    column => if other.has(column) { 0 } else { board.waste(board.slots[column]) },
+    column => if picks.has(column) { 0 } else { board.waste(board.slots[column]) },
+  )
+  prove board.total_cost(other) < board.total_cost(picks)
 }
