@@ -127,3 +127,17 @@ test "a title is given a dear slot, since a new one would cost as much" {
     expect proposal.json_at("cost_of_keeping.total") == "54000.00"
   })
 }
+
+test "a fee from the day that a slot starts has to be its whole price" {
+  with_server(() => {
+    office = set_up()
+    expect office.reserve(30, 5_000, [fee_from(30, 2_500)]).status() == 400
+    whole = office.reserve(30, 5_000, [fee_from(30, 5_000)])
+    earlier = office.reserve(30, 5_000, [fee_from(29, 2_500)])
+    expect whole.status() == 201 and earlier.status() == 201
+
+    sooner = json.object().put("starts_on", on_day(29)).finish()
+    expect office.manager.patch("/slots/{earlier.text_at("id")}", sooner).status() == 400
+    expect office.manager.patch("/slots/{whole.text_at("id")}", `{"price":5000.01}`).status() == 400
+  })
+}
