@@ -146,6 +146,16 @@ pub State is saved_state.Stored {
     kept_fees_are_due = tx.keeps_rule("a release records its day and that day's fee", fees_are_due)
     proved require kept_fees_are_due
 
+    // This isn't a `where` on Reservation, since older slots may break it and still have to open.
+    fees_apply = slots.all_changes(before.slots, (_, was, now) => {
+      terms = now?.reservation else return true
+      was?.reservation == terms
+        or terms.cancellation_fees.all(step => cancellation.fee_on(terms, step.from) == step.fee)
+    })
+
+    kept_fees_apply = tx.keeps_rule("a fee that's entered is charged on its day", fees_apply)
+    proved require kept_fees_apply
+
     // This doesn't call `misfit`, so that a mistake there can't get past it.
     bookings_fit = titles.all_changes(before.titles, (_, was, now) => {
       title = now else return true

@@ -1,6 +1,6 @@
 // These tests break each rule in `State.rules` on purpose. The routes never do, so nothing else
 // would notice if a rule were weakened or removed.
-import ./printing { Book, Release }
+import ./printing { Book, FeeStep, Release, Reservation }
 import ./samples { book, march, printer, reservation }
 
 const editor_role = 0
@@ -71,6 +71,16 @@ test "a release can't record another day or fee, or change the terms that it goe
     ("unknown", honest),
   )
   expect breaks("that day's fee", manager_role, state => state.slots.put(id, slot))
+}
+
+test "a slot can't be given a fee that wouldn't be charged" {
+  ignored = FeeStep { from: march(10), fee: 2_500 }
+  slot = Slot { reservation: Reservation { ..reservation(10), cancellation_fees: [ignored] } }
+  expect breaks(
+    "charged on its day",
+    manager_role,
+    state => state.slots.put(each("empty", "new"), slot),
+  )
 }
 
 fn put_in(edit state: State, title_id: Str, slot_id: Text?) {
