@@ -3,9 +3,6 @@
 ## Open questions
 SPEC.md is a short brief. These are the readings that were chosen, for the owner to confirm.
 
-- **Is the whole price always owed from `starts_on`?** Yes. A lower fee that's entered for that very
-  day is accepted and never applies: with a fee of 2,500 and a price of 5,000, a release that day
-  records 5,000. Such a fee could be honored, or refused.
 - **Should a sent title that will be late be shown?** It isn't, since nothing can move it. If its
   slot's delivery slips past its deadline, neither `at_risk` nor its `problem` says so.
 - **May a slot that the proposal needs be released?** Yes, with no warning, so a manager who goes by
@@ -39,6 +36,7 @@ SPEC.md is a short brief. These are the readings that were chosen, for the owner
 10. Every slot has a printer, so a printer is never deleted.
 11. A proposal never leaves a title without a slot if it fits an unused one that would deliver it on
     time.
+12. A slot that's added or changed has no fee that wouldn't be charged on its day.
 
 ## Other rules
 - A slot can be used through its `starts_on`, by a title that's ready on or before that day. Days
@@ -56,6 +54,9 @@ SPEC.md is a short brief. These are the readings that were chosen, for the owner
   cost. An approval that races with an edit may be refused as stale, and can be sent again.
 - Releasing a slot is free before its first fee, and costs its whole price from `starts_on`. It has
   up to 20 fees, which never fall or pass the price. If the fee can't rise, there's no last cheap day.
+- Adding or changing a slot gets 400 `fee_below_price` if it would then have a fee from `starts_on`
+  that's below its price. An older slot that has one is booked and released like any other, but a
+  change to any of its terms has to mend that fee too.
 - A title or a slot can't be deleted while it's booked.
 - Any editor may change any title, and everyone with an account sees all of the slots and costs.
 - Amounts are in one currency, with two decimals. A price is at most 10,000,000, and a weight is

@@ -5,10 +5,9 @@ import server/scenarios { Reply, TestClient, anonymous, as_user }
 import ./main
 import ./samples
 
-pub fn with_server(scene: fn()) {
-  settings = ["MANAGER_NAME=morgan", "MANAGER_PASSWORD=morgan password"]
-  scenarios.run(main.main, settings: settings, scene)
-}
+pub const settings: List<Text> = ["MANAGER_NAME=morgan", "MANAGER_PASSWORD=morgan password"]
+
+pub fn with_server(scene: fn()) { scenarios.run(main.main, settings: settings, scene) }
 
 pub fn log_in(name: Str) -> TestClient {
   as_user(name)

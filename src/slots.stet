@@ -48,7 +48,7 @@ fn show(_: SignedIn<Text>, id: Str) -> SlotView {
 
 fn add(caller: Manager, request: Request, reservation: Reservation) -> Response {
   database.write(request, caller, (state, tx) => {
-    check_printer(state, reservation)
+    check_terms(state, reservation)
     (id, slot) = (tx.new_id(), Slot { reservation })
     state.slots.insert(id, slot)
     Created(view(state, id, slot)).respond()
@@ -61,7 +61,7 @@ fn change(caller: Manager, request: Request, id: Str, patch: http.Patch<Reservat
 
     // allow(mass-assignment): the manager sets every field of a reservation.
     reservation = patch.applied_to(slot.reservation)
-    check_printer(state, reservation)
+    check_terms(state, reservation)
     moves = reservation.printer != slot.reservation.printer
       or reservation.starts_on != slot.reservation.starts_on
     if moves and state.holds_sent_title(id) {
@@ -108,11 +108,17 @@ fn release_slot(edit state: State, id: Str, today: Date) -> Slot {
   slot
 }
 
-fn check_printer(state: State, reservation: Reservation) {
+fn check_terms(state: State, reservation: Reservation) {
   error.check(
     state.printers.has(reservation.printer),
     "There's no such printer.",
     code: "unknown_printer",
+  )
+  Reservation { starts_on, price, cancellation_fees, .. } = reservation
+  error.check(
+    cancellation_fees.all(step => step.from < starts_on or step.fee == price),
+    "The whole price is owed from starts_on, so a fee from that day can't be lower.",
+    code: "fee_below_price",
   )
 }
 
