@@ -67,7 +67,23 @@ pub fn approve(edit state: State, solution: Solution, approved_id: Str, now: Mom
     fail error.conflict("The proposal has changed. Look at it again.", code: "stale_proposal")
   }
 
+  spec before = state
   make_moves(edit state, solution.moves, solution.board.today)
+  proof no_slot_is_shared(before, state, board, solution.picks)
+}
+
+// An unsent title has its own pick, which is an open slot, so no sent title is there.
+proof fn no_slot_is_shared(before: State, after: State, board: Board, picks: Picks) {
+  require gathering.is_board_of(before, board), planning.is_workable(board, picks)
+  require every row, title in board.titles {
+    after.titles.row(title.id)?.slot == board.slot_id(picks[row])
+  }
+
+  require every id: Text {
+    after.titles.row(id) == before.titles.row(id) or any title in board.titles { title.id == id }
+  }
+
+  claim if before.has_no_double_booking() { after.has_no_double_booking() }
 }
 
 fn make_moves(edit state: State, moves: [Move], today: Date) {
