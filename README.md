@@ -12,6 +12,9 @@ MANAGER_NAME=morgan MANAGER_PASSWORD='a long password' tmp/main
 That adds the first manager. The server listens on `HOST` (127.0.0.1) and `PORT` (8080), and keeps
 its data in the folder `DATA` (data).
 
+A manager can't be removed. When one leaves, hand over their account by changing its password with
+`POST /password`, which signs out its other logins. That takes the old password.
+
 Here a title slips past its slot, and is moved to a later one:
 ```sh
 url=http://127.0.0.1:8080

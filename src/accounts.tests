@@ -1,4 +1,4 @@
-import server/scenarios { anonymous, as_user }
+import server/scenarios { anonymous, as_user, kill, start }
 import ./scenes { hire_editor, log_in_manager, with_server }
 
 with scenarios
@@ -35,5 +35,21 @@ test "a manager can't be removed" {
     session = anonymous().post("/login", `{"name":"morgan","password":"morgan password"}`)
     manager = as_user("morgan").with_login(session)
     expect manager.delete("/editors/{session.text_at("id")}").status() == 403
+  })
+}
+
+test "a manager's account is handed over by changing its password" {
+  with_server(() => {
+    (leaver, successor) = (log_in_manager(), log_in_manager())
+    changed =
+      successor.post("/password", `{"old_password":"morgan password","password":"only mine now"}`)
+    expect leaver.get("/editors").status() == 401
+
+    // MANAGER_PASSWORD still has the old one.
+    kill()
+    start([])
+    expect anonymous().post("/login", `{"name":"morgan","password":"morgan password"}`).status()
+      == 401
+    expect as_user("morgan").with_login(changed).get("/editors").status() == 200
   })
 }
