@@ -46,7 +46,7 @@ call GET /unused-slots               # May is free to release until 2035-03-31.
 | `POST /login`, `/logout`, `/password` | All | A login takes `name` and `password`, and a change takes `old_password` and `password` |
 | `GET /titles`, `/slots`, `/printers` | All | Pages, by `limit` and `from`, which is the last page's `next`. Titles and slots also have `/:id` |
 | `POST /titles`, `PATCH` and `DELETE /titles/:id` | All | The bindings are `hardcover`, `paperback`, `spiral`, `saddle_stitch` and `loose_leaf` |
-| `GET /proposal` | All | The `chains` of moves, the unsent titles `at_risk` of being late or having no slot, the `cost`, and the `cost_of_keeping`, which is null if the current assignment isn't workable |
+| `GET /proposal` | All | The `chains` of moves, the titles `at_risk` of being late or having no slot, each with `files_sent`, the `cost`, and the `cost_of_keeping`, which is null if the current assignment isn't workable |
 | `GET /unused-slots` | All | The slots that the proposal leaves empty, most urgent first, with `fee_today`, `last_cheap_day` and `fee_after`. `held_by` is a title that's there until approval |
 | `GET /policy` | All | The weights below, and the `time_zone` |
 | `POST /proposal/approval` | Manager | Makes all of the proposal's moves at once, or answers 409 `stale_proposal` |

@@ -19,6 +19,9 @@ pub fn Booking.of(slot: Str, reservation: Reservation) -> Booking {
 // The slot of its `booking` isn't on the board if it has passed.
 pub data MovableTitle { id: Text, book: Book, booking: Booking? }
 
+// A title whose files have been sent, and whose books are yet to arrive, after its deadline.
+pub data LateSentTitle { id: Text, name: Text, slot: Text, days_late: Int }
+
 pub data OpenSlot { id: Text, reservation: Reservation, printer: Printer }
 
 pub fn OpenSlot.booking(self) -> Booking { Booking.of(@id, @reservation) }
@@ -33,6 +36,7 @@ pub type Board {
   pub readonly policy: Policy,
   pub readonly titles: List<MovableTitle>,
   pub readonly slots: List<OpenSlot>,
+  pub readonly late_sent: List<LateSentTitle>,  // These are only shown, and cost nothing.
   pub readonly new_slot_price: Money,  // An estimate, for each title that's left without a slot
 }
   claim @titles.all_distinct(title => title.id), @slots.all_distinct(slot => slot.id)
@@ -49,11 +53,12 @@ pub fn Board.new(
   take policy: Policy,
   take titles: List<MovableTitle>,
   take slots: List<OpenSlot>,
+  take late_sent: List<LateSentTitle> = [],
 ) -> Board {
   proved require titles.all_distinct(title => title.id), slots.all_distinct(slot => slot.id)
 
   new_slot_price = highest_usable_price(today, titles, slots)
-  Board { today, policy, titles, slots, new_slot_price }
+  Board { today, policy, titles, slots, late_sent, new_slot_price }
 }
 
 fn highest_usable_price(today: Date, titles: [MovableTitle], slots: [OpenSlot]) -> Money {

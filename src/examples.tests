@@ -1,10 +1,10 @@
 // The owner's worked examples. Days count from the day that a scene starts.
 import json
 import time { Date }
-import server/scenarios { Reply, TestClient }
+import server/scenarios { Reply, TestClient, day, move_clock }
 import ./printing { FeeStep, Money, Printer, Reservation }
 import ./samples { march }
-import ./scenes { add_printer, add_title, book, log_in_manager, with_server }
+import ./scenes { add_printer, add_title, book, log_in_manager, send_files, with_server }
 
 with scenarios
 
@@ -58,6 +58,7 @@ test "a slot that nobody can use takes no title out of its own" {
     expect before.json_at("chains") == "[]"
     expect before.int_at("at_risk.size") == 1 and before.text_at("at_risk.0.title") == biology
     expect before.json_at("at_risk.0.slot") == "null" and before.int_at("at_risk.0.days_late") == 0
+    expect before.json_at("at_risk.0.files_sent") == "false"
 
     spiral_only = json.encode(Printer { ..samples.printer("Hilltop"), bindings: [:spiral] })
     printer = office.manager.post("/printers", spiral_only).text_at("id")
@@ -139,5 +140,37 @@ test "a fee from the day that a slot starts has to be its whole price" {
     sooner = json.object().put("starts_on", on_day(29)).finish()
     expect office.manager.patch("/slots/{earlier.text_at("id")}", sooner).status() == 400
     expect office.manager.patch("/slots/{whole.text_at("id")}", `{"price":5000.01}`).status() == 400
+  })
+}
+
+fn Office.set_delivery(self, slot: Str, number: Int) {
+  change = json.object().put("delivers_on", on_day(number)).finish()
+  expect @manager.patch("/slots/{slot}", change).status() == 200
+}
+
+test "a sent title that will be late is at risk until it's delivered, and costs nothing" {
+  with_server(() => {
+    office = set_up()
+    a = office.book_algebra_in_a()
+    expect send_files(office.manager, office.algebra).status() == 204
+    office.set_delivery(a, 90)
+    expect office.proposal().json_at("at_risk") == "[]"
+
+    office.set_delivery(a, 95)
+    risk = json.object()
+      .put("title", office.algebra)
+      .put("name", "Algebra")
+      .put("slot", a)
+      .put("days_late", 5)
+      .put("files_sent", true)
+      .finish()
+    proposal = office.proposal()
+    expect proposal.json_at("at_risk") == "[{risk}]"
+    expect proposal.json_at("chains") == "[]" and proposal.json_at("cost.total") == "0.00"
+
+    move_clock(day * 95)
+    expect log_in_manager().get("/proposal").json_at("at_risk") == "[{risk}]"
+    move_clock(day)
+    expect log_in_manager().get("/proposal").json_at("at_risk") == "[]"
   })
 }

@@ -1,19 +1,26 @@
 // Gathers the stored titles and slots into the board that the solver is given.
 import time { Date }
-import ./board { Board, Booking, MovableTitle, OpenSlot }
+import ./board { Board, Booking, LateSentTitle, MovableTitle, OpenSlot }
 import ./state { State }
 
 pub fn board_at(state: State, now: Moment) -> Board {
   claim result.today == state.policy.date_at(now) and is_board_of(state, result)
 
   today = state.policy.date_at(now)
-  Board(today, state.policy, movable_titles(state), open_slots(state, today))
+  Board(
+    today,
+    state.policy,
+    movable_titles(state),
+    open_slots(state, today),
+    late_sent_titles(state, today),
+  )
 }
 
 pub spec fn is_board_of(state: State, board: Board) -> Bool {
   board.policy == state.policy
     and are_the_unsent_titles(state, board.titles)
     and are_the_open_slots(state, board.today, board.slots)
+    and are_the_late_sent_titles(state, board.today, board.late_sent)
 }
 
 // Every title whose files haven't been sent and no other, each with its stored book and booking.
@@ -70,6 +77,43 @@ spec fn is_stored_slot(state: State, slot: OpenSlot) -> Bool {
     and state.printers.row(slot.reservation.printer) == slot.printer
 }
 
+// Every sent title that will be late, through the day that it's delivered, and no other.
+spec fn are_the_late_sent_titles(state: State, today: Date, titles: [LateSentTitle]) -> Bool {
+  (every id: Text {
+    if is_sent_and_late(state, id)
+        and state.titles.row(id)?.slot is some(slot_id)
+        and is_undelivered(state, today, slot_id) {
+      any title in titles { title.id == id }
+    }
+  })
+    and every title in titles {
+      is_sent_and_late(state, title.id)
+        and is_undelivered(state, today, title.slot)
+        and is_stored_lateness(state, title)
+    }
+}
+
+spec fn is_sent_and_late(state: State, id: Text) -> Bool {
+  state.titles.row(id) is some(title)
+    and state.sent_slot(id) is some(slot)
+    and title.book.deadline < slot.reservation.delivers_on
+}
+
+spec fn is_undelivered(state: State, today: Date, id: Text) -> Bool {
+  state.slots.row(id) is some(slot)
+    and slot.released is none
+    and today <= slot.reservation.delivers_on
+}
+
+spec fn is_stored_lateness(state: State, title: LateSentTitle) -> Bool {
+  state.titles.row(title.id) is some(stored)
+    and state.slots.row(title.slot) is some(slot)
+    and stored.slot == title.slot
+    and title.name == stored.book.name
+    and title.days_late
+      == slot.reservation.delivers_on.day_number() - stored.book.deadline.day_number()
+}
+
 // Here and below, the rows are read into a Map, which is how the proof knows that none comes twice.
 fn movable_titles(state: State) -> List<MovableTitle> {
   claim are_the_unsent_titles(state, result)
@@ -111,4 +155,33 @@ fn upcoming_slots(state: State, today: Date) -> List<OpenSlot> {
   rows.map((id, slot) => {
     OpenSlot { id, reservation: slot.reservation, printer: state.printer_of(slot) }
   })
+}
+
+// This starts from the slots that are yet to deliver, since the sent titles pile up over the years.
+fn late_sent_titles(state: State, today: Date) -> List<LateSentTitle> {
+  claim are_the_late_sent_titles(state, today, result)
+
+  undelivered_slots(state, today).filter_map(slot_id => late_sent_title_in(state, slot_id))
+}
+
+fn undelivered_slots(state: State, today: Date) -> List<Text> {
+  claim every id: Text { result.has(id) == is_undelivered(state, today, id) }
+
+  state.slots.all_by(it => it.delivers_on).from(today.day_number()).keys()
+}
+
+fn late_sent_title_in(state: State, slot_id: Text) -> LateSentTitle? {
+  claim if result is some(title) {
+    title.slot == slot_id and is_sent_and_late(state, title.id) and is_stored_lateness(state, title)
+  }
+
+  claim every id: Text {
+    if is_sent_and_late(state, id) and state.titles.row(id)?.slot == slot_id { result?.id == id }
+  }
+
+  (id, title) = try state.titles.find(it => it.slot, slot_id)
+  delivers_on = state.booked_slot(slot_id).reservation.delivers_on
+  days_late = delivers_on.day_number() - title.book.deadline.day_number()
+  if title.files_sent_on is none or days_late <= 0 { return none }
+  LateSentTitle { id, name: title.book.name, slot: slot_id, days_late }
 }

@@ -29,3 +29,25 @@ test "the board has the unsent titles, and the open slots in the order that they
     movable("new", 1, 9),
   ]
 }
+
+test "the board has each late sent title that's yet to arrive, in the order that they will" {
+  var state = State {}
+  state.printers.put("lakeside", printer())
+
+  // Each slot delivers ten days after it starts.
+  for (id, starts, deadline) in [
+    ("upcoming", 5, 14),
+    ("arrives today", -9, -1),
+    ("arrived", -10, -1),
+    ("on time", 2, 12),
+    ("unsent", 3, 1),
+  ] {
+    files_sent_on = if id == "unsent" { none } else { some(march(-10)) }
+    state.slots.put(id, Slot { reservation: reservation(starts) })
+    state.titles.put(id, Title { book: book(id, -10, deadline), slot: id, files_sent_on })
+  }
+
+  late_sent = board_at(state, march(1).start_of_day()).late_sent
+  expect late_sent.map(title => (title.id, title.days_late))
+    == [("arrives today", 2), ("upcoming", 1)]
+}

@@ -2,7 +2,7 @@
 import codec
 import json { Json }
 import sha256
-import ./board { Board, Cost, MovableTitle }
+import ./board { Board, Cost, LateSentTitle, MovableTitle }
 import ./exchanges { Chain }
 import ./matching { Picks }
 import ./planning
@@ -13,7 +13,7 @@ pub data Proposal { chains: List<Chain>, at_risk: List<Risk>, cost: Bill, cost_o
 pub Proposal is Json { writes_null = true }
 
 // A title that would be late or have no slot, whether or not it moves.
-pub data Risk { title: Text, name: Text, slot: Text?, days_late: Int }
+pub data Risk { title: Text, name: Text, slot: Text?, days_late: Int, files_sent: Bool }
 pub Risk is Json { writes_null = true }
 
 pub data Bill {
@@ -28,16 +28,31 @@ pub data Bill {
 // Every title that would have no slot or miss its deadline is listed, and no other.
 spec fn are_the_risks(board: Board, picks: [Size?], listed: [Risk]) -> Bool {
   (every row, title in board.titles {
-    is_on_time(board, title, picks[row]) or any risk in listed { risk.title == title.id }
+    is_on_time(board, title, picks[row])
+      or any risk in listed { shows_unsent(board, title, picks[row], risk) }
   })
+    and (every title in board.late_sent {
+      any risk in listed { shows_sent(title, risk) }
+    })
     and every risk in listed {
-      any row, title in board.titles {
-        risk.title == title.id
-          and risk.slot == board.slot_id(picks[row])
-          and risk.days_late == board.days_late(title, picks[row])
-          and not is_on_time(board, title, picks[row])
-      }
+      (any row, title in board.titles { shows_unsent(board, title, picks[row], risk) })
+        or any title in board.late_sent { shows_sent(title, risk) }
     }
+}
+
+spec fn shows_unsent(board: Board, title: MovableTitle, pick: Size?, risk: Risk) -> Bool {
+  not is_on_time(board, title, pick)
+    and risk.title == title.id
+    and risk.slot == board.slot_id(pick)
+    and risk.days_late == board.days_late(title, pick)
+    and not risk.files_sent
+}
+
+spec fn shows_sent(title: LateSentTitle, risk: Risk) -> Bool {
+  risk.title == title.id
+    and risk.slot == title.slot
+    and risk.days_late == title.days_late
+    and risk.files_sent
 }
 
 // This doesn't call `days_late`, so that the two can't share a mistake.
@@ -74,8 +89,19 @@ fn risks(board: Board, picks: Picks) -> List<Risk> {
     slot = picks[row].map(at => board.slots[at].id)
     days_late = board.days_late(title, picks[row])
     if slot is none or days_late > 0 {
-      found.push(Risk { title: title.id, name: title.book.name, slot, days_late })
+      found.push(Risk {
+        title: title.id,
+        name: title.book.name,
+        slot,
+        days_late,
+        files_sent: false,
+      })
     }
+  }
+
+  for title in board.late_sent {
+    LateSentTitle { id, name, slot, days_late } = title
+    found.push(Risk { title: id, name, slot, days_late, files_sent: true })
   }
 
   found

@@ -13,13 +13,16 @@ pub const manager_role = 1
 pub const max_upcoming_slots = 2_000
 pub const max_unsent_titles = 1_000
 
-// `starts_on` leaves out the slots that have been released. It has day numbers, since a proof can't
+// These leave out the slots that have been released. They have day numbers, since a proof can't
 // tell which rows are in a range of Dates.
-pub data SlotIndexes { starts_on: store.Index<Int> }
+pub data SlotIndexes { starts_on: store.Index<Int>, delivers_on: store.Index<Int> }
 
 pub SlotIndexes is store.Indexes<Text, Slot> {
   fn add_keys(edit self, _id: Text, slot: Slot) {
-    if slot.released is none { @starts_on.add(slot.reservation.starts_on.day_number()) }
+    if slot.released is none {
+      @starts_on.add(slot.reservation.starts_on.day_number())
+      @delivers_on.add(slot.reservation.delivers_on.day_number())
+    }
   }
 }
 
@@ -104,7 +107,7 @@ spec fn State.is_stranded(self, id: Text) -> Bool {
 }
 
 // The slot for which the title's files have been sent.
-spec fn State.sent_slot(self, id: Text) -> Slot? {
+pub spec fn State.sent_slot(self, id: Text) -> Slot? {
   title = try @titles.row(id)
   if title.files_sent_on is none { none } else { @slots.row(try title.slot) }
 }
