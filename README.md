@@ -53,7 +53,7 @@ call GET /unused-slots               # May is free to release until 2035-03-31.
 | `PUT` and `DELETE /titles/:id/slot` | Manager | Books a title by hand, or takes it out of its slot |
 | `POST /titles/:id/files-sent` | Manager | Fixes the title in its slot for good |
 | `POST /slots`, `PATCH` and `DELETE /slots/:id` | Manager | Files are due on `starts_on`, and books reach the schools on `delivers_on` |
-| `POST /slots/:id/release` | Manager | Records the release and its fee. Telling the printer is up to you |
+| `POST /slots/:id/release` | Manager | Records the release and its fee. Telling the printer is up to you. If the proposal gives the slot to a title, it answers 409 `slot_needed`, unless the optional body is `{"force": true}` |
 | `POST /printers`, `PATCH /printers/:id`, `PATCH /policy` | Manager | |
 | `GET` and `POST /editors`, `DELETE /editors/:id` | Manager | A new editor has a `name` and a `password` |
 

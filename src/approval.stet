@@ -19,6 +19,7 @@ pub type Solution {
   pub readonly moves: List<Move>,
   pub readonly picks: ProofOnly<Picks>,
 }
+  claim @picks == planning.plan(@board).picks
   claim planning.is_cheapest(@board, @picks)
   claim exchanges.are_the_moves(@board, @picks, @moves)
 
@@ -64,12 +65,16 @@ pub fn approve(edit state: State, solution: Solution, approved_id: Str, now: Mom
   claim identical(state, State { ..old state, titles: state.titles })
 
   if approved_id != solution.proposal_id or board_at(state, now) != solution.board {
-    fail error.conflict("The proposal has changed. Look at it again.", code: "stale_proposal")
+    fail stale_proposal()
   }
 
   spec before = state
   make_moves(edit state, solution.moves, solution.board.today)
   proof no_slot_is_shared(before, state, board, solution.picks)
+}
+
+pub fn stale_proposal() -> error.Error {
+  error.conflict("The proposal has changed. Look at it again.", code: "stale_proposal")
 }
 
 // An unsent title has its own pick, which is an open slot, so no sent title is there.

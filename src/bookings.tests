@@ -1,7 +1,8 @@
 import tasks
 import server/scenarios { day, move_clock }
 import ./scenes {
-  add_printer, add_slot, add_title, book, expect_conflict, log_in_manager, send_files, with_server,
+  add_printer, add_slot, add_title, book, expect_conflict, force_release, log_in_manager,
+  send_files, with_server,
 }
 
 with scenarios
@@ -12,7 +13,7 @@ test "a title is only booked into a slot that it fits" {
     printer = add_printer(manager)
     title = add_title(manager, "Algebra", ready: -5, deadline: 25)
     released = add_slot(manager, printer, 10)
-    _ = manager.post("/slots/{released}/release", "")
+    _ = force_release(manager, released)
     expect_conflict(book(manager, title, released), "released")
     expect_conflict(book(manager, title, add_slot(manager, printer, 0)), "slot_passed")
     expect book(manager, title, "nowhere").status() == 400
@@ -65,7 +66,7 @@ test "of two bookings and a release that race for a slot, just one wins" {
       if i < 2 {
         book(manager, titles[i], slot).status()
       } else {
-        manager.post("/slots/{slot}/release", "").status()
+        force_release(manager, slot).status()
       }
     }))
 

@@ -4,7 +4,10 @@ import time { Date }
 import server/scenarios { Reply, TestClient, day, move_clock }
 import ./printing { FeeStep, Money, Printer, Reservation }
 import ./samples { march }
-import ./scenes { add_printer, add_title, book, log_in_manager, send_files, with_server }
+import ./scenes {
+  add_printer, add_title, book, expect_conflict, force_release, log_in_manager, send_files,
+  with_server,
+}
 
 with scenarios
 
@@ -172,5 +175,30 @@ test "a sent title that will be late is at risk until it's delivered, and costs 
     expect log_in_manager().get("/proposal").json_at("at_risk") == "[{risk}]"
     move_clock(day)
     expect log_in_manager().get("/proposal").json_at("at_risk") == "[]"
+  })
+}
+
+test "a slot that a slipped title needs is only released by force" {
+  with_server(() => {
+    office = set_up()
+    (manager, a, b) = (office.manager, office.book_algebra_in_a(), office.add_b())
+    office.set_algebra("ready_on", 40)
+    refused = manager.post("/slots/{b}/release", each("", `{}`, `{"force":false}`))
+    expect_conflict(refused, "slot_needed")
+    expect refused.text_at("message").contains("Algebra")
+    expect manager.get("/slots/{b}").json_at("released") == "null"
+
+    expect_conflict(manager.post("/slots/{a}/release", ""), "slot_taken")
+    expect_conflict(force_release(manager, a), "slot_taken")
+    expect force_release(manager, b).json_at("released.fee") == "4000.00"
+  })
+}
+
+test "a slot that no title needs is released with no body" {
+  with_server(() => {
+    office = set_up()
+    _ = office.book_algebra_in_a()
+    released = office.manager.post("/slots/{office.add_b()}/release", "")
+    expect released.json_at("released.fee") == "4000.00"
   })
 }

@@ -13,6 +13,7 @@ import ./bookings
 import ./policies
 import ./printers
 import ./proposals
+import ./releases
 import ./slots
 import ./state { database, manager_role }
 import ./titles
@@ -22,6 +23,7 @@ fn add_routes(edit router: http.Router<Text>) {
   policies.add_routes(edit router)
   printers.add_routes(edit router)
   slots.add_routes(edit router)
+  releases.add_routes(edit router)
   titles.add_routes(edit router)
   bookings.add_routes(edit router)
   proposals.add_routes(edit router)

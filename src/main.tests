@@ -4,8 +4,8 @@ import server/access_test { Customer }
 import server/request_search
 import server/scenarios
 import ./scenes {
-  add_printer, add_slot, add_title, approve, book, hire_editor, log_in, log_in_manager, proposal_id,
-  send_files, with_server,
+  add_printer, add_slot, add_title, approve, book, force_release, hire_editor, log_in,
+  log_in_manager, proposal_id, send_files, with_server,
 }
 
 with scenarios
@@ -33,7 +33,7 @@ fn set_up_publisher(name: Str) -> Customer {
     "/slots/{slot}",
     `{"cancellation_fees":[{"from":"2027-03-03","fee":100},{"from":"2027-03-06","fee":900}]}`,
   )
-  _ = manager.post("/slots/{add_slot(manager, printer, 12)}/release", "")
+  _ = force_release(manager, add_slot(manager, printer, 12))
   _ = book(manager, add_title(editor, name, ready: 5, deadline: 25), slot)
   sent = add_title(editor, name, ready: 5, deadline: 25)
   _ = book(manager, sent, add_slot(manager, printer, 11))

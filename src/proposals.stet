@@ -14,8 +14,11 @@ import ./proposal { Proposal, propose }
 import ./state { database }
 import ./unused { UnusedSlot, slots_to_release }
 
+// For any route that calls `solve_in_turn`.
+pub const solver_limits = http.Options { cpu: 30s, time_limit: 60s }
+
 pub fn add_routes(edit router: http.Router<Text>) {
-  router.with(http.Options { cpu: 30s, time_limit: 60s }, group => {
+  router.with(solver_limits, group => {
     group.read("GET /proposal", show)
     group.write("POST /proposal/approval", carry_out)
     group.read("GET /unused-slots", list_unused)
@@ -24,7 +27,11 @@ pub fn add_routes(edit router: http.Router<Text>) {
 
 // Runs `solve` on the current board. That can take a core for seconds, so each account's requests
 // take turns, and can't crowd out anyone else's.
-fn solve_in_turn<T: Copy + Owned>(request: Request, account: Str, solve: pure fn(Board) -> T) -> T {
+pub fn solve_in_turn<T: Copy + Owned>(
+  request: Request,
+  account: Str,
+  solve: pure fn(Board) -> T,
+) -> T {
   slots.run_when_free("solver {account}", () => 1, 45s, () => {
     now = Clock.now()
     database.read(request, state => solve(board_at(state, now)))

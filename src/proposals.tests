@@ -1,8 +1,8 @@
 import tasks
 import server/scenarios { TestClient, day, move_clock, power_loss, start }
 import ./scenes {
-  add_printer, add_slot, add_title, approve, book, expect_conflict, log_in_manager, proposal_id,
-  send_files, with_server,
+  add_printer, add_slot, add_title, approve, book, expect_conflict, force_release, log_in_manager,
+  proposal_id, send_files, with_server,
 }
 
 with scenarios
@@ -117,7 +117,7 @@ test "a proposal can't be approved once anything that it showed has changed" {
     id = proposal_id(manager)
     _ = match each(0..4) {
       0 => send_files(manager, biology)
-      1 => manager.post("/slots/{slots[2]}/release", "")
+      1 => force_release(manager, slots[2])
       2 => manager.patch("/slots/{slots[2]}", `{"starts_on":"2027-03-25"}`)
       else => manager.patch("/policy", `{"late_day_cost":501}`)
     }
@@ -144,11 +144,7 @@ test "of two approvals that race with a release of a slot that they need, just o
     publisher.delay_algebra()
     id = proposal_id(manager)
     statuses = simulate(only: [], () => tasks.map_index(3, i => {
-      if i < 2 {
-        approve(manager, id).status()
-      } else {
-        manager.post("/slots/{slots[2]}/release", "").status()
-      }
+      if i < 2 { approve(manager, id).status() } else { force_release(manager, slots[2]).status() }
     }))
 
     expect statuses.count(status => status == 409) == 2
@@ -223,7 +219,9 @@ test "a release costs today's fee on the last cheap day, and the higher one a da
     advice = manager.get("/unused-slots")
     (days, fee) = each((17, "items.0.fee_today"), (18, "items.0.fee_after"))
     move_clock(day * days)
-    released = log_in_manager().post("/slots/{slots[2]}/release", "")
+
+    // By now both titles have missed their slots, and one needs this.
+    released = force_release(log_in_manager(), slots[2])
     expect released.json_at("released.fee") == advice.json_at(fee)
     expect advice.json_at("items.0.fee_today") != advice.json_at("items.0.fee_after")
   })

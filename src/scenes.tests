@@ -43,6 +43,10 @@ pub fn send_files(manager: TestClient, title: Str) -> Reply {
   manager.post("/titles/{title}/files-sent", "")
 }
 
+pub fn force_release(manager: TestClient, slot: Str) -> Reply {
+  manager.post("/slots/{slot}/release", `{"force":true}`)
+}
+
 pub fn proposal_id(client: TestClient) -> Text { client.get("/proposal").text_at("id") }
 
 pub fn approve(manager: TestClient, id: Str) -> Reply {

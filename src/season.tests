@@ -7,7 +7,8 @@ import server/scenarios { TestClient, day, move_clock }
 import ./printing { Amount }
 import ./samples { march }
 import ./scenes {
-  add_printer, add_slot, add_title, approve, book, log_in_manager, send_files, with_server,
+  add_printer, add_slot, add_title, approve, book, expect_conflict, log_in_manager, send_files,
+  with_server,
 }
 
 with scenarios
@@ -82,7 +83,17 @@ fn Desk.expect_agreement(self) {
   }
 }
 
-type Action = slip | book_by_hand | send | release | approval
+fn Desk.reason_to_keep(self, slot: Slot, force: Bool) -> Text? {
+  if slot.released is not none { return "released" }
+  if @titles.any(title => title.slot == slot.id) { return "slot_taken" }
+  if not force and @titles_as_proposed().any(title => title.slot == slot.id) {
+    return "slot_needed"
+  }
+
+  none
+}
+
+type Action = slip | book_by_hand | send | release | release_any | approval
 
 fn act(manager: TestClient, desk: Desk, edit rng: Rng) {
   title = desk.titles[rng.below(desk.titles.size)]
@@ -105,6 +116,15 @@ fn act(manager: TestClient, desk: Desk, edit rng: Rng) {
           == Release { on: desk.today, fee: item.fee_today }
       } else {
         expect reply.status() == 409
+      }
+    }
+    :release_any => {
+      (slot, force) = (desk.slots[rng.below(desk.slots.size)], rng.below(3) == 0)
+      reply = manager.post("/slots/{slot.id}/release", json.object().put("force", force).finish())
+      if desk.reason_to_keep(slot, force) is some(code) {
+        expect_conflict(reply, code)
+      } else {
+        expect reply.status() == 200
       }
     }
     :approval => {

@@ -2,7 +2,6 @@
 import error
 import format
 import json { Json }
-import time { Date }
 import server/http { Created, Reply, Request, Response, SignedIn }
 import server/verbs { Verbs }
 import ./accounts { Manager }
@@ -19,13 +18,18 @@ pub fn add_routes(edit router: http.Router<Text>) {
   router.write("POST /slots", add)
   router.write("PATCH /slots/:id", change)
   router.write("DELETE /slots/:id", remove)
-  router.write("POST /slots/:id/release", release)
 }
 
-data SlotView { id: Text, reservation: format.Flat<Reservation>, title: Text?, released: Release? }
-SlotView is Json { writes_null = true }
+pub data SlotView {
+  id: Text,
+  reservation: format.Flat<Reservation>,
+  title: Text?,
+  released: Release?,
+}
 
-fn view(state: State, id: Str, slot: Slot) -> SlotView {
+pub SlotView is Json { writes_null = true }
+
+pub fn view(state: State, id: Str, slot: Slot) -> SlotView {
   SlotView {
     id,
     reservation: format.Flat(slot.reservation),
@@ -83,31 +87,6 @@ fn remove(caller: Manager, request: Request, id: Str) -> Response {
   })
 }
 
-fn release(caller: Manager, request: Request, id: Str) -> Response {
-  database.write(request, caller, (state, tx) => {
-    slot = release_slot(edit state, id, state.policy.date_at(tx.now))
-    http.json_of(200, view(state, id, slot))
-  })
-}
-
-fn release_slot(edit state: State, id: Str, today: Date) -> Slot {
-  // Any empty slot that's still reserved can be released.
-  claim succeeds
-    == old (state.slots.row(id) is some(slot)
-      and slot.released is none
-      and state.titles.count_by(it => it.slot, id) == 0)
-  claim if succeeds {
-    state.slots.row(id) == result
-      and result.released
-        == Release { on: today, fee: cancellation.fee_on(result.reservation, today) }
-  }
-
-  var slot = find_empty(state, id)
-  slot.released = Release { on: today, fee: cancellation.fee_on(slot.reservation, today) }
-  state.slots.put(id, slot)
-  slot
-}
-
 fn check_terms(state: State, reservation: Reservation) {
   error.check(
     state.printers.has(reservation.printer),
@@ -131,7 +110,7 @@ fn find_changeable(state: State, id: Str) -> Slot {
   slot
 }
 
-fn find_empty(state: State, id: Str) -> Slot {
+pub fn find_empty(state: State, id: Str) -> Slot {
   if state.titles.count_by(it => it.slot, id) > 0 {
     fail error.conflict("The slot holds a title.", code: "slot_taken")
   }

@@ -131,6 +131,9 @@ fn main() {
   _ = api.post_json<Row>("/editors", account_body("eve"))
   expect_a_fair_share(api, log_in(url, "eve"))
 
+  unused = json.parse(api.get("/unused-slots").body).at("items").item(0).at("slot").text()
+  _ = api.post("/slots/{unused}/release", :json(`{}`))
+
   _ = api.post("/proposal/approval", :json(json.encode(api.get_json<Row>("/proposal"))))
 
   _ = exec.stop(server, :kill, 10s)

@@ -1,0 +1,120 @@
+// Releasing a slot. That's final, so one that the proposal needs is kept unless it's forced.
+import error
+import json { Json }
+import server/http { Request, Response }
+import server/verbs { Verbs }
+import ./accounts { Manager }
+import ./approval { Solution }
+import ./cancellation
+import ./gathering { board_at }
+import ./planning
+import ./printing { Release, Slot }
+import ./proposals { solve_in_turn, solver_limits }
+import ./slots { find_empty }
+import ./state { database, State }
+
+pub fn add_routes(edit router: http.Router<Text>) {
+  router.with(solver_limits, group => group.write("POST /slots/:id/release", release))
+}
+
+data Choice is Json { force: Bool = false }
+
+// What a release goes by. Nothing is solved for one that looks set to be refused anyway.
+type Basis = forced | solved(Solution) | unsolved
+
+data SlotNeeded { title_name: Text }
+
+// This has the form of any other error, but an `error.Error` can't have a user's text as its
+// message.
+data Refusal is Json { error: Text, message: Text }
+
+fn release(
+  caller: Manager,
+  request: Request,
+  id: Str,
+  body: http.Body,
+  choice: http.Later<Choice>,
+) -> Response {
+  is_forced = (not body.bytes.is_empty() and choice.read().force) catch e {
+    _ = find_empty(database.state(), id)  // Its refusals come first.
+    fail e
+  }
+
+  // Refusing is left to the write, so that a repeat under an idempotency key gets its first reply.
+  basis: Basis = if is_forced {
+    :forced
+  } else if is_empty_and_reserved(database.state(), id) {
+    :solved(solve_in_turn(request, caller.id, board => Solution(board)))
+  } else {
+    :unsolved
+  }
+
+  database.write(request, caller, (state, tx) => {
+    slot = release_slot(edit state, id, basis, tx.now) catch SlotNeeded(needed) {
+      message = "The proposal gives this slot to {needed.title_name}."
+      return http.json(409, json.encode(Refusal { error: "slot_needed", message }))
+    }
+
+    http.json_of(200, slots.view(state, id, slot))
+  })
+}
+
+fn is_empty_and_reserved(state: State, id: Str) -> Bool {
+  state.slots.get(id) is some(slot)
+    and slot.released is none
+    and state.titles.count_by(it => it.slot, id) == 0
+}
+
+fn release_slot(edit state: State, id: Str, basis: Basis, now: Moment) -> Slot {
+  // Unless it's forced, no title is given the slot in the proposal for the data as it is just now.
+  claim if succeeds and basis is not :forced {
+    every pick in planning.plan(board_at(old state, now)).picks {
+      board_at(old state, now).slot_id(pick) != id
+    }
+  }
+
+  // Any other empty slot that's still reserved can be released, unless the solution is stale.
+  claim succeeds
+    == (is_empty_and_reserved(old state, id) and match basis {
+      :forced => true
+      :solved(solution) => solution.board == board_at(old state, now)
+        and every move in solution.moves { move.to?.slot != id }
+      :unsolved => false
+    })
+
+  claim if succeeds {
+    state.slots.row(id) == result
+      and result.released is some(release)
+      and release.on == state.policy.date_at(now)
+      and release.fee == cancellation.fee_on(result.reservation, release.on)
+  } else {
+    identical(state, old state)
+  }
+
+  var slot = find_empty(state, id)
+  match basis {
+    :forced => {}
+    :solved(solution) if solution.board == board_at(state, now) => {
+      if solution.moves.first_where(move => move.to?.slot == id) is some(move) {
+        fail SlotNeeded { title_name: move.name }
+      }
+
+      proof only_a_move_fills_an_empty_slot(state, solution, id)
+    }
+    else => fail approval.stale_proposal()
+  }
+
+  today = state.policy.date_at(now)
+  slot.released = Release { on: today, fee: cancellation.fee_on(slot.reservation, today) }
+  state.slots.put(id, slot)
+  slot
+}
+
+proof fn only_a_move_fills_an_empty_slot(state: State, solution: Solution, id: Str) {
+  require gathering.is_board_of(state, solution.board), is_empty_and_reserved(state, id)
+  require every move in solution.moves { move.to?.slot != id }
+  claim every pick in solution.picks { solution.board.slot_id(pick) != id }
+
+  prove every title_id: Text { state.titles.row(title_id)?.slot != id }
+  prove every title in solution.board.titles { title.booking?.slot != id }
+}

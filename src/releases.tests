@@ -1,0 +1,96 @@
+import tasks
+import server/scenarios
+import ./printing { Title }
+import ./samples { march, printer, reservation }
+import ./scenes {
+  add_printer, add_slot, add_title, expect_conflict, force_release, log_in_manager, with_server,
+}
+
+test "a release isn't let through by a solution from before a title slipped" {
+  var state = State {}
+  state.printers.put("lakeside", printer())
+  state.slots.put("early", Slot { reservation: reservation(10) })
+  state.slots.put("late", Slot { reservation: reservation(20) })
+  state.titles.put("algebra", Title { book: samples.book("Algebra", 5, 40), slot: "early" })
+  now = march(1).start_of_day()
+  basis = each(Basis.solved(Solution(board_at(state, now))), Basis.unsolved)
+
+  expect state.titles.update("algebra", title => title.book.ready_on = march(15))
+  expect release_slot(edit state, "late", basis, now) fails error.Error {
+    code: "stale_proposal",
+    ..,
+  }
+}
+
+test "of two releases that race for a title's last two slots, just one wins" with scenarios {
+  with_server(() => {
+    manager = log_in_manager()
+    lakeside = add_printer(manager)
+    ids = [10, 11].map(day => add_slot(manager, lakeside, day))
+    _ = add_title(manager, "Algebra", ready: 5, deadline: 40)
+    statuses = simulate(only: [], () => tasks.map_index(2, i => {
+      manager.post("/slots/{ids[i]}/release", "").status()
+    }))
+
+    expect statuses == [409, 200]
+  })
+}
+
+test "a release that races with a slip never takes a slot that was since proposed" with scenarios {
+  with_server(() => {
+    manager = log_in_manager()
+    editor = scenes.hire_editor(manager, "eve")
+    lakeside = add_printer(manager)
+    (early, late) = (add_slot(manager, lakeside, 10), add_slot(manager, lakeside, 20))
+    title = add_title(editor, "Algebra", ready: 5, deadline: 40)
+    _ = scenes.book(manager, title, early)
+    (reply, is_proposed) = simulate(
+      only: [],
+      () => tasks.all(
+        () => manager.post("/slots/{late}/release", ""),
+        () => {
+          _ = editor.patch("/titles/{title}", `{"ready_on":"2027-03-15"}`)
+          editor.get("/proposal").contains(late)
+        },
+      ),
+    )
+
+    expect reply.status() == if is_proposed { 409 } else { 200 }
+  })
+}
+
+test "the refusal has the title's name just as it was written" with scenarios {
+  with_server(() => {
+    manager = log_in_manager()
+    slot = add_slot(manager, add_printer(manager), 10)
+    name = `"Français" \ ` + "𝔸".repeat(180)
+    _ = add_title(manager, name, ready: 5, deadline: 40)
+    expect manager.post("/slots/{slot}/release", "").text_at("message").contains(name)
+  })
+}
+
+test "a body that makes no sense releases nothing, and other refusals come first" with scenarios {
+  with_server(() => {
+    manager = log_in_manager()
+    slot = add_slot(manager, add_printer(manager), 10)
+    body = each(`{"force":"yes"}`, `{"forse":true}`, "force")
+    expect manager.post("/slots/{slot}/release", body).status() == 400
+    expect manager.post("/slots/unknown/release", body).status() == 404
+    expect force_release(manager, "unknown").status() == 404
+
+    expect force_release(manager, slot).status() == 200
+    expect_conflict(manager.post("/slots/{slot}/release", body), "released")
+    expect_conflict(force_release(manager, slot), "released")
+  })
+}
+
+test "a release that's repeated under its idempotency key gets its first reply" with scenarios {
+  with_server(() => {
+    manager = log_in_manager()
+    slot = add_slot(manager, add_printer(manager), 10)
+    keyed = manager.with_header("idempotency-key", "release-of-the-first-slot")
+    for _ in 0..2 {
+      expect keyed.post("/slots/{slot}/release", "").status() == 200
+    }
+  })
+}
