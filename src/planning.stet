@@ -185,5 +185,7 @@ proof fn an_empty_slot_beats_rebooking(board: Board, picks: Picks, row: Size, at
     column => if other.has(column) { 0 } else { board.waste(board.slots[column]) },
     column => if picks.has(column) { 0 } else { board.waste(board.slots[column]) },
   )
+
+  // So giving the title that slot would be cheaper than the cheapest.
   prove board.total_cost(other) < board.total_cost(picks)
 }

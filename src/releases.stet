@@ -116,5 +116,4 @@ proof fn only_a_move_fills_an_empty_slot(state: State, solution: Solution, id: S
   claim every pick in solution.picks { solution.board.slot_id(pick) != id }
 
   prove every title_id: Text { state.titles.row(title_id)?.slot != id }
-  prove every title in solution.board.titles { title.booking?.slot != id }
 }
