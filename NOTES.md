@@ -1,5 +1,9 @@
 # Notes
 
+## Open questions
+- **What if a manager leaves without giving up their password?** Changing it takes the old one, and
+  `MANAGER_PASSWORD` doesn't reset it. That account can't be handed over, and they keep their access.
+
 ## Rules that must always hold
 1. No slot holds two titles.
 2. A title is only put in a slot that is still reserved, that it is ready for, and whose printer
@@ -36,6 +40,8 @@
 - A change to a printer gets 409 `files_sent` if it would stop suiting a sent title whose slot hasn't
   passed.
 - An assignment in which some titles have no slot still counts as workable.
+- A booked title that's on time can lose its slot to a waiting one, if rebooking that one would cost
+  more.
 - Giving a title its first slot isn't a disruption.
 - If the current assignment is workable and nothing is cheaper, no moves are proposed.
 - A proposal is approved whole. Its id stays good until something that it shows changes, such as a

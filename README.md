@@ -86,6 +86,7 @@ when the only slot for it is very late.
   released.
 - None releases a slot with a title in it, or undoes a release. A release records its day and that
   day's fee.
+- None adds a slot, or changes one's terms, so that it has a fee that wouldn't be charged on its day.
 - None leaves a slot without its printer.
 - Only a manager's request changes the policy, printers, slots or bookings.
 - None sends files for a slot that the title isn't ready for or doesn't suit, or makes a sent title
@@ -106,26 +107,38 @@ The store also refuses any change that would break one of those, apart from the 
   move after a chain's first takes the slot that the one before it left.
 - The total in `cost` is that assignment's. `cost_of_keeping` is null just when the current
   assignment isn't workable, and otherwise has its total. If the two tie, nothing moves. Each
-  total is the sum of the parts beside it.
-- `at_risk` has just the unsent titles that would miss their deadline or have no slot. There and in
-  each move, `days_late` is the number that the title was priced by.
+  total is the sum of the parts beside it, and counts the price of every open slot that's used and
+  today's fee for every other.
+- No title is left without a slot if it fits an unused one that would deliver it on time.
+- `at_risk` has the unsent titles that would miss their deadline or have no slot. There and in each
+  move, `days_late` is the number that the title was priced by. It also has the sent titles whose
+  slot delivers after their deadline, today or later, with that slot and the days between. It has no
+  others, and `files_sent` tells the two kinds apart.
 - An approval stores that assignment, and changes nothing else. It's refused just when its id isn't
-  the current proposal's, or the solver's input changed while it was being solved.
+  the current proposal's, or the solver's input or the late sent titles changed while it was being
+  solved.
 - The unused list has just the open slots that the proposal leaves empty, once each and most urgent
   first, with the right `held_by`. It never has a slot that a proposed move takes.
 - A slot's fee stays at today's through its last cheap day, is `fee_after` on the next, and is higher
   than today's from then on. It never falls, or passes the price.
-- Any empty slot that's still reserved can be released.
+- An unforced release never takes a slot that the proposal at that moment gives to a title. Any other
+  empty slot that's still reserved can be released, unless the data changed after the request came
+  in. A forced release takes any empty slot that's still reserved. A refused one changes nothing.
 
 **Where the proofs stop**
 - They take the store's word for what it saves and what its indexes find.
 - They say nothing about a request that panics, as one does if the solver's check fails.
-- They take as given what day it is, how many days late a title is, what lateness, disruption,
-  rebooking and an empty slot cost, and a proposal's id.
+- They take as given what day it is, how many days late an unsent title is, what lateness,
+  disruption and rebooking cost, and a proposal's id.
 
 **Only tested**
 - That the solver always finds an answer that passes its check.
-- Pricing an assignment, which is compared part by part with a model that tries every one.
+- Pricing an assignment, which is compared part by part with a model that tries every one. That
+  includes the estimates for a title with no slot.
+- That a slot that no title fits adds its own fee to the cost, and changes nothing else.
+- That a release is forced just when its body says so, the order of its refusals, and the title that
+  `slot_needed` names.
+- That an older slot with a lower fee from `starts_on` still opens, and is booked and released.
 - That the advice, the release fee and a slot's passing all turn at midnight in the policy's time
   zone. That's tried east and west of UTC, and on the day that the clocks go forward.
 - That the routes call the proved functions and send their answers. Random seasons check that the
