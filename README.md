@@ -122,8 +122,9 @@ The store also refuses any change that would break one of those, apart from the 
 - A slot's fee stays at today's through its last cheap day, is `fee_after` on the next, and is higher
   than today's from then on. It never falls, or passes the price.
 - An unforced release never takes a slot that the proposal at that moment gives to a title. Any other
-  empty slot that's still reserved can be released, unless the data changed after the request came
-  in. A forced release takes any empty slot that's still reserved. A refused one changes nothing.
+  empty slot that's still reserved can be released, unless the data or the day changed after the
+  request came in. A forced release takes any empty slot that's still reserved. A refused one changes
+  nothing.
 
 **Where the proofs stop**
 - They take the store's word for what it saves and what its indexes find.
