@@ -1,17 +1,18 @@
 # Notes
 
 ## Open questions
-- **What if a manager leaves without giving up their password?** Changing it takes the old one, and
-  `MANAGER_PASSWORD` doesn't reset it. That account can't be handed over, and they keep their access.
+None.
 
 ## Rules that must always hold
 1. No slot holds two titles.
 2. A title is only put in a slot that is still reserved, that it is ready for, and whose printer
    does its binding and quantity.
 3. A title whose files have been sent never moves, and suits its slot until that has passed.
-4. A proposal is the cheapest workable assignment, with prices counted as well as fees. So it never
-   costs more than keeping the current one, if that is still workable.
-5. Only a manager changes bookings, and approving a proposal makes just the exchanges that it showed.
+4. A proposal is the cheapest workable assignment that keeps the pins that hold, counting prices,
+   fees and each title's own cost of lateness. So it never costs more than keeping the current one,
+   if that is still workable.
+5. Only a manager changes bookings, pins or a title's own cost of lateness. An approval makes every
+   move that the proposal showed in the approved chains, and no other.
 6. Releasing a slot by its last cheap day costs no more than releasing it today.
 7. A slot is never released with a title in it.
 8. A release records its day and that day's fee.
@@ -21,6 +22,7 @@
     time.
 12. A slot that's added or changed has no fee that wouldn't be charged on its day.
 13. A slot that the current proposal needs is never released unless the manager forces it.
+14. A pinned title that fits its slot never leaves it, by a proposal or by hand.
 
 ## Other rules
 - A slot can be used through its `starts_on`, by a title that's ready on or before that day. Days
@@ -44,8 +46,21 @@
   more.
 - Giving a title its first slot isn't a disruption.
 - If the current assignment is workable and nothing is cheaper, no moves are proposed.
-- A proposal is approved whole. Its id stays good until something that it shows changes, such as a
-  cost. An approval that races with an edit may be refused as stale, and can be sent again.
+- A pin holds while the title fits its slot. It blocks no edit. If an edit or the slot's passing
+  breaks the booking, the title stays pinned, but is treated like any other until it fits again.
+- A pin ends when the title leaves its slot or its files are sent. Booking it in the same slot again
+  leaves it pinned. 409 `pinned` comes after every other refusal of a booking.
+- A pinned title counts in both bills and in `at_risk`, and its slot counts toward the price of
+  rebooking. So pinning never changes `cost_of_keeping`.
+- A title's own cost of lateness is a weight, which may be below the policy's. It stays through moves,
+  edits and the sending of files, and never overrides a pin. It doesn't stop an editor from deleting
+  a title that has no slot.
+- A proposal's id stays good until something that it shows changes, such as a cost, a `saving` or
+  `cost_of_pins`. An approval that races with an edit may be refused as stale, and can be sent again.
+- An approval's `chains` gets 400 `invalid_chains` if it's empty, or has a repeat or a position that
+  isn't there. A stale id gets its 409 before any of those. A null isn't taken to mean all of the
+  chains: like anything else that isn't a list of whole numbers, it gets 400 first.
+- A chain that's left out of an approval isn't remembered, and may be proposed again.
 - Releasing a slot is free before its first fee, and costs its whole price from `starts_on`. It has
   up to 20 fees, which never fall or pass the price. If the fee can't rise, there's no last cheap day.
 - A release gets 404, `slot_taken` or `released` first, whether or not it's forced. An unforced one
@@ -56,6 +71,8 @@
   change to any of its terms has to mend that fee too.
 - A title or a slot can't be deleted while it's booked.
 - Managers can't remove each other. Starting the server with a new `MANAGER_NAME` adds another.
+- A manager who leaves without giving up their password keeps their access. Changing it takes the old
+  one, and `MANAGER_PASSWORD` doesn't reset it.
 - Any editor may change any title, and everyone with an account sees all of the slots and costs.
 - Amounts are in one currency, with two decimals. A price is at most 10,000,000, and a weight is
   over 0 and at most 1,000,000.

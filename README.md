@@ -13,7 +13,9 @@ That adds the first manager. The server listens on `HOST` (127.0.0.1) and `PORT`
 its data in the folder `DATA` (data).
 
 A manager can't be removed. When one leaves, hand over their account by changing its password with
-`POST /password`, which signs out its other logins. That takes the old password.
+`POST /password`, which signs out its other logins. That takes the old password, and
+`MANAGER_PASSWORD` doesn't reset it. **So a manager who leaves without giving up their password keeps
+their access.**
 
 Here a title slips past its slot, and is moved to a later one:
 ```sh
