@@ -47,8 +47,8 @@ pub fn approve(edit state: State, solution: Solution, approved_id: Str, now: Mom
   // Each unsent title ends up just where the cheapest assignment has it.
   claim if succeeds {
     every row, title in board.titles {
-      state.titles.row(title.id)
-        == Title { book: title.book, slot: board.slot_id(solution.picks[row]) }
+      (old state).titles.row(title.id) is some(was)
+        and state.titles.row(title.id) == Title { ..was, slot: board.slot_id(solution.picks[row]) }
     }
   }
 
@@ -97,7 +97,7 @@ fn make_moves(edit state: State, moves: [Move], today: Date) {
   claim succeeds
   claim every move in moves {
     (old state).titles.row(move.title) is some(was)
-      and state.titles.row(move.title) == Title { book: was.book, slot: move.to?.slot }
+      and state.titles.row(move.title) == Title { ..was, slot: move.to?.slot }
   }
 
   claim every id: Text {

@@ -5,7 +5,7 @@ import time { Date }
 import ./cancellation
 import ./matching { Picks }
 import ./policy { Policy }
-import ./printing { Book, Money, Printer, Reservation }
+import ./printing { Book, Charge, Money, Printer, Reservation }
 
 // Where and when a title is printed.
 pub data Booking { slot: Text, printer: Text, starts_on: Date, delivers_on: Date }
@@ -17,7 +17,7 @@ pub fn Booking.of(slot: Str, reservation: Reservation) -> Booking {
 }
 
 // The slot of its `booking` isn't on the board if it has passed.
-pub data MovableTitle { id: Text, book: Book, booking: Booking? }
+pub data MovableTitle { id: Text, book: Book, booking: Booking?, late_day_cost: Charge? = none }
 
 // A title whose files have been sent, and whose books are yet to arrive, after its deadline.
 pub data LateSentTitle { id: Text, name: Text, slot: Text, days_late: Int }
@@ -89,7 +89,7 @@ pub fn Board.days_late(self, title: MovableTitle, pick: Size?) -> Int {
 }
 
 fn Board.lateness(self, title: MovableTitle, pick: Size?) -> Int {
-  @days_late(title, pick) * @policy.late_day_cost.units
+  @days_late(title, pick) * (title.late_day_cost else @policy.late_day_cost).units
 }
 
 fn Board.disruption(self, title: MovableTitle, pick: Size?) -> Int {

@@ -16,6 +16,7 @@ pub fn random_board(seed: u64) -> Board {
     id: "title {row}",
     book: random_book(edit rng),
     booking: if rng.below(5) == 0 { none } else { vacant.pop() },
+    late_day_cost: if rng.below(3) == 0 { hundreds([1, 2, 4, 30][rng.below(4)]) } else { none },
   })
 
   policy = Policy {

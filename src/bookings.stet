@@ -66,8 +66,7 @@ pub spec fn can_move(state: State, id: Str, to: Text?, today: Date) -> Bool {
 pub fn move_title(edit state: State, id: Str, to: Text?, today: Date) {
   claim succeeds == can_move(old state, id, to, today)
   claim if succeeds {
-    (old state).titles.row(id) is some(was)
-      and state.titles.row(id) == Title { book: was.book, slot: to }
+    (old state).titles.row(id) is some(was) and state.titles.row(id) == Title { ..was, slot: to }
   }
 
   claim state.titles.differs_only_at((old state).titles, id)
@@ -84,7 +83,7 @@ pub fn move_title(edit state: State, id: Str, to: Text?, today: Date) {
   state.titles.put(id, title)
 }
 
-fn find_unsent(state: State, id: Str) -> Title {
+pub fn find_unsent(state: State, id: Str) -> Title {
   title = error.found(state.titles.get(id))
   if title.files_sent_on is not none {
     fail error.conflict("The title's files have been sent.", code: "files_sent")

@@ -6,7 +6,7 @@ import ./printing { FeeStep, Money, Printer, Reservation }
 import ./samples { march }
 import ./scenes {
   add_printer, add_title, book, expect_conflict, force_release, log_in_manager, send_files,
-  with_server,
+  set_late_day_cost, with_server,
 }
 
 with scenarios
@@ -200,5 +200,24 @@ test "a slot that no title needs is released with no body" {
     _ = office.book_algebra_in_a()
     released = office.manager.post("/slots/{office.add_b()}/release", "")
     expect released.json_at("released.fee") == "4000.00"
+  })
+}
+
+fn Office.clear_algebras_cost(self) {
+  expect @manager.delete("/titles/{@algebra}/late-day-cost").status() == 204
+}
+
+test "a title's own cost of lateness replaces the policy's, even if it's lower and has no slot" {
+  with_server(() => {
+    office = set_up()
+    office.set_algebra("deadline", 35)
+    expect set_late_day_cost(office.manager, office.algebra, "100").status() == 204
+    office.expect_no_slot(days_late: 5, total: "10500.00")
+
+    expect office.manager.patch("/policy", `{"late_day_cost":900}`).status() == 200
+    office.expect_no_slot(days_late: 5, total: "10500.00")
+
+    office.clear_algebras_cost()
+    office.expect_no_slot(days_late: 5, total: "14500.00")
   })
 }

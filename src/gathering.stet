@@ -23,7 +23,7 @@ pub spec fn is_board_of(state: State, board: Board) -> Bool {
     and are_the_late_sent_titles(state, board.today, board.late_sent)
 }
 
-// Every title whose files haven't been sent and no other, each with its stored book and booking.
+// Every title whose files haven't been sent and no other, each as it's stored.
 spec fn are_the_unsent_titles(state: State, titles: [MovableTitle]) -> Bool {
   (every id: Text {
     if is_unsent(state, id) {
@@ -39,6 +39,7 @@ spec fn is_unsent(state: State, id: Text) -> Bool {
 spec fn is_stored_title(state: State, title: MovableTitle) -> Bool {
   state.titles.row(title.id) is some(stored)
     and title.book == stored.book
+    and title.late_day_cost == stored.late_day_cost
     and title.booking?.slot == stored.slot
     and if title.booking is some(booking) {
       state.slots.row(booking.slot) is some(slot)
@@ -121,7 +122,7 @@ fn movable_titles(state: State) -> List<MovableTitle> {
 
   state.titles.all_by(it => it.unsent).to_map().map((id, title) => {
     booking = title.slot.map(slot_id => Booking.of(slot_id, state.booked_slot(slot_id).reservation))
-    MovableTitle { id, book: title.book, booking }
+    MovableTitle { id, book: title.book, booking, late_day_cost: title.late_day_cost }
   })
 }
 

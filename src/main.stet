@@ -10,6 +10,7 @@ import server/members
 import server/saved_state
 import ./accounts
 import ./bookings
+import ./overrides
 import ./policies
 import ./printers
 import ./proposals
@@ -26,6 +27,7 @@ fn add_routes(edit router: http.Router<Text>) {
   releases.add_routes(edit router)
   titles.add_routes(edit router)
   bookings.add_routes(edit router)
+  overrides.add_routes(edit router)
   proposals.add_routes(edit router)
   router.health("/healthz", () => true)
 }

@@ -5,7 +5,7 @@ import server/request_search
 import server/scenarios
 import ./scenes {
   add_printer, add_slot, add_title, approve, book, force_release, hire_editor, log_in,
-  log_in_manager, proposal_id, send_files, with_server,
+  log_in_manager, proposal_id, send_files, set_late_day_cost, with_server,
 }
 
 with scenarios
@@ -38,7 +38,7 @@ fn set_up_publisher(name: Str) -> Customer {
   sent = add_title(editor, name, ready: 5, deadline: 25)
   _ = book(manager, sent, add_slot(manager, printer, 11))
   _ = send_files(manager, sent)
-  _ = add_title(editor, name, ready: 8, deadline: 25)
+  _ = set_late_day_cost(manager, add_title(editor, name, ready: 8, deadline: 25), "900")
   _ = add_slot(manager, printer, 13)
   _ = approve(manager, proposal_id(manager))
   _ = add_title(editor, name, ready: 9, deadline: 25)

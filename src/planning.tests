@@ -39,7 +39,8 @@ fn model_cost(board: Board, picks: Picks) -> Cost {
       else waits.max()?.plus_days(rebooking_days)
       else panic("no date")
     if delivery > title.book.deadline {
-      cost.lateness += late_day_cost.units * (title.book.deadline.through(delivery).size - 1)
+      each_day = title.late_day_cost else late_day_cost
+      cost.lateness += each_day.units * (title.book.deadline.through(delivery).size - 1)
     }
 
     match slot {

@@ -2,12 +2,9 @@
 import json { Json }
 import time { Date }
 import tzdata
-import ./printing { Amount }
+import ./printing { Charge }
 
 pub type TimeZone = Text where tzdata.load(it) is not none, "must be a zone such as America/Chicago"
-
-// A charge is never 0, so no title is moved or left without a slot for nothing.
-pub type Charge = Amount where 0 < it <= 1_000_000
 
 pub type Days = Int where 0 <= it <= 365
 

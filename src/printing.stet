@@ -8,6 +8,9 @@ pub type Name = Text
 pub type Amount = Decimal(2)
 pub type Money = Amount where 0 <= it <= 10_000_000
 
+// A charge is never 0, so no title is moved or left without a slot for nothing.
+pub type Charge = Amount where 0 < it <= 1_000_000
+
 pub type Quantity = Int where 1 <= it <= 100_000_000
 
 pub type Binding = hardcover | paperback | spiral | saddle_stitch | loose_leaf
@@ -59,8 +62,12 @@ pub fn Book.prints_like(self, other: Book) -> Bool {
   @ready_on == other.ready_on and @binding == other.binding and @quantity == other.quantity
 }
 
-pub data Title { book: Book, slot: Text? = none, files_sent_on: Date? = none }
-  where files_sent_on is none or slot is not none
+pub data Title {
+  book: Book,
+  slot: Text? = none,
+  files_sent_on: Date? = none,
+  late_day_cost: Charge? = none,  // In place of the policy's
+} where files_sent_on is none or slot is not none
 
 pub type Misfit = slot_passed | not_ready | wrong_binding | wrong_quantity
 pub Misfit is Json

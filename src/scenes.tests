@@ -43,6 +43,10 @@ pub fn send_files(manager: TestClient, title: Str) -> Reply {
   manager.post("/titles/{title}/files-sent", "")
 }
 
+pub fn set_late_day_cost(manager: TestClient, title: Str, cost: Str) -> Reply {
+  manager.put("/titles/{title}/late-day-cost", "\{\"cost\":{cost}}")
+}
+
 pub fn force_release(manager: TestClient, slot: Str) -> Reply {
   manager.post("/slots/{slot}/release", `{"force":true}`)
 }

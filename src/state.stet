@@ -123,11 +123,13 @@ pub State is saved_state.Stored {
       and printers.all_changes(before.printers, (_, _, _) => false)
       and slots.all_changes(before.slots, (_, _, _) => false)
       and titles.all_changes(before.titles, (_, was, now) => {
-        was?.slot == now?.slot and was?.files_sent_on == now?.files_sent_on
+        was?.slot == now?.slot
+          and was?.files_sent_on == now?.files_sent_on
+          and (now is none or was?.late_day_cost == now?.late_day_cost)
       })
 
     kept_roles = tx.keeps_rule(
-      "only a manager changes the policy, printers, slots and bookings",
+      "only a manager changes the policy, printers, slots, bookings and overrides",
       tx.role >= manager_role or leaves_production_alone,
     )
     proved require kept_roles
@@ -191,6 +193,7 @@ pub State is saved_state.Stored {
         or (now is some(title)
           and title.slot == sent.slot
           and title.files_sent_on == sent.files_sent_on
+          and title.late_day_cost == sent.late_day_cost
           and title.book
             == Book { ..sent.book, name: title.book.name, deadline: title.book.deadline })
     })

@@ -1,6 +1,6 @@
 // These tests break each rule in `State.rules` on purpose. The routes never do, so nothing else
 // would notice if a rule were weakened or removed.
-import ./printing { Book, FeeStep, Release, Reservation }
+import ./printing { Book, Charge, FeeStep, Release, Reservation }
 import ./samples { book, march, printer, reservation }
 
 const editor_role = 0
@@ -126,6 +126,19 @@ test "a slot with a title in it can't be released or removed" {
 test "an editor can't record that files were sent" {
   expect breaks("only a manager", editor_role, state => {
     _ = state.titles.update("booked", title => title.files_sent_on = march(1))
+  })
+}
+
+fn set_cost(edit state: State, title_id: Str, cost: Charge?) {
+  expect state.titles.update(title_id, title => title.late_day_cost = cost)
+}
+
+test "only a manager changes a title's own cost of lateness, and not once it's sent" {
+  expect refusal(manager_role, state => set_cost(edit state, "booked", 900)) is none
+  expect breaks("only a manager", editor_role, state => set_cost(edit state, "booked", 900))
+  expect breaks("never moves", manager_role, state => set_cost(edit state, "sent", 900))
+  expect breaks("only a manager", editor_role, state => {
+    state.titles.put("new", Title { book: book("Drama", 5, 25), late_day_cost: 900 })
   })
 }
 

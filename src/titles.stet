@@ -6,7 +6,7 @@ import time { Date }
 import server/http { Created, Reply, Request, Response, SignedIn }
 import server/verbs { Verbs }
 import ./paging { Page, Wanted }
-import ./printing { Book, Misfit, Title }
+import ./printing { Book, Charge, Misfit, Title }
 import ./state { database, State }
 
 pub fn add_routes(edit router: http.Router<Text>) {
@@ -26,6 +26,7 @@ data TitleView {
   slot: Text?,
   files_sent_on: Date?,
   problem: Misfit?,
+  late_day_cost: Charge?,
 }
 
 TitleView is Json { writes_null = true }
@@ -37,6 +38,7 @@ fn view(state: State, id: Str, title: Title, today: Date) -> TitleView {
     slot: title.slot,
     files_sent_on: title.files_sent_on,
     problem: problem(state, title, today),
+    late_day_cost: title.late_day_cost,
   }
 }
 
