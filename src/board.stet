@@ -17,7 +17,13 @@ pub fn Booking.of(slot: Str, reservation: Reservation) -> Booking {
 }
 
 // The slot of its `booking` isn't on the board if it has passed.
-pub data MovableTitle { id: Text, book: Book, booking: Booking?, late_day_cost: Charge? = none }
+pub data MovableTitle {
+  id: Text,
+  book: Book,
+  booking: Booking?,
+  late_day_cost: Charge? = none,
+  pin_holds: Bool = false,  // It's pinned in a slot that it fits, so it stays there for now.
+} where not pin_holds or booking is not none
 
 // A title whose files have been sent, and whose books are yet to arrive, after its deadline.
 pub data LateSentTitle { id: Text, name: Text, slot: Text, days_late: Int }

@@ -12,12 +12,17 @@ pub fn random_board(seed: u64) -> Board {
   vacant.push(Booking.of("passed", reservation(0)))
   rng.shuffle(edit vacant)
 
-  titles = List.filled_by(rng.below(5), row => MovableTitle {
+  var titles = List.filled_by(rng.below(5), row => MovableTitle {
     id: "title {row}",
     book: random_book(edit rng),
     booking: if rng.below(5) == 0 { none } else { vacant.pop() },
     late_day_cost: if rng.below(3) == 0 { hundreds([1, 2, 4, 30][rng.below(4)]) } else { none },
   })
+
+  for edit title in titles {
+    slot = slots.first_where(open => open.id == title.booking?.slot) else continue
+    title.pin_holds = title.can_take(slot, march(1)) and rng.below(3) == 0
+  }
 
   policy = Policy {
     late_day_cost: hundreds(1 + rng.below(3)),

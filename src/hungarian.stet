@@ -62,8 +62,8 @@ fn Solver.find_detour(self, costs: Costs, new_row: Size) -> Detour {
   var row = new_row, excess = 0
   loop {
     base = excess - @shares.rows[row]
-    if base + costs.row_alone[row] < best.excess {
-      (best.excess, best.last_row, best.last_pick) = (base + costs.row_alone[row], row, none)
+    if costs.row_alone[row] is some(cost) and base + cost < best.excess {
+      (best.excess, best.last_row, best.last_pick) = (base + cost, row, none)
     }
 
     var nearest = 0, least = unreached
@@ -84,6 +84,7 @@ fn Solver.find_detour(self, costs: Costs, new_row: Size) -> Detour {
     }
 
     if least > best.excess { return best }
+    if least == unreached { panic("there's no column for a row that has to be paired") }
     owner = @owners[nearest] else {
       (best.excess, best.last_row, best.last_pick) = (least, best.taker[nearest], nearest)
       return best

@@ -1,9 +1,10 @@
-// The assignment problem: pair rows with columns at the least total cost. Any of them may be left
-// alone, which has a cost too.
+// The assignment problem: pair rows with columns at the least total cost. Leaving one of them
+// alone has a cost too.
 import ./hungarian
 
-// `paired[row][column]` is none if the two can't be paired.
-pub data Costs { paired: List<List<Int?>>, row_alone: List<Int>, column_alone: List<Int> }
+// `paired[row][column]` is none if the two can't be paired, and `row_alone[row]` is none if the row
+// has to be paired.
+pub data Costs { paired: List<List<Int?>>, row_alone: List<Int?>, column_alone: List<Int> }
   where paired.size == row_alone.size, paired.all(row => row.size == column_alone.size)
 
 // Each row's column, or none if it's left alone.
@@ -15,6 +16,8 @@ pub spec fn is_allowed(costs: Costs, picks: [Size?]) -> Bool {
       column < costs.column_alone.size
         and costs.paired[row][column] is not none
         and every earlier in 0..row { picks[earlier] != picks[row] }
+    } else {
+      costs.row_alone[row] is not none
     }
   }
 }
@@ -25,7 +28,7 @@ pub spec fn total(costs: Costs, picks: [Size?]) -> Int {
 }
 
 pub spec fn row_cost(costs: Costs, row: Int, pick: Size?) -> Int {
-  if pick is some(column) { costs.paired[row][column] else 0 } else { costs.row_alone[row] }
+  if pick is some(column) { costs.paired[row][column] else 0 } else { costs.row_alone[row] else 0 }
 }
 
 pub spec fn sum_unpicked(amounts: [Int], picks: [Size?]) -> Int {
@@ -33,7 +36,7 @@ pub spec fn sum_unpicked(amounts: [Int], picks: [Size?]) -> Int {
 }
 
 // The search isn't proved. It also finds shares that show its answer to be the cheapest, and those
-// are checked on every call.
+// are checked on every call. It panics if no picks are allowed.
 pub fn cheapest(costs: Costs) -> Picks {
   claim is_allowed(costs, result)
   claim every other: Picks {
@@ -68,7 +71,7 @@ fn is_floor(costs: Costs, shares: Shares) -> Bool {
   }
 
   for row, share in shares.rows {
-    if share > costs.row_alone[row] { return false }
+    if costs.row_alone[row] is some(cost) and share > cost { return false }
     for column, paired in costs.paired[row] {
       if paired is some(cost) and share + shares.columns[column] > cost { return false }
     }
@@ -107,7 +110,9 @@ fn has_no_excess(costs: Costs, shares: Shares, picks: [Size?]) -> Bool {
 spec fn floors(costs: Costs, shares: Shares) -> Bool {
   shares.rows.size == costs.row_alone.size
     and shares.columns.size == costs.column_alone.size
-    and (every row in 0..shares.rows.size { shares.rows[row] <= costs.row_alone[row] })
+    and (every row in 0..shares.rows.size {
+      if costs.row_alone[row] is some(cost) { shares.rows[row] <= cost }
+    })
     and (every column in 0..shares.columns.size {
       shares.columns[column] <= costs.column_alone[column]
     })

@@ -1,9 +1,10 @@
 import random
 
 // Returns the least that the rows from `row` on and the free columns can cost, by trying every way.
-fn least_by_trial(costs: Costs, row: Int, taken: [Int]) -> Int {
-  var least = 0
+// It's none if there's no way.
+fn least_by_trial(costs: Costs, row: Int, taken: [Int]) -> Int? {
   if row == costs.row_alone.size {
+    var least = 0
     for column, cost in costs.column_alone {
       if not taken.has(column) { least += cost }
     }
@@ -11,14 +12,19 @@ fn least_by_trial(costs: Costs, row: Int, taken: [Int]) -> Int {
     return least
   }
 
-  least = costs.row_alone[row] + least_by_trial(costs, row + 1, taken)
+  var totals = List<Int>()
+  if costs.row_alone[row] is some(cost) and least_by_trial(costs, row + 1, taken) is some(rest) {
+    totals.push(cost + rest)
+  }
+
   for column, paired in costs.paired[row] {
-    if paired is some(cost) and not taken.has(column) {
-      least = min(least, cost + least_by_trial(costs, row + 1, taken + [column]))
+    if taken.has(column) { continue }
+    if paired is some(cost) and least_by_trial(costs, row + 1, taken + [column]) is some(rest) {
+      totals.push(cost + rest)
     }
   }
 
-  least
+  totals.min()
 }
 
 fn cost_of(costs: Costs, picks: [Size?]) -> Int {
@@ -28,7 +34,7 @@ fn cost_of(costs: Costs, picks: [Size?]) -> Int {
       expect picks.count(other => other == pick) == 1
       cost += (costs.paired[row][column] else panic("not a pair")) - costs.column_alone[column]
     } else {
-      cost += costs.row_alone[row]
+      cost += costs.row_alone[row] else panic("the row has to be paired")
     }
   }
 
@@ -43,7 +49,7 @@ fn random_costs(seed: u64, spread: Int) -> Costs {
     paired: List.filled_by(rows, _ => List.filled_by(columns, _ => {
       if rng.below(4) == 0 { none } else { some(rng.below(spread)) }
     })),
-    row_alone: List.filled_by(rows, _ => rng.below(2 * spread)),
+    row_alone: List.filled_by(rows, _ => some(rng.below(2 * spread))),
     column_alone: List.filled_by(columns, _ => rng.below(spread)),
   }
 }
@@ -51,6 +57,12 @@ fn random_costs(seed: u64, spread: Int) -> Costs {
 test "no other picks cost less" (seed: u64) {
   costs = random_costs(seed, each(2, 10, 1_000_000))
   expect cost_of(costs, cheapest(costs)) == least_by_trial(costs, 0, [])
+}
+
+test "a row that has to be paired is, whatever that costs" (seed: u64) {
+  var costs = random_costs(seed, each(2, 10, 1_000_000))
+  for row in 0..costs.row_alone.size by 2 { costs.row_alone[row] = none }
+  if least_by_trial(costs, 0, []) is some(least) { expect cost_of(costs, cheapest(costs)) == least }
 }
 
 test "an earlier row gives way, to another column or to none" {

@@ -30,10 +30,19 @@ spec fn can_keep(board: Board, picks: [Size?]) -> Bool {
     and every row, title in board.titles { board.slot_id(picks[row]) == title.booking?.slot }
 }
 
+// It's workable, and leaves each title whose pin holds in the slot that it has.
+spec fn is_permitted(board: Board, picks: [Size?]) -> Bool {
+  is_workable(board, picks) and every row, title in board.titles {
+    if title.pin_holds {
+      picks[row] is some(at) and board.slots[at].id == title.booking?.slot
+    }
+  }
+}
+
 // The others include the current assignment, if it's workable.
 pub spec fn is_cheapest(board: Board, picks: [Size?]) -> Bool {
-  is_workable(board, picks) and every other: Picks {
-    if is_workable(board, other) { board.total_cost(picks) <= board.total_cost(other) }
+  is_permitted(board, picks) and every other: Picks {
+    if is_permitted(board, other) { board.total_cost(picks) <= board.total_cost(other) }
   }
 }
 
@@ -74,8 +83,8 @@ pub fn plan(board: Board) -> Plan {
   costs = cost_table(board)
   cheapest = matching.cheapest(costs)
   prove every picks: Picks {
-    is_workable(board, picks) == matching.is_allowed(costs, picks)
-      and if is_workable(board, picks) { board.total_cost(picks) == matching.total(costs, picks) }
+    is_permitted(board, picks) == matching.is_allowed(costs, picks)
+      and if is_permitted(board, picks) { board.total_cost(picks) == matching.total(costs, picks) }
   } by {
     table_is_faithful(board, costs, picks)
   }
@@ -95,13 +104,16 @@ fn cost_table(board: Board) -> Costs {
 
   Costs {
     paired: board.titles.map(title => List.filled_by(board.slots.size, at => {
-      if title.can_take(board.slots[at], board.today) {
+      is_barred = title.pin_holds and board.slots[at].id != title.booking?.slot
+      if not is_barred and title.can_take(board.slots[at], board.today) {
         some(board.title_cost(title, at))
       } else {
         none
       }
     })),
-    row_alone: board.titles.map(title => board.title_cost(title, none)),
+    row_alone: board.titles.map(title => {
+      if title.pin_holds { none } else { some(board.title_cost(title, none)) }
+    }),
     column_alone: board.slots.map(slot => board.waste(slot)),
   }
 }
@@ -139,22 +151,27 @@ spec fn is_table_of(board: Board, costs: Costs) -> Bool {
     and costs.column_alone.size == board.slots.size
     and (every at, slot in board.slots { costs.column_alone[at] == board.waste(slot) })
     and every row, title in board.titles {
-      costs.row_alone[row] == board.title_cost(title, none) and every at, slot in board.slots {
-        if fits(board, title, slot) {
-          costs.paired[row][at] == board.title_cost(title, at)
-        } else {
-          costs.paired[row][at] is none
+      (if title.pin_holds {
+        costs.row_alone[row] is none
+      } else {
+        costs.row_alone[row] == board.title_cost(title, none)
+      })
+        and every at, slot in board.slots {
+          if fits(board, title, slot) and (not title.pin_holds or slot.id == title.booking?.slot) {
+            costs.paired[row][at] == board.title_cost(title, at)
+          } else {
+            costs.paired[row][at] is none
+          }
         }
-      }
     }
 }
 
 proof fn table_is_faithful(board: Board, costs: Costs, picks: [Size?]) {
   require is_table_of(board, costs)
-  claim is_workable(board, picks) == matching.is_allowed(costs, picks)
-  claim if is_workable(board, picks) { board.total_cost(picks) == matching.total(costs, picks) }
+  claim is_permitted(board, picks) == matching.is_allowed(costs, picks)
+  claim if is_permitted(board, picks) { board.total_cost(picks) == matching.total(costs, picks) }
 
-  if not is_workable(board, picks) { return }
+  if not is_permitted(board, picks) { return }
   sum_same(
     range_list(0, picks.size),
     row => board.title_cost(board.titles[row], picks[row]),
@@ -172,7 +189,7 @@ proof fn an_empty_slot_beats_rebooking(board: Board, picks: Picks, row: Size, at
   if picks[row] is not none or picks.has(at) { return }
   if not would_be_on_time(board, title, board.slots[at]) { return }
   spec other: Picks = picks.with_item_at(row, some(at))
-  prove is_workable(board, other)
+  prove is_permitted(board, other)
   prove board.title_cost(title, at) < board.title_cost(title, none)
   sum_differs_at(
     range_list(0, board.titles.size),

@@ -75,12 +75,22 @@ fn moves_nothing(board: Board, picks: Picks) -> Bool {
     == board.titles.map(title => title.booking?.slot)
 }
 
-test "a plan is the cheapest workable assignment, and is the current one on a tie" (seed: u64) {
+fn model_keeps_pins(board: Board, picks: Picks) -> Bool {
+  for row, title in board.titles {
+    slot = picks[row].map(at => board.slots[at].id)
+    if title.pin_holds and slot != title.booking?.slot { return false }
+  }
+
+  true
+}
+
+test "a plan is the cheapest that keeps the pins, and is the current one on a tie" (seed: u64) {
   board = random_board(seed)
   made = plan(board)
   workable = model_assignments(board, board.titles.size)
-  expect workable.has(made.picks) and made.cost == model_cost(board, made.picks)
-  expect workable.all(other => made.cost.total() <= model_cost(board, other).total())
+  permitted = workable.filter(picks => model_keeps_pins(board, picks))
+  expect permitted.has(made.picks) and made.cost == model_cost(board, made.picks)
+  expect permitted.all(other => made.cost.total() <= model_cost(board, other).total())
 
   current = workable.first_where(picks => moves_nothing(board, picks))
   expect made.cost_of_keeping == current.map(picks => model_cost(board, picks))
