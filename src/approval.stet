@@ -2,12 +2,11 @@
 import error
 import time { Date }
 import ./board { Board }
-import ./bookings
+import ./bookings { is_put_in }
 import ./exchanges { Move }
 import ./gathering { board_at }
 import ./matching { Picks }
 import ./planning
-import ./printing { Title }
 import ./proposal { propose }
 import ./state { State }
 
@@ -47,8 +46,11 @@ pub fn approve(edit state: State, solution: Solution, approved_id: Str, now: Mom
   // Each unsent title ends up just where the cheapest assignment has it.
   claim if succeeds {
     every row, title in board.titles {
-      (old state).titles.row(title.id) is some(was)
-        and state.titles.row(title.id) == Title { ..was, slot: board.slot_id(solution.picks[row]) }
+      is_put_in(
+        (old state).titles.row(title.id),
+        state.titles.row(title.id),
+        board.slot_id(solution.picks[row]),
+      )
     }
   }
 
@@ -96,8 +98,7 @@ fn make_moves(edit state: State, moves: [Move], today: Date) {
   proved require every move in moves { bookings.can_move(state, move.title, move.to?.slot, today) }
   claim succeeds
   claim every move in moves {
-    (old state).titles.row(move.title) is some(was)
-      and state.titles.row(move.title) == Title { ..was, slot: move.to?.slot }
+    is_put_in((old state).titles.row(move.title), state.titles.row(move.title), move.to?.slot)
   }
 
   claim every id: Text {

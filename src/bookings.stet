@@ -38,11 +38,11 @@ fn give_up_slot(caller: Manager, request: Request, id: Str) -> Response {
 fn record_files_sent(caller: Manager, request: Request, id: Str) -> Response {
   database.write(request, caller, (state, tx) => {
     var title = find_unsent(state, id)
-    slot_id = title.slot else fail error.conflict("The title has no slot.", code: "no_slot")
-    slot = state.booked_slot(slot_id)
+    slot = find_slot_of(state, title)
 
     // The files may have gone in time and only be recorded now, so a slot that has passed will do.
     check_fit(state, title.book, slot, slot.reservation.starts_on)
+    title.pinned = false
     title.files_sent_on = state.policy.date_at(tx.now)
     state.titles.put(id, title)
     http.empty(204)
@@ -50,9 +50,11 @@ fn record_files_sent(caller: Manager, request: Request, id: Str) -> Response {
 }
 
 // The title's files haven't been sent, and it goes to no slot, or to a reserved one that it fits.
+// If its pin holds, it only goes to the slot that it has.
 pub spec fn can_move(state: State, id: Str, to: Text?, today: Date) -> Bool {
   state.titles.row(id) is some(title)
     and title.files_sent_on is none
+    and (to == title.slot or not state.pin_holds(title, today))
     and if to is some(slot_id) {
       state.slots.row(slot_id) is some(slot)
         and state.printers.row(slot.reservation.printer) is some(printer)
@@ -61,12 +63,19 @@ pub spec fn can_move(state: State, id: Str, to: Text?, today: Date) -> Bool {
     }
 }
 
+// A title that leaves its slot loses its pin, and nothing else.
+pub spec fn is_put_in(before: Title?, after: Title?, to: Text?) -> Bool {
+  before is some(was)
+    and was.files_sent_on is none
+    and after == Title { ..was, slot: to, pinned: was.pinned and to == was.slot }
+}
+
 // This doesn't look at who else is in the slot, so that one change can swap two titles. The store
 // refuses a change that ends with two in one slot.
 pub fn move_title(edit state: State, id: Str, to: Text?, today: Date) {
   claim succeeds == can_move(old state, id, to, today)
   claim if succeeds {
-    (old state).titles.row(id) is some(was) and state.titles.row(id) == Title { ..was, slot: to }
+    is_put_in((old state).titles.row(id), state.titles.row(id), to)
   }
 
   claim state.titles.differs_only_at((old state).titles, id)
@@ -77,6 +86,14 @@ pub fn move_title(edit state: State, id: Str, to: Text?, today: Date) {
     slot = state.slots.get(slot_id)
       else fail error.bad_request("There's no such slot.", code: "unknown_slot")
     check_fit(state, title.book, slot, today)
+  }
+
+  if to != title.slot {
+    if state.pin_holds(title, today) {
+      fail error.conflict("The title is pinned in its slot.", code: "pinned")
+    }
+
+    title.pinned = false
   }
 
   title.slot = to
@@ -92,7 +109,11 @@ pub fn find_unsent(state: State, id: Str) -> Title {
   title
 }
 
-fn check_fit(state: State, book: Book, slot: Slot, today: Date) {
+pub fn find_slot_of(state: State, title: Title) -> Slot {
+  state.booked_slot(title.slot else fail error.conflict("The title has no slot.", code: "no_slot"))
+}
+
+pub fn check_fit(state: State, book: Book, slot: Slot, today: Date) {
   if slot.released is not none {
     fail error.conflict("The slot has been released.", code: "released")
   }

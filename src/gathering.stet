@@ -10,7 +10,7 @@ pub fn board_at(state: State, now: Moment) -> Board {
   Board(
     today,
     state.policy,
-    movable_titles(state),
+    movable_titles(state, today),
     open_slots(state, today),
     late_sent_titles(state, today),
   )
@@ -18,28 +18,32 @@ pub fn board_at(state: State, now: Moment) -> Board {
 
 pub spec fn is_board_of(state: State, board: Board) -> Bool {
   board.policy == state.policy
-    and are_the_unsent_titles(state, board.titles)
+    and are_the_unsent_titles(state, board.today, board.titles)
     and are_the_open_slots(state, board.today, board.slots)
     and are_the_late_sent_titles(state, board.today, board.late_sent)
 }
 
 // Every title whose files haven't been sent and no other, each as it's stored.
-spec fn are_the_unsent_titles(state: State, titles: [MovableTitle]) -> Bool {
+spec fn are_the_unsent_titles(state: State, today: Date, titles: [MovableTitle]) -> Bool {
   (every id: Text {
     if is_unsent(state, id) {
       any title in titles { title.id == id }
     }
-  }) and every title in titles { is_unsent(state, title.id) and is_stored_title(state, title) }
+  })
+    and every title in titles {
+      is_unsent(state, title.id) and is_stored_title(state, today, title)
+    }
 }
 
 spec fn is_unsent(state: State, id: Text) -> Bool {
   state.titles.row(id) is some(title) and title.files_sent_on is none
 }
 
-spec fn is_stored_title(state: State, title: MovableTitle) -> Bool {
+spec fn is_stored_title(state: State, today: Date, title: MovableTitle) -> Bool {
   state.titles.row(title.id) is some(stored)
     and title.book == stored.book
     and title.late_day_cost == stored.late_day_cost
+    and title.pin_holds == state.pin_holds(stored, today)
     and title.booking?.slot == stored.slot
     and if title.booking is some(booking) {
       state.slots.row(booking.slot) is some(slot)
@@ -116,13 +120,19 @@ spec fn is_stored_lateness(state: State, title: LateSentTitle) -> Bool {
 }
 
 // Here and below, the rows are read into a Map, which is how the proof knows that none comes twice.
-fn movable_titles(state: State) -> List<MovableTitle> {
-  claim are_the_unsent_titles(state, result)
+fn movable_titles(state: State, today: Date) -> List<MovableTitle> {
+  claim are_the_unsent_titles(state, today, result)
   claim result.all_distinct(title => title.id)
 
   state.titles.all_by(it => it.unsent).to_map().map((id, title) => {
     booking = title.slot.map(slot_id => Booking.of(slot_id, state.booked_slot(slot_id).reservation))
-    MovableTitle { id, book: title.book, booking, late_day_cost: title.late_day_cost }
+    MovableTitle {
+      id,
+      book: title.book,
+      booking,
+      late_day_cost: title.late_day_cost,
+      pin_holds: state.pin_holds(title, today),
+    }
   })
 }
 

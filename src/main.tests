@@ -5,7 +5,7 @@ import server/request_search
 import server/scenarios
 import ./scenes {
   add_printer, add_slot, add_title, approve, book, force_release, hire_editor, log_in,
-  log_in_manager, proposal_id, send_files, set_late_day_cost, with_server,
+  log_in_manager, pin, proposal_id, send_files, set_late_day_cost, with_server,
 }
 
 with scenarios
@@ -35,6 +35,9 @@ fn set_up_publisher(name: Str) -> Customer {
   )
   _ = force_release(manager, add_slot(manager, printer, 12))
   _ = book(manager, add_title(editor, name, ready: 5, deadline: 25), slot)
+  pinned = add_title(editor, name, ready: 5, deadline: 25)
+  _ = book(manager, pinned, add_slot(manager, printer, 9))
+  _ = pin(manager, pinned)
   sent = add_title(editor, name, ready: 5, deadline: 25)
   _ = book(manager, sent, add_slot(manager, printer, 11))
   _ = send_files(manager, sent)

@@ -1,8 +1,10 @@
-import server/scenarios
+import arrays
+import tasks
+import server/scenarios { TestClient, day, move_clock }
 import ./samples
 import ./scenes {
-  add_printer, add_slot, add_title, book, expect_conflict, hire_editor, log_in_manager, send_files,
-  with_server,
+  add_printer, add_slot, add_title, book, expect_conflict, hire_editor, log_in_manager, pin,
+  send_files, unpin, with_server,
 }
 
 with scenarios
@@ -37,7 +39,12 @@ test "adding or editing a title can't set or clear an override" {
     manager = log_in_manager()
     title = add_title(manager, "Algebra", ready: 5, deadline: 25)
     biology = json.encode(samples.book("Biology", ready: 5, deadline: 25))
-    for field in [`"late_day_cost":900`, `"late_day_cost":null`] {
+    for field in [
+      `"late_day_cost":900`,
+      `"late_day_cost":null`,
+      `"pinned":true`,
+      `"pinned":false`,
+    ] {
       expect manager.post("/titles", biology.replace("}", ",{field}}")).status() == 400
       expect manager.patch("/titles/{title}", "\{{field}}").status() == 400
     }
@@ -68,5 +75,109 @@ test "an editor can still delete a title that has its own cost and no slot" {
     title = add_title(manager, "Algebra", ready: 5, deadline: 25)
     expect scenes.set_late_day_cost(manager, title, "900").status() == 204
     expect hire_editor(manager, "eve").delete("/titles/{title}").status() == 204
+  })
+}
+
+fn is_pinned(client: TestClient, title: Str) -> Bool {
+  json.decode<Bool>(client.get("/titles/{title}").json_at("pinned"))
+}
+
+test "only a manager pins a title, from when it's booked until its files are sent" {
+  with_server(() => {
+    manager = log_in_manager()
+    editor = hire_editor(manager, "eve")
+    title = add_title(editor, "Algebra", ready: 5, deadline: 25)
+    expect pin(editor, title).status() == 403 and unpin(editor, title).status() == 403
+    expect pin(manager, "unknown").status() == 404 and unpin(manager, "unknown").status() == 404
+    expect_conflict(pin(manager, title), "no_slot")
+    expect not is_pinned(editor, title) and unpin(manager, title).status() == 204
+
+    _ = book(manager, title, add_slot(manager, add_printer(manager), 10))
+    for _ in 0..2 {
+      expect pin(manager, title).status() == 204 and is_pinned(editor, title)
+    }
+
+    expect send_files(manager, title).status() == 204 and not is_pinned(editor, title)
+    expect_conflict(pin(manager, title), "files_sent")
+    expect unpin(manager, title).status() == 204
+  })
+}
+
+data Pinned { manager: TestClient, printer: Text, slot: Text, title: Text }
+
+// The slot starts on March 2.
+fn pin_a_title() -> Pinned {
+  manager = log_in_manager()
+  printer = add_printer(manager)
+  slot = add_slot(manager, printer, 2)
+  title = add_title(manager, "Algebra", ready: 2, deadline: 25)
+  expect book(manager, title, slot).status() == 204 and pin(manager, title).status() == 204
+  Pinned { manager, printer, slot, title }
+}
+
+test "a pin is the last reason to refuse a booking" {
+  with_server(() => {
+    Pinned { manager, printer, title, .. } = pin_a_title()
+    [passed, early, taken, released, free] =
+      arrays.map([0, 1, 10, 10, 10], starts => add_slot(manager, printer, starts))
+    _ = book(manager, add_title(manager, "Biology", ready: 2, deadline: 25), taken)
+    _ = scenes.force_release(manager, released)
+    expect book(manager, title, "nowhere").status() == 400
+    expect_conflict(book(manager, title, passed), "slot_passed")
+    expect_conflict(book(manager, title, early), "not_ready")
+    expect_conflict(book(manager, title, taken), "slot_taken")
+    expect_conflict(book(manager, title, released), "released")
+    expect_conflict(book(manager, title, free), "pinned")
+
+    expect unpin(manager, title).status() == 204
+    expect book(manager, title, free).status() == 204
+  })
+}
+
+test "a pin blocks no edit, and doesn't hold a title whose booking is broken" {
+  with_server(() => {
+    Pinned { manager, printer, slot, title } = pin_a_title()
+    (path, change, problem) = each(
+      ("/titles/{title}", `{"quantity":999}`, "wrong_quantity"),
+      ("/slots/{slot}", `{"starts_on":"2027-03-01"}`, "not_ready"),
+      ("/printers/{printer}", `{"bindings":["spiral"]}`, "wrong_binding"),
+    )
+    expect manager.patch(path, change).status() == 200 and is_pinned(manager, title)
+    expect_conflict(pin(manager, title), problem)
+    expect manager.delete("/titles/{title}/slot").status() == 204 and not is_pinned(manager, title)
+  })
+}
+
+test "a pin holds through the day that its slot starts" {
+  with_server(() => {
+    Pinned { manager, printer, title, .. } = pin_a_title()
+    later = add_slot(manager, printer, 10)
+    move_clock(day)
+    expect_conflict(book(manager, title, later), "pinned")
+
+    move_clock(day)
+    expect_conflict(pin(manager, title), "slot_passed")
+    expect is_pinned(manager, title)
+    expect manager.get("/proposal").text_at("chains.0.moves.0.to.slot") == later
+    expect book(manager, title, later).status() == 204 and not is_pinned(manager, title)
+  })
+}
+
+test "an approval that races with a pin never undoes it" {
+  with_server(() => {
+    manager = log_in_manager()
+    printer = add_printer(manager)
+    (on_time, late) = (add_slot(manager, printer, 10), add_slot(manager, printer, 20))
+    title = add_title(manager, "Algebra", ready: 5, deadline: 25)
+    _ = book(manager, title, late)
+    id = scenes.proposal_id(manager)
+    (approval, pinning) = simulate(
+      only: [],
+      () => tasks.all(() => scenes.approve(manager, id), () => pin(manager, title)),
+    )
+
+    expect pinning.status() == 204 and is_pinned(manager, title)
+    slot = manager.get("/titles/{title}").text_at("slot")
+    expect [(204, on_time), (409, late)].has((approval.status(), slot))
   })
 }

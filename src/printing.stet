@@ -67,7 +67,10 @@ pub data Title {
   slot: Text? = none,
   files_sent_on: Date? = none,
   late_day_cost: Charge? = none,  // In place of the policy's
-} where files_sent_on is none or slot is not none
+  pinned: Bool = false,
+}
+  where files_sent_on is none or slot is not none,
+    not pinned or (slot is not none and files_sent_on is none)
 
 pub type Misfit = slot_passed | not_ready | wrong_binding | wrong_quantity
 pub Misfit is Json

@@ -43,6 +43,10 @@ pub fn send_files(manager: TestClient, title: Str) -> Reply {
   manager.post("/titles/{title}/files-sent", "")
 }
 
+pub fn pin(manager: TestClient, title: Str) -> Reply { manager.put("/titles/{title}/pin", "") }
+
+pub fn unpin(manager: TestClient, title: Str) -> Reply { manager.delete("/titles/{title}/pin") }
+
 pub fn set_late_day_cost(manager: TestClient, title: Str, cost: Str) -> Reply {
   manager.put("/titles/{title}/late-day-cost", "\{\"cost\":{cost}}")
 }

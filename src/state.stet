@@ -1,4 +1,5 @@
 // The stored data, and the rules that every change to it has to follow.
+import time { Date }
 import server/saved_state { Tx }
 import server/store
 import ./cancellation
@@ -72,6 +73,29 @@ pub fn State.printer_of(self, slot: Slot) -> Printer {
   @printers.get(slot.reservation.printer) else panic("a printer is never removed")
 }
 
+// This doesn't call `misfit`, so that a mistake there can't get past the rules below.
+fn State.fits_its_slot(self, title: Title, today: Date) -> Bool {
+  title.slot is some(slot_id)
+    and @slots.get(slot_id) is some(slot)
+    and @printers.get(slot.reservation.printer) is some(printer)
+    and slot.released is none
+    and today <= slot.reservation.starts_on
+    and title.book.ready_on <= slot.reservation.starts_on
+    and printer.bindings.has(title.book.binding)
+    and printer.min_quantity <= title.book.quantity <= printer.max_quantity
+}
+
+pub fn State.pin_holds(self, title: Title, today: Date) -> Bool {
+  claim result == (title.pinned and @fits_its_slot(title, today))
+
+  title.pinned
+    and title.slot is some(slot_id)
+    and @slots.get(slot_id) is some(slot)
+    and @printers.get(slot.reservation.printer) is some(printer)
+    and slot.released is none
+    and printing.misfit(title.book, slot.reservation, printer, today) is none
+}
+
 fn State.count_upcoming_slots(self, now: Moment) -> Int {
   @slots.all_by(it => it.starts_on).from(@policy.date_at(now).day_number()).count()
 }
@@ -125,6 +149,7 @@ pub State is saved_state.Stored {
       and titles.all_changes(before.titles, (_, was, now) => {
         was?.slot == now?.slot
           and was?.files_sent_on == now?.files_sent_on
+          and (was?.pinned == true) == (now?.pinned == true)
           and (now is none or was?.late_day_cost == now?.late_day_cost)
       })
 
@@ -161,22 +186,30 @@ pub State is saved_state.Stored {
     kept_fees_apply = tx.keeps_rule("a fee that's entered is charged on its day", fees_apply)
     proved require kept_fees_apply
 
-    // This doesn't call `misfit`, so that a mistake there can't get past it.
     bookings_fit = titles.all_changes(before.titles, (_, was, now) => {
       title = now else return true
-      slot_id = title.slot else return true
-      was?.slot == title.slot
-        or (slots.get(slot_id) is some(slot)
-          and printers.get(slot.reservation.printer) is some(printer)
-          and slot.released is none
-          and today <= slot.reservation.starts_on
-          and title.book.ready_on <= slot.reservation.starts_on
-          and printer.bindings.has(title.book.binding)
-          and printer.min_quantity <= title.book.quantity <= printer.max_quantity)
+      title.slot is none or was?.slot == title.slot or after.fits_its_slot(title, today)
     })
 
     kept_bookings_fit = tx.keeps_rule("a title is only put in a slot that it fits", bookings_fit)
     proved require kept_bookings_fit
+
+    pinned_titles_stay = titles.all_changes(before.titles, (_, was, now) => {
+      title = was else return true
+      now?.slot == title.slot or not (title.pinned and before.fits_its_slot(title, today))
+    })
+
+    kept_pinned_titles_stay =
+      tx.keeps_rule("a pinned title that fits its slot never leaves it", pinned_titles_stay)
+    proved require kept_pinned_titles_stay
+
+    pins_end = titles.all_changes(before.titles, (_, was, now) => {
+      title = now else return true
+      was?.slot == title.slot or not title.pinned
+    })
+
+    kept_pins_end = tx.keeps_rule("a pin ends when its title leaves the slot", pins_end)
+    proved require kept_pins_end
 
     booked_slots_stay = slots.all_changes(before.slots, (id, _, now) => {
       (now is some(slot) and slot.released is none) or titles.count_by(it => it.slot, id) == 0

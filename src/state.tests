@@ -129,6 +129,47 @@ test "an editor can't record that files were sent" {
   })
 }
 
+fn set_pin(edit state: State, pinned: Bool) {
+  expect state.titles.update("booked", title => title.pinned = pinned)
+}
+
+fn state_with_a_pin() -> State {
+  var state = sample_state()
+  set_pin(edit state, true)
+  state
+}
+
+test "an editor can't pin or unpin a title" {
+  expect refusal(manager_role, state => set_pin(edit state, true)) is none
+  expect breaks("only a manager", editor_role, state => set_pin(edit state, true))
+  refused = refusal_from(state_with_a_pin(), editor_role, state => set_pin(edit state, false))
+  expect refused is some(text) and text.contains("only a manager")
+}
+
+test "a pinned title can only leave a slot that it no longer fits" {
+  var before = state_with_a_pin()
+  before.slots.put("later", Slot { reservation: reservation(20) })
+  ready = each(10, 11)
+  expect before.titles.update("booked", title => title.book.ready_on = march(ready))
+  refused = refusal_from(before, manager_role, state => {
+    set_pin(edit state, false)
+    put_in(edit state, "booked", each(some("later"), none))
+  })
+
+  expect if ready == 10 {
+    refused is some(text) and text.contains("never leaves")
+  } else {
+    refused is none
+  }
+}
+
+test "a pin can't follow its title to another slot" {
+  var before = state_with_a_pin()
+  put_in(edit before, "booked", "passed")
+  refused = refusal_from(before, manager_role, state => put_in(edit state, "booked", "empty"))
+  expect refused is some(text) and text.contains("a pin ends")
+}
+
 fn set_cost(edit state: State, title_id: Str, cost: Charge?) {
   expect state.titles.update(title_id, title => title.late_day_cost = cost)
 }

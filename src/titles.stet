@@ -26,6 +26,7 @@ data TitleView {
   slot: Text?,
   files_sent_on: Date?,
   problem: Misfit?,
+  pinned: Bool,
   late_day_cost: Charge?,
 }
 
@@ -38,6 +39,7 @@ fn view(state: State, id: Str, title: Title, today: Date) -> TitleView {
     slot: title.slot,
     files_sent_on: title.files_sent_on,
     problem: problem(state, title, today),
+    pinned: title.pinned,
     late_day_cost: title.late_day_cost,
   }
 }
