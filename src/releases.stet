@@ -4,9 +4,11 @@ import json { Json }
 import server/http { Request, Response }
 import server/verbs { Verbs }
 import ./accounts { Manager }
-import ./approval { Solution }
+import ./approval
+import ./board { Board }
 import ./cancellation
 import ./gathering { board_at }
+import ./matching { Picks }
 import ./planning
 import ./printing { Release, Slot }
 import ./proposals { solve_in_turn, solver_limits }
@@ -19,8 +21,19 @@ pub fn add_routes(edit router: http.Router<Text>) {
 
 data Choice is Json { force: Bool = false }
 
+// Where the proposal puts each title. A release has no need of its chains or its figures.
+type Assignment { board: Board, picks: Picks }
+  claim @picks == planning.plan(@board).picks
+
+fn Assignment.new(take board: Board) -> Assignment {
+  claim result.board == old board
+
+  picks = planning.plan(board).picks
+  Assignment { board, picks }
+}
+
 // What a release goes by. Nothing is solved for one that looks set to be refused anyway.
-type Basis = forced | solved(Solution) | unsolved
+type Basis = forced | solved(Assignment) | unsolved
 
 data SlotNeeded { title_name: Text }
 
@@ -44,7 +57,7 @@ fn release(
   basis: Basis = if is_forced {
     :forced
   } else if is_empty_and_reserved(database.state(), id) {
-    :solved(solve_in_turn(request, caller.id, board => Solution(board)))
+    :solved(solve_in_turn(request, caller.id, board => Assignment(board)))
   } else {
     :unsolved
   }
@@ -77,8 +90,8 @@ fn release_slot(edit state: State, id: Str, basis: Basis, now: Moment) -> Slot {
   claim succeeds
     == (is_empty_and_reserved(old state, id) and match basis {
       :forced => true
-      :solved(solution) => solution.board == board_at(old state, now)
-        and every move in solution.moves { move.to?.slot != id }
+      :solved(proposed) => proposed.board == board_at(old state, now)
+        and every pick in proposed.picks { proposed.board.slot_id(pick) != id }
       :unsolved => false
     })
 
@@ -94,12 +107,10 @@ fn release_slot(edit state: State, id: Str, basis: Basis, now: Moment) -> Slot {
   var slot = find_empty(state, id)
   match basis {
     :forced => {}
-    :solved(solution) if solution.board == board_at(state, now) => {
-      if solution.moves.first_where(move => move.to?.slot == id) is some(move) {
-        fail SlotNeeded { title_name: move.name }
+    :solved(Assignment { board, picks }) if board == board_at(state, now) => {
+      if picks.find_where(pick => pick is some(at) and board.slots[at].id == id) is some(row) {
+        fail SlotNeeded { title_name: board.titles[row].book.name }
       }
-
-      proof only_a_move_fills_an_empty_slot(state, solution, id)
     }
     else => fail approval.stale_proposal()
   }
@@ -108,12 +119,4 @@ fn release_slot(edit state: State, id: Str, basis: Basis, now: Moment) -> Slot {
   slot.released = Release { on: today, fee: cancellation.fee_on(slot.reservation, today) }
   state.slots.put(id, slot)
   slot
-}
-
-proof fn only_a_move_fills_an_empty_slot(state: State, solution: Solution, id: Str) {
-  require gathering.is_board_of(state, solution.board), is_empty_and_reserved(state, id)
-  require every move in solution.moves { move.to?.slot != id }
-  claim every pick in solution.picks { solution.board.slot_id(pick) != id }
-
-  prove every title_id: Text { state.titles.row(title_id)?.slot != id }
 }
