@@ -67,6 +67,10 @@ pub fn Board.new(
   Board { today, policy, titles, slots, late_sent, new_slot_price }
 }
 
+pub fn Board.without_pins(self) -> Board {
+  Board { ..self, titles: @titles.map(title => MovableTitle { ..title, pin_holds: false }) }
+}
+
 fn highest_usable_price(today: Date, titles: [MovableTitle], slots: [OpenSlot]) -> Money {
   var highest: Money = 0
   for slot in slots {

@@ -1,12 +1,12 @@
 // The owner's worked examples. Days count from the day that a scene starts.
 import json
 import time { Date }
-import server/scenarios { Reply, TestClient, day, move_clock }
+import server/scenarios { Reply, TestClient, day, kill, move_clock, start }
 import ./printing { FeeStep, Money, Printer, Reservation }
 import ./samples { march }
 import ./scenes {
-  add_printer, add_title, book, expect_conflict, force_release, log_in_manager, send_files,
-  set_late_day_cost, with_server,
+  add_printer, add_title, approve, book, expect_conflict, force_release, hire_editor,
+  log_in_manager, pin, proposal_id, send_files, set_late_day_cost, unpin, with_server,
 }
 
 with scenarios
@@ -37,8 +37,10 @@ fn Office.reserve(self, starts: Int, price: Money, fees: [FeeStep] = []) -> Repl
   @manager.post("/slots", json.encode(reservation))
 }
 
+fn Office.add_a(self) -> Text { @reserve(30, 8_000, [fee_from(0, 800)]).text_at("id") }
+
 fn Office.book_algebra_in_a(self) -> Text {
-  slot = @reserve(30, 8_000, [fee_from(0, 800)]).text_at("id")
+  slot = @add_a()
   expect book(@manager, @algebra, slot).status() == 204
   slot
 }
@@ -219,5 +221,146 @@ test "a title's own cost of lateness replaces the policy's, even if it's lower a
 
     office.clear_algebras_cost()
     office.expect_no_slot(days_late: 5, total: "14500.00")
+  })
+}
+
+fn Office.expect_totals(self, total: Str, keeping: Str?, pins: Str) {
+  proposal = @proposal()
+  expect proposal.json_at("cost.total") == total and proposal.json_at("cost_of_pins") == pins
+  match keeping {
+    some(amount) => expect proposal.json_at("cost_of_keeping.total") == amount
+    none => expect proposal.json_at("cost_of_keeping") == "null"
+  }
+}
+
+fn Office.title(self, id: Str) -> Reply { @manager.get("/titles/{id}") }
+
+test "a pinned title stays in a dear slot, and the proposal says what that costs" {
+  with_server(() => {
+    office = set_up()
+    Office { manager, algebra, .. } = office
+    (a, b) = (office.add_a(), office.add_b())
+    expect book(manager, algebra, b).status() == 204
+    earlier = office.proposal()
+    expect earlier.text_at("chains.0.moves.0.to.slot") == a
+    expect earlier.json_at("cost_of_pins") == "0.00"
+
+    expect pin(manager, algebra).status() == 204
+    expect_conflict(approve(manager, earlier.text_at("id")), "stale_proposal")
+    expect office.proposal().json_at("chains") == "[]"
+    office.expect_totals("40800.00", keeping: "40800.00", pins: "28550.00")
+    unused = manager.get("/unused-slots")
+    expect unused.int_at("items.size") == 1 and unused.text_at("items.0.slot") == a
+
+    kill()
+    start([])
+    expect_conflict(book(manager, algebra, a), "pinned")
+    expect_conflict(manager.delete("/titles/{algebra}/slot"), "pinned")
+    expect book(manager, algebra, b).status() == 204
+    expect office.title(algebra).json_at("pinned") == "true"
+
+    expect manager.post("/slots/{a}/release", "").status() == 200
+    expect office.proposal().json_at("cost_of_pins") == "0.00"
+  })
+}
+
+test "a pin gives way while its title has slipped, and ends when it moves" {
+  with_server(() => {
+    office = set_up()
+    Office { manager, algebra, .. } = office
+    (_, b) = (office.book_algebra_in_a(), office.add_b())
+    editors = Office { ..office, manager: hire_editor(manager, "eve") }
+    expect pin(manager, algebra).status() == 204
+    editors.set_algebra("ready_on", 40)
+    slipped = office.title(algebra)
+    expect slipped.json_at("pinned") == "true" and slipped.text_at("problem") == "not_ready"
+    expect_conflict(pin(manager, algebra), "not_ready")
+    expect office.proposal().text_at("chains.0.moves.0.to.slot") == b
+    office.expect_totals("41050.00", keeping: none, pins: "0.00")
+
+    editors.set_algebra("ready_on", 10)
+    expect_conflict(manager.delete("/titles/{algebra}/slot"), "pinned")
+
+    editors.set_algebra("ready_on", 40)
+    expect approve(manager, proposal_id(manager)).status() == 204
+    moved = office.title(algebra)
+    expect moved.text_at("slot") == b and moved.json_at("pinned") == "false"
+  })
+}
+
+test "a pinned title doesn't make way for an urgent one" {
+  with_server(() => {
+    office = set_up()
+    Office { manager, algebra, .. } = office
+    (a, b) = (office.book_algebra_in_a(), office.add_b())
+    biology = add_title(manager, "Biology", ready: 1 + 10, deadline: 1 + 55)
+    free = office.proposal()
+    expect free.int_at("chains.size") == 1 and free.int_at("chains.0.moves.size") == 2
+    for step, (title, slot) in [(algebra, b), (biology, a)] {
+      expect free.text_at("chains.0.moves.{step}.title") == title
+      expect free.text_at("chains.0.moves.{step}.to.slot") == slot
+    }
+
+    office.expect_totals("48250.00", keeping: "62000.00", pins: "0.00")
+
+    expect pin(manager, algebra).status() == 204
+    pinned = office.proposal()
+    expect pinned.text_at("chains.0.moves.0.title") == biology
+    expect pinned.text_at("chains.0.moves.0.to.slot") == b
+    expect pinned.int_at("chains.0.moves.0.days_late") == 10
+    office.expect_totals("53000.00", keeping: "62000.00", pins: "4750.00")
+  })
+}
+
+test "a title's own cost of lateness moves it, unless it's pinned" {
+  with_server(() => {
+    office = set_up()
+    Office { manager, algebra, .. } = office
+    (late, b) = (office.reserve(75, 8_000).text_at("id"), office.add_b())
+    expect book(manager, algebra, late).status() == 204
+    office.expect_algebra_stays_late()
+    office.expect_totals("14500.00", keeping: "14500.00", pins: "0.00")
+
+    expect set_late_day_cost(manager, algebra, "10000").status() == 204
+    renamed = hire_editor(manager, "eve").patch("/titles/{algebra}", `{"name":"Algebra I"}`)
+    expect renamed.json_at("late_day_cost") == "10000.00"
+    expect office.proposal().text_at("chains.0.moves.0.to.slot") == b
+    office.expect_totals("40250.00", keeping: "62000.00", pins: "0.00")
+
+    expect pin(manager, algebra).status() == 204
+    office.expect_algebra_stays_late()
+    office.expect_totals("62000.00", keeping: "62000.00", pins: "21750.00")
+
+    office.clear_algebras_cost()
+    office.expect_totals("14500.00", keeping: "14500.00", pins: "0.00")
+  })
+}
+
+fn Office.expect_algebra_stays_late(self) {
+  proposal = @proposal()
+  expect proposal.json_at("chains") == "[]" and proposal.text_at("at_risk.0.title") == @algebra
+  expect proposal.int_at("at_risk.0.days_late") == 5
+}
+
+test "a pin can leave another title with no slot, and its slot still sets the price of rebooking" {
+  with_server(() => {
+    office = set_up()
+    Office { manager, algebra, .. } = office
+    (a, b) = (office.book_algebra_in_a(), office.add_b())
+    biology = add_title(manager, "Biology", ready: 1 + 10, deadline: 1 + 90)
+    expect book(manager, biology, b).status() == 204 and pin(manager, biology).status() == 204
+    office.set_algebra("ready_on", 40)
+    pinned = office.proposal()
+    expect pinned.text_at("chains.0.moves.0.title") == algebra
+    expect pinned.json_at("chains.0.moves.0.to") == "null"
+    expect pinned.json_at("cost.rebooking") == "50000.00"
+    office.expect_totals("91800.00", keeping: none, pins: "43300.00")
+
+    expect unpin(manager, biology).status() == 204
+    free = office.proposal()
+    expect free.int_at("chains.size") == 1 and free.json_at("chains.0.is_circle") == "true"
+    office.expect_totals("48500.00", keeping: none, pins: "0.00")
+    expect approve(manager, free.text_at("id")).status() == 204
+    expect office.title(algebra).text_at("slot") == b and office.title(biology).text_at("slot") == a
   })
 }

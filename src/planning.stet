@@ -99,6 +99,33 @@ pub fn plan(board: Board) -> Plan {
   Plan { picks: cheapest, cost, cost_of_keeping }
 }
 
+// How much lower the plan's total would be with nothing pinned. If a pin holds, this solves again.
+pub fn cost_of_pins(board: Board, made: Plan) -> Int {
+  proved require is_cheapest(board, made.picks), made.cost.total() == board.total_cost(made.picks)
+  claim is_least_total(board, made.cost.total() - result)
+  claim result >= 0
+
+  if not board.titles.any(title => title.pin_holds) { return 0 }
+  unpinned = board.without_pins()
+  best = plan(unpinned)
+  prove every picks: Picks {
+    is_workable(board, picks) == is_permitted(unpinned, picks)
+      and if is_workable(board, picks) { board.total_cost(picks) == unpinned.total_cost(picks) }
+  }
+
+  made.cost.total() - best.cost.total()
+}
+
+// This takes no notice of pins.
+spec fn is_least_total(board: Board, total: Int) -> Bool {
+  (any picks: Picks {
+    is_workable(board, picks) and board.total_cost(picks) == total
+  })
+    and every picks: Picks {
+      if is_workable(board, picks) { total <= board.total_cost(picks) }
+    }
+}
+
 fn cost_table(board: Board) -> Costs {
   claim is_table_of(board, result)
 

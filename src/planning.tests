@@ -97,6 +97,17 @@ test "a plan is the cheapest that keeps the pins, and is the current one on a ti
   expect (made.cost_of_keeping?.total() == made.cost.total()) == moves_nothing(board, made.picks)
 }
 
+test "pins cost what the cheapest assignment of all would save, and leave keeping alone" (
+  seed: u64,
+) {
+  board = random_board(seed)
+  made = plan(board)
+  totals =
+    model_assignments(board, board.titles.size).map(picks => model_cost(board, picks).total())
+  expect made.cost.total() - cost_of_pins(board, made) == totals.min()
+  expect made.cost_of_keeping == plan(board.without_pins()).cost_of_keeping
+}
+
 test "no title is left out while a slot that would deliver it on time stands empty" (seed: u64) {
   board = random_board(seed)
   picks = plan(board).picks

@@ -9,7 +9,14 @@ import ./planning
 import ./printing { Amount }
 
 // `cost_of_keeping` is none if the current assignment is no longer workable.
-pub data Proposal { chains: List<Chain>, at_risk: List<Risk>, cost: Bill, cost_of_keeping: Bill? }
+pub data Proposal {
+  chains: List<Chain>,
+  at_risk: List<Risk>,
+  cost: Bill,
+  cost_of_keeping: Bill?,
+  cost_of_pins: Amount,
+}
+
 pub Proposal is Json { writes_null = true }
 
 // A title that would be late or have no slot, whether or not it moves.
@@ -67,6 +74,7 @@ pub fn propose(board: Board) -> Proposal {
   claim result.cost.total.units == planned.cost.total()
   claim result.cost_of_keeping?.total.units == planned.cost_of_keeping?.total()
   claim if result.cost_of_keeping is some(keeping) { result.cost.total <= keeping.total }
+  claim result.cost_of_pins.units == planning.cost_of_pins(board, planned)
 
   plan = planning.plan(board)
   Proposal {
@@ -74,6 +82,7 @@ pub fn propose(board: Board) -> Proposal {
     at_risk: risks(board, plan.picks),
     cost: bill(plan.cost),
     cost_of_keeping: plan.cost_of_keeping.map(cost => bill(cost)),
+    cost_of_pins: Amount.units(planning.cost_of_pins(board, plan)),
   }
 }
 
