@@ -243,6 +243,7 @@ test "a pinned title stays in a dear slot, and the proposal says what that costs
     expect book(manager, algebra, b).status() == 204
     earlier = office.proposal()
     expect earlier.text_at("chains.0.moves.0.to.slot") == a
+    expect earlier.json_at("chains.0.saving") == "28550.00"
     expect earlier.json_at("cost_of_pins") == "0.00"
 
     expect pin(manager, algebra).status() == 204
@@ -276,6 +277,7 @@ test "a pin gives way while its title has slipped, and ends when it moves" {
     expect slipped.json_at("pinned") == "true" and slipped.text_at("problem") == "not_ready"
     expect_conflict(pin(manager, algebra), "not_ready")
     expect office.proposal().text_at("chains.0.moves.0.to.slot") == b
+    expect office.proposal().json_at("chains.0.saving") == "null"
     office.expect_totals("41050.00", keeping: none, pins: "0.00")
 
     editors.set_algebra("ready_on", 10)
@@ -301,6 +303,7 @@ test "a pinned title doesn't make way for an urgent one" {
       expect free.text_at("chains.0.moves.{step}.to.slot") == slot
     }
 
+    expect free.json_at("chains.0.saving") == "13750.00"
     office.expect_totals("48250.00", keeping: "62000.00", pins: "0.00")
 
     expect pin(manager, algebra).status() == 204
@@ -308,6 +311,7 @@ test "a pinned title doesn't make way for an urgent one" {
     expect pinned.text_at("chains.0.moves.0.title") == biology
     expect pinned.text_at("chains.0.moves.0.to.slot") == b
     expect pinned.int_at("chains.0.moves.0.days_late") == 10
+    expect pinned.json_at("chains.0.saving") == "9000.00"
     office.expect_totals("53000.00", keeping: "62000.00", pins: "4750.00")
   })
 }

@@ -2,15 +2,19 @@
 import json { Json }
 import ./board { Board, Booking, MovableTitle }
 import ./matching { Picks }
+import ./planning
+import ./printing { Amount }
+import ./savings
 
 // `days_late` is how late the title will be once it has moved.
 pub data Move { title: Text, name: Text, from: Booking?, to: Booking?, days_late: Int }
 pub Move is Json { writes_null = true }
 
 // Each move takes the slot that the one before it has left. The first takes an empty slot or none,
-// unless the chain is a circle, in which it takes the slot that the last one leaves.
-pub data Chain { is_circle: Bool, moves: List<Move> }
-pub Chain is Json
+// unless the chain is a circle, in which it takes the slot that the last one leaves. `saving` is
+// none if one of its titles no longer fits the slot that it has.
+pub data Chain { is_circle: Bool, moves: List<Move>, saving: Amount? }
+pub Chain is Json { writes_null = true }
 
 // There's one move for each title that the picks take somewhere else, and no other.
 pub spec fn are_the_moves(board: Board, picks: [Size?], moves: [Move]) -> Bool {
@@ -48,9 +52,12 @@ spec fn is_linked(moves: [Move]) -> Bool {
 }
 
 pub fn chains(board: Board, picks: Picks) -> List<Chain> {
-  proved require picks.size == board.titles.size
+  proved require planning.is_workable(board, picks)
   claim are_the_moves(board, picks, result.flat_map(chain => chain.moves))
   claim every chain in result { is_linked(chain.moves) }
+  claim every chain in result {
+    chain.saving?.units == savings.of_moving(board, picks, chain.moves.map(move => move.title))
+  }
 
   var waiting = list_moves(board, picks), found = List<Chain>()
   spec all = waiting
@@ -59,9 +66,12 @@ pub fn chains(board: Board, picks: Picks) -> List<Chain> {
     invariant is_permutation(found.flat_map(chain => chain.moves) + waiting, all)
 
     unblocked = waiting.find_where(move => not (move.to is some(to) and vacated.has(to.slot)))
+    moves = take_chain(edit waiting, unblocked else 0)
+    saving = savings.of_moving(board, picks, moves.map(move => move.title))
     found.push(Chain {
       is_circle: unblocked is none,
-      moves: take_chain(edit waiting, unblocked else 0),
+      moves,
+      saving: saving.map(cents => Amount.units(cents)),
     })
   }
 

@@ -134,7 +134,7 @@ spec fn meets(costs: Costs, shares: Shares, picks: [Size?]) -> Bool {
     }
 }
 
-spec fn amount_at(amounts: [Int], pick: Size?) -> Int {
+pub spec fn amount_at(amounts: [Int], pick: Size?) -> Int {
   if pick is some(column) { amounts[column] } else { 0 }
 }
 
@@ -156,7 +156,7 @@ proof fn shares_add_up(costs: Costs, shares: Shares, picks: [Size?]) {
   prove shared <= rows.sum(row => row_cost(costs, row, picks[row]))
 }
 
-proof fn each_column_counts_once(amounts: [Int], picks: [Size?]) {
+pub proof fn each_column_counts_once(amounts: [Int], picks: [Size?]) {
   require every row in 0..picks.size {
     if picks[row] is some(column) {
       column < amounts.size and every earlier in 0..row { picks[earlier] != picks[row] }

@@ -6,7 +6,7 @@ import ./matching { Costs, Picks }
 pub data Plan { picks: Picks, cost: Cost, cost_of_keeping: Cost? }
 
 // This doesn't call `misfit`, so that the two can't share a mistake.
-spec fn fits(board: Board, title: MovableTitle, slot: OpenSlot) -> Bool {
+pub spec fn fits(board: Board, title: MovableTitle, slot: OpenSlot) -> Bool {
   board.today <= slot.reservation.starts_on
     and title.book.ready_on <= slot.reservation.starts_on
     and slot.printer.bindings.has(title.book.binding)

@@ -1,4 +1,5 @@
 import ./boards { random_board }
+import ./exchanges
 import ./policy { Policy }
 import ./samples { march, movable, open_slot }
 
@@ -106,6 +107,26 @@ test "pins cost what the cheapest assignment of all would save, and leave keepin
     model_assignments(board, board.titles.size).map(picks => model_cost(board, picks).total())
   expect made.cost.total() - cost_of_pins(board, made) == totals.min()
   expect made.cost_of_keeping == plan(board.without_pins()).cost_of_keeping
+}
+
+test "a chain saves what leaving it out would add to the total, which is never below 0" (
+  seed: u64,
+) {
+  board = random_board(seed)
+  made = plan(board)
+  for chain in exchanges.chains(board, made.picks) {
+    wanted = List.filled_by(board.titles.size, row => {
+      title = board.titles[row]
+      if chain.moves.any(move => move.title == title.id) { return title.booking?.slot }
+      made.picks[row].map(at => board.slots[at].id)
+    })
+
+    without = model_assignments(board, board.titles.size)
+      .first_where(picks => picks.map(pick => pick.map(at => board.slots[at].id)) == wanted)
+    expect chain.saving?.units
+      == without.map(picks => model_cost(board, picks).total() - made.cost.total())
+    if chain.saving is some(saving) { expect saving >= 0 }
+  }
 }
 
 test "no title is left out while a slot that would deliver it on time stands empty" (seed: u64) {

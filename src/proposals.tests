@@ -2,7 +2,7 @@ import tasks
 import server/scenarios { TestClient, day, move_clock, power_loss, start }
 import ./scenes {
   add_printer, add_slot, add_title, approve, book, expect_conflict, force_release, log_in_manager,
-  proposal_id, send_files, with_server,
+  pin, proposal_id, send_files, with_server,
 }
 
 with scenarios
@@ -124,6 +124,30 @@ test "a proposal can't be approved once anything that it showed has changed" {
 
     expect_conflict(approve(manager, id), "stale_proposal")
     expect publisher.bookings() == [0, 1]
+  })
+}
+
+test "a proposal's id changes with a saving or the cost of pins, though its cost stays" {
+  with_server(() => {
+    manager = log_in_manager()
+    printer = add_printer(manager)
+    (early, late) = (add_slot(manager, printer, 10), add_slot(manager, printer, 20))
+    title = add_title(manager, "Algebra", ready: 5, deadline: 40)
+    _ = manager.patch("/slots/{early}", `{"price":1000}`)
+    (is_pinned, figure, change) = each(
+      (false, "chains.0.saving", `{"rebooking_cost":10001}`),
+      (true, "cost_of_pins", `{"move_cost":251}`),
+    )
+    if is_pinned {
+      expect book(manager, title, late).status() == 204 and pin(manager, title).status() == 204
+    }
+
+    before = manager.get("/proposal")
+    _ = manager.patch("/policy", change)
+    after = manager.get("/proposal")
+    expect after.json_at("cost") == before.json_at("cost")
+      and after.json_at(figure) != before.json_at(figure)
+    expect_conflict(approve(manager, before.text_at("id")), "stale_proposal")
   })
 }
 
