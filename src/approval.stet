@@ -1,9 +1,10 @@
-// Carries out a proposal that the manager has approved.
+// Carries out the chains of a proposal that the manager has approved.
 import error
+import json { Json }
 import time { Date }
 import ./board { Board }
 import ./bookings { is_put_in }
-import ./exchanges { Move }
+import ./exchanges { Chain, Move }
 import ./gathering { board_at }
 import ./matching { Picks }
 import ./planning
@@ -15,42 +16,71 @@ import ./state { State }
 pub type Solution {
   pub readonly board: Board,
   pub readonly proposal_id: Text,
-  pub readonly moves: List<Move>,
+  pub readonly chains: List<Chain>,
   pub readonly picks: ProofOnly<Picks>,
 }
   claim @picks == planning.plan(@board).picks
   claim planning.is_cheapest(@board, @picks)
-  claim exchanges.are_the_moves(@board, @picks, @moves)
+  claim exchanges.are_the_moves(@board, @picks, @chains.flat_map(chain => chain.moves))
+  claim every chain in @chains { exchanges.stand_alone(@board, chain.moves) }
 
 pub fn Solution.new(take board: Board) -> Solution {
   claim result.board == old board
   claim result.proposal_id == propose(result.board).id()
-  claim result.moves == propose(result.board).chains.flat_map(chain => chain.moves)
+  claim result.chains == propose(result.board).chains
 
   shown = propose(board)
   spec picks = planning.plan(board).picks
-  Solution {
-    board,
-    proposal_id: shown.id(),
-    moves: shown.chains.flat_map(chain => chain.moves),
-    picks: proof_only(picks),
+  Solution { board, proposal_id: shown.id(), chains: shown.chains, picks: proof_only(picks) }
+}
+
+// `chains` has positions in the proposal, and is left out to approve them all.
+pub data Approval { id: Text, chains: List<Int>? }
+
+// A null is refused, since a client could send one to mean that nothing was chosen.
+pub Approval is Json { null_is_none = false }
+
+fn Approval.covers(self, position: Int) -> Bool {
+  if @chains is some(positions) { positions.has(position) } else { true }
+}
+
+spec fn Approval.suits(self, chains: [Chain]) -> Bool {
+  if @chains is some(positions) {
+    positions.size > 0
+      and positions.all_distinct(position => position)
+      and every position in positions { 0 <= position < chains.size }
   }
 }
 
-pub fn approve(edit state: State, solution: Solution, approved_id: Str, now: Moment) {
+// The title is in one of the approved chains. This doesn't call `covers`, which the code goes by.
+spec fn Approval.moves_title(self, chains: [Chain], id: Text) -> Bool {
+  any position, chain in chains {
+    (if @chains is some(positions) { positions.has(position) })
+      and any move in chain.moves { move.title == id }
+  }
+}
+
+pub fn approve(edit state: State, solution: Solution, approved: Approval, now: Moment) {
   spec board = solution.board
 
-  // A stale proposal is refused, and no other is.
-  claim succeeds == (approved_id == solution.proposal_id and board_at(old state, now) == board)
+  // A stale proposal is refused, and so is a bad list of chains, but nothing else is.
+  claim succeeds
+    == (approved.id == solution.proposal_id
+      and board_at(old state, now) == board
+      and approved.suits(solution.chains))
+  claim if fails { identical(state, old state) }
 
-  // Each unsent title ends up just where the cheapest assignment has it.
+  // Each title in an approved chain ends up just where the cheapest assignment has it. If the
+  // proposal is approved whole, every unsent title does.
   claim if succeeds {
     every row, title in board.titles {
-      is_put_in(
-        (old state).titles.row(title.id),
-        state.titles.row(title.id),
-        board.slot_id(solution.picks[row]),
-      )
+      if approved.chains is none or approved.moves_title(solution.chains, title.id) {
+        is_put_in(
+          (old state).titles.row(title.id),
+          state.titles.row(title.id),
+          board.slot_id(solution.picks[row]),
+        )
+      }
     }
   }
 
@@ -60,34 +90,59 @@ pub fn approve(edit state: State, solution: Solution, approved_id: Str, now: Mom
   claim if succeeds {
     every id: Text {
       state.titles.row(id) == (old state).titles.row(id)
-        or any move in solution.moves { move.title == id }
+        or approved.moves_title(solution.chains, id)
     }
   }
 
   claim identical(state, State { ..old state, titles: state.titles })
 
-  if approved_id != solution.proposal_id or board_at(state, now) != solution.board {
+  if approved.id != solution.proposal_id or board_at(state, now) != solution.board {
     fail stale_proposal()
   }
 
+  if approved.chains is some(positions) {
+    error.check(
+      not positions.is_empty()
+        and positions.all(position => 0 <= position < solution.chains.size)
+        and Set.of(positions).size == positions.size,
+      "chains must list one or more of the proposal's chains, once each, counting from 0.",
+      code: "invalid_chains",
+    )
+  }
+
   spec before = state
-  make_moves(edit state, solution.moves, solution.board.today)
-  proof no_slot_is_shared(before, state, board, solution.picks)
+  moves = approved_moves(solution, approved)
+  make_moves(edit state, moves, solution.board.today)
+  proof no_slot_is_shared(before, state, board, solution.picks, moves)
+}
+
+fn approved_moves(solution: Solution, approved: Approval) -> List<Move> {
+  claim exchanges.are_among_the_moves(solution.board, solution.picks, result)
+  claim exchanges.stand_alone(solution.board, result)
+  claim every id: Text {
+    approved.moves_title(solution.chains, id) == any move in result { move.title == id }
+  }
+
+  var moves = List<Move>()
+  for position, chain in solution.chains {
+    if approved.covers(position) { moves.extend(chain.moves) }
+  }
+
+  moves
 }
 
 pub fn stale_proposal() -> error.Error {
   error.conflict("The proposal has changed. Look at it again.", code: "stale_proposal")
 }
 
-// An unsent title has its own pick, which is an open slot, so no sent title is there.
-proof fn no_slot_is_shared(before: State, after: State, board: Board, picks: Picks) {
+// A title that moves has its own pick. That's an open slot, so no sent title is there, and any
+// unsent one that was there has moved too.
+proof fn no_slot_is_shared(before: State, after: State, board: Board, picks: Picks, moves: [Move]) {
   require gathering.is_board_of(before, board), planning.is_workable(board, picks)
-  require every row, title in board.titles {
-    after.titles.row(title.id)?.slot == board.slot_id(picks[row])
-  }
-
+  require exchanges.are_among_the_moves(board, picks, moves), exchanges.stand_alone(board, moves)
+  require every move in moves { after.titles.row(move.title)?.slot == move.to?.slot }
   require every id: Text {
-    after.titles.row(id) == before.titles.row(id) or any title in board.titles { title.id == id }
+    after.titles.row(id) == before.titles.row(id) or any move in moves { move.title == id }
   }
 
   claim if before.has_no_double_booking() { after.has_no_double_booking() }

@@ -5,8 +5,8 @@ import server/scenarios { Reply, TestClient, day, kill, move_clock, start }
 import ./printing { FeeStep, Money, Printer, Reservation }
 import ./samples { march }
 import ./scenes {
-  add_printer, add_title, approve, book, expect_conflict, force_release, hire_editor,
-  log_in_manager, pin, proposal_id, send_files, set_late_day_cost, unpin, with_server,
+  add_printer, add_title, approve, approve_chains, book, expect_conflict, force_release,
+  hire_editor, log_in_manager, pin, proposal_id, send_files, set_late_day_cost, unpin, with_server,
 }
 
 with scenarios
@@ -364,7 +364,55 @@ test "a pin can leave another title with no slot, and its slot still sets the pr
     free = office.proposal()
     expect free.int_at("chains.size") == 1 and free.json_at("chains.0.is_circle") == "true"
     office.expect_totals("48500.00", keeping: none, pins: "0.00")
-    expect approve(manager, free.text_at("id")).status() == 204
+    expect approve_chains(manager, free.text_at("id"), [0]).status() == 204
     expect office.title(algebra).text_at("slot") == b and office.title(biology).text_at("slot") == a
+  })
+}
+
+test "one chain is approved, and the other is proposed again" {
+  with_server(() => {
+    office = set_up()
+    Office { manager, algebra, .. } = office
+    (_, b) = (office.add_a(), office.add_b())
+    expect book(manager, algebra, b).status() == 204
+
+    spiral_only = json.encode(Printer { ..samples.printer("Hilltop"), bindings: [:spiral] })
+    hilltop = Office { ..office, printer: manager.post("/printers", spiral_only).text_at("id") }
+    (d, e) = (hilltop.add_a(), hilltop.add_b())
+    chemistry = add_title(manager, "Chemistry", ready: 1 + 10, deadline: 1 + 90)
+    expect manager.patch("/titles/{chemistry}", `{"binding":"spiral"}`).status() == 200
+    expect book(manager, chemistry, d).status() == 204
+    slip = json.object().put("ready_on", on_day(40)).finish()
+    expect manager.patch("/titles/{chemistry}", slip).status() == 200
+
+    both = office.proposal()
+    id = both.text_at("id")
+    (algebras, chemistrys) = if both.text_at("chains.0.moves.0.title") == algebra {
+      (0, 1)
+    } else {
+      (1, 0)
+    }
+
+    expect both.json_at("cost.total") == "53300.00" and both.int_at("chains.size") == 2
+    expect both.json_at("chains.{algebras}.saving") == "28550.00"
+    expect both.json_at("chains.{chemistrys}.saving") == "null"
+
+    mistakes: List<List<Int>> = [[], [0, 0], [0, 2], [-1]]
+    for positions in mistakes {
+      refused = approve_chains(manager, id, positions)
+      expect refused.status() == 400 and refused.text_at("error") == "invalid_chains"
+      expect office.proposal().body == both.body
+    }
+
+    expect approve_chains(manager, id, [chemistrys]).status() == 204
+    expect office.title(chemistry).text_at("slot") == e
+      and office.title(algebra).text_at("slot") == b
+    for positions in mistakes + [[2]] {
+      expect_conflict(approve_chains(manager, id, positions), "stale_proposal")
+    }
+
+    next = office.proposal()
+    expect next.int_at("chains.size") == 1 and next.text_at("chains.0.moves.0.title") == algebra
+    office.expect_totals("53050.00", keeping: "81600.00", pins: "0.00")
   })
 }

@@ -18,15 +18,17 @@ pub Chain is Json { writes_null = true }
 
 // There's one move for each title that the picks take somewhere else, and no other.
 pub spec fn are_the_moves(board: Board, picks: [Size?], moves: [Move]) -> Bool {
-  moves.all_distinct(move => move.title)
-    and (every row, title in board.titles {
-      if is_moved(board, title, picks[row]) {
-        any move in moves { move.title == title.id }
-      }
-    })
-    and every move in moves {
-      any row, title in board.titles { is_move_of(board, title, picks[row], move) }
+  are_among_the_moves(board, picks, moves) and every row, title in board.titles {
+    if is_moved(board, title, picks[row]) {
+      any move in moves { move.title == title.id }
     }
+  }
+}
+
+pub spec fn are_among_the_moves(board: Board, picks: [Size?], moves: [Move]) -> Bool {
+  moves.all_distinct(move => move.title) and every move in moves {
+    any row, title in board.titles { is_move_of(board, title, picks[row], move) }
+  }
 }
 
 spec fn is_moved(board: Board, title: MovableTitle, pick: Size?) -> Bool {
@@ -51,10 +53,21 @@ spec fn is_linked(moves: [Move]) -> Bool {
   }
 }
 
+// These moves can be made without any others: each slot that they take is empty, or is left by
+// one of them.
+pub spec fn stand_alone(board: Board, moves: [Move]) -> Bool {
+  every move in moves {
+    if move.to is some(to) {
+      (any other in moves { other.from?.slot == to.slot })
+        or every title in board.titles { title.booking?.slot != to.slot }
+    }
+  }
+}
+
 pub fn chains(board: Board, picks: Picks) -> List<Chain> {
   proved require planning.is_workable(board, picks)
   claim are_the_moves(board, picks, result.flat_map(chain => chain.moves))
-  claim every chain in result { is_linked(chain.moves) }
+  claim every chain in result { is_linked(chain.moves) and stand_alone(board, chain.moves) }
   claim every chain in result {
     chain.saving?.units == savings.of_moving(board, picks, chain.moves.map(move => move.title))
   }
@@ -67,6 +80,10 @@ pub fn chains(board: Board, picks: Picks) -> List<Chain> {
 
     unblocked = waiting.find_where(move => not (move.to is some(to) and vacated.has(to.slot)))
     moves = take_chain(edit waiting, unblocked else 0)
+    if unblocked is none and moves.last()?.from?.slot != moves[0].to?.slot {
+      panic("once every move that's left is blocked, they make circles")
+    }
+
     saving = savings.of_moving(board, picks, moves.map(move => move.title))
     found.push(Chain {
       is_circle: unblocked is none,

@@ -4,8 +4,8 @@ import server/access_test { Customer }
 import server/request_search
 import server/scenarios
 import ./scenes {
-  add_printer, add_slot, add_title, approve, book, force_release, hire_editor, log_in,
-  log_in_manager, pin, proposal_id, send_files, set_late_day_cost, with_server,
+  add_printer, add_slot, add_title, approve, approve_chains, book, force_release, hire_editor,
+  log_in, log_in_manager, pin, proposal_id, send_files, set_late_day_cost, with_server,
 }
 
 with scenarios
@@ -43,6 +43,9 @@ fn set_up_publisher(name: Str) -> Customer {
   _ = send_files(manager, sent)
   _ = set_late_day_cost(manager, add_title(editor, name, ready: 8, deadline: 25), "900")
   _ = add_slot(manager, printer, 13)
+  _ = add_title(editor, name, ready: 8, deadline: 25)
+  _ = add_slot(manager, printer, 13)
+  expect approve_chains(manager, proposal_id(manager), [1, 0]).status() == 204
   _ = approve(manager, proposal_id(manager))
   _ = add_title(editor, name, ready: 9, deadline: 25)
   _ = add_slot(manager, printer, 14)

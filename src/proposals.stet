@@ -7,7 +7,7 @@ import server/http { Request, Response, SignedIn }
 import server/slots
 import server/verbs { Verbs }
 import ./accounts { Manager }
-import ./approval { Solution }
+import ./approval { Approval, Solution }
 import ./board { Board }
 import ./gathering { board_at }
 import ./proposal { Proposal, propose }
@@ -47,13 +47,11 @@ fn show(caller: SignedIn<Text>, request: Request) -> ProposalView {
   })
 }
 
-data Approval is Json { id: Text }
-
 fn carry_out(caller: Manager, request: Request, approved: Approval) -> Response {
   // Other writers would have to wait if this were solved inside the change.
   solution = solve_in_turn(request, caller.id, board => Solution(board))
   database.write(request, caller, (state, tx) => {
-    approval.approve(edit state, solution, approved.id, tx.now)
+    approval.approve(edit state, solution, approved, tx.now)
     http.empty(204)
   })
 }

@@ -1,8 +1,8 @@
 import tasks
 import server/scenarios { TestClient, day, move_clock, power_loss, start }
 import ./scenes {
-  add_printer, add_slot, add_title, approve, book, expect_conflict, force_release, log_in_manager,
-  pin, proposal_id, send_files, with_server,
+  add_printer, add_slot, add_title, approve, approve_chains, book, expect_conflict, force_release,
+  log_in_manager, pin, proposal_id, send_files, with_server,
 }
 
 with scenarios
@@ -158,6 +158,41 @@ test "an edit that changes nothing in a proposal doesn't spoil it" {
     id = proposal_id(publisher.manager)
     _ = publisher.manager.patch("/titles/{publisher.algebra}", `{"quantity":6000}`)
     expect approve(publisher.manager, id).status() == 204
+  })
+}
+
+test "an approval whose chains aren't a list of whole numbers moves nothing" {
+  with_server(() => {
+    publisher = set_up()
+    publisher.delay_algebra()
+    id = proposal_id(publisher.manager)
+    for chains in ["null", "0", "[0.5]", `["0"]`] {
+      body = "\{\"id\":\"{id}\",\"chains\":{chains}}"
+      expect publisher.manager.post("/proposal/approval", body).status() == 400
+    }
+
+    expect publisher.bookings() == [0, 1]
+  })
+}
+
+test "of two approvals of different chains that race, one is made and the other is stale" {
+  with_server(() => {
+    manager = log_in_manager()
+    printer = add_printer(manager)
+    for name in ["Algebra", "Biology"] {
+      _ = add_slot(manager, printer, 10)
+      _ = add_title(manager, name, ready: 5, deadline: 25)
+    }
+
+    proposal = manager.get("/proposal")
+    id = proposal.text_at("id")
+    statuses =
+      simulate(only: [], () => tasks.map_index(2, i => approve_chains(manager, id, [i]).status()))
+    expect statuses.sorted() == [204, 409]
+    for position, status in statuses {
+      title = proposal.text_at("chains.{position}.moves.0.title")
+      expect (manager.get("/titles/{title}").json_at("slot") == "null") == (status == 409)
+    }
   })
 }
 

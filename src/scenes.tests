@@ -61,6 +61,10 @@ pub fn approve(manager: TestClient, id: Str) -> Reply {
   manager.post("/proposal/approval", json.object().put("id", id).finish())
 }
 
+pub fn approve_chains(manager: TestClient, id: Str, positions: List<Int>) -> Reply {
+  manager.post("/proposal/approval", json.object().put("id", id).put("chains", positions).finish())
+}
+
 pub fn expect_conflict(reply: Reply, code: Str) {
   expect reply.status() == 409 and reply.text_at("error") == code
 }
