@@ -7,21 +7,36 @@ import server/scenarios { TestClient, day, move_clock }
 import ./printing { Amount }
 import ./samples { march }
 import ./scenes {
-  add_printer, add_slot, add_title, approve, book, expect_conflict, log_in_manager, send_files,
-  with_server,
+  add_printer, add_slot, add_title, approve, approve_chains, book, expect_conflict, log_in_manager,
+  pin, send_files, set_late_day_cost, unpin, with_server,
 }
 
 with scenarios
 
-data Title is Json { id: Text, ready_on: Date, slot: Text?, files_sent_on: Date? }
+data Title is Json {
+  id: Text,
+  ready_on: Date,
+  slot: Text?,
+  files_sent_on: Date?,
+  pinned: Bool,
+  late_day_cost: Amount?,
+}
+
 data Slot is Json { id: Text, starts_on: Date, released: Release? }
 data Release { on: Date, fee: Amount }
 data Unused is Json { slot: Text, fee_today: Amount, held_by: Text? }
 data Place { slot: Text }
 data Move { title: Text, from: Place?, to: Place? }
-data Chain { moves: List<Move> }
+data Chain { moves: List<Move>, saving: Amount? }
 data Bill { total: Amount }
-data Proposal is Json { id: Text, chains: List<Chain>, cost: Bill, cost_of_keeping: Bill? }
+
+data Proposal is Json {
+  id: Text,
+  chains: List<Chain>,
+  cost: Bill,
+  cost_of_keeping: Bill?,
+  cost_of_pins: Amount,
+}
 
 // What the manager sees on one day.
 data Desk {
@@ -32,10 +47,14 @@ data Desk {
   proposal: Proposal,
 }
 
+fn list_titles(manager: TestClient) -> List<Title> {
+  json.decode<List<Title>>(manager.get("/titles").json_at("items"))
+}
+
 fn look(manager: TestClient, today: Int) -> Desk {
   Desk {
     today: march(today),
-    titles: json.decode<List<Title>>(manager.get("/titles").json_at("items")),
+    titles: list_titles(manager),
     slots: json.decode<List<Slot>>(manager.get("/slots").json_at("items")),
     unused: json.decode<List<Unused>>(manager.get("/unused-slots").json_at("items")),
     proposal: json.decode<Proposal>(manager.get("/proposal").body),
@@ -56,11 +75,21 @@ fn Desk.is_workable(self, titles: [Title]) -> Bool {
   })
 }
 
-fn Desk.titles_as_proposed(self) -> List<Title> {
+fn Desk.fits_its_slot(self, title: Title) -> Bool {
+  @slots.any(slot => slot.id == title.slot and @fits(title, slot))
+}
+
+fn Desk.pin_holds(self, title: Title) -> Bool { title.pinned and @fits_its_slot(title) }
+
+fn Desk.titles_as_proposed(self) -> List<Title> { @titles_after(@proposal.chains) }
+
+fn Desk.titles_after(self, chains: [Chain]) -> List<Title> {
   var titles = copy @titles
-  for move in @proposal.chains.flat_map(chain => chain.moves) {
+  for move in chains.flat_map(chain => chain.moves) {
     edit title = titles.first_where(other => other.id == move.title) else panic("no such title")
     expect title.files_sent_on is none and title.slot == move.from?.slot
+    expect not @pin_holds(title)
+    title.pinned = false
     title.slot = move.to?.slot
   }
 
@@ -74,7 +103,11 @@ fn Desk.expect_agreement(self) {
   if @proposal.cost_of_keeping is some(keeping) {
     expect @proposal.cost.total <= keeping.total
     expect @proposal.chains.is_empty() == (@proposal.cost == keeping)
+    saved = @proposal.chains.sum(chain => chain.saving?.units else panic("every title could stay"))
+    expect saved == (keeping.total - @proposal.cost.total).units
   }
+
+  expect @proposal.cost_of_pins == 0 or @titles.any(title => @pin_holds(title))
 
   empty = @slots.filter(slot => @is_upcoming(slot) and proposed.all(title => title.slot != slot.id))
   expect @unused.map(item => item.slot).sorted() == empty.map(slot => slot.id).sorted()
@@ -93,7 +126,17 @@ fn Desk.reason_to_keep(self, slot: Slot, force: Bool) -> Text? {
   none
 }
 
-type Action = slip | book_by_hand | send | release | release_any | approval
+type Action =
+  | slip
+  | book_by_hand
+  | send
+  | release
+  | release_any
+  | approval
+  | partial_approval
+  | pin
+  | unpin
+  | set_cost
 
 fn act(manager: TestClient, desk: Desk, edit rng: Rng) {
   title = desk.titles[rng.below(desk.titles.size)]
@@ -105,7 +148,8 @@ fn act(manager: TestClient, desk: Desk, edit rng: Rng) {
     :book_by_hand => {
       slot = desk.slots[rng.below(desk.slots.size)]
       is_free = desk.titles.all(other => other.id == title.id or other.slot != slot.id)
-      is_valid = is_free and title.files_sent_on is none and desk.fits(title, slot)
+      may_go = title.slot == slot.id or not desk.pin_holds(title)
+      is_valid = is_free and may_go and title.files_sent_on is none and desk.fits(title, slot)
       expect book(manager, title.id, slot.id).status() == if is_valid { 204 } else { 409 }
     }
     :send => _ = send_files(manager, title.id)
@@ -129,8 +173,29 @@ fn act(manager: TestClient, desk: Desk, edit rng: Rng) {
     }
     :approval => {
       expect approve(manager, desk.proposal.id).status() == 204
-      stored = json.decode<List<Title>>(manager.get("/titles").json_at("items"))
-      expect stored == desk.titles_as_proposed()
+      expect list_titles(manager) == desk.titles_as_proposed()
+    }
+    :partial_approval => {
+      var positions = List.filled_by(desk.proposal.chains.size, position => Int(position))
+      rng.shuffle(edit positions)
+      positions.truncate(1 + rng.below(2))
+      status = approve_chains(manager, desk.proposal.id, positions).status()
+      expect status == if positions.is_empty() { 400 } else { 204 }
+      expect list_titles(manager)
+        == desk.titles_after(positions.map(at => desk.proposal.chains[at]))
+    }
+    :pin => {
+      is_valid = title.files_sent_on is none and desk.fits_its_slot(title)
+      expect pin(manager, title.id).status() == if is_valid { 204 } else { 409 }
+      after = json.decode<Proposal>(manager.get("/proposal").body)
+      expect after.cost_of_keeping == desk.proposal.cost_of_keeping
+      expect after.cost.total - after.cost_of_pins
+        == desk.proposal.cost.total - desk.proposal.cost_of_pins
+    }
+    :unpin => expect unpin(manager, title.id).status() == 204
+    :set_cost => {
+      status = set_late_day_cost(manager, title.id, ["10", "5000"][rng.below(2)]).status()
+      expect status == if title.files_sent_on is none { 204 } else { 409 }
     }
   }
 }
@@ -149,7 +214,7 @@ test "the proposal, the unused slots and the bookings agree all season" (seed: u
       _ = add_title(manager, name, ready: rng.below(6), deadline: 12 + rng.below(12))
     }
 
-    for _ in 0..20 {
+    for _ in 0..35 {
       desk = look(manager, today)
       desk.expect_agreement()
       act(manager, desk, edit rng)

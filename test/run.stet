@@ -12,6 +12,7 @@ const slot_count = 2_000
 
 data Session is Json { token: Text }
 data Row is Json { id: Text }
+data Approval is Json { id: Text, chains: List<Int> }
 
 // Starts the server, and waits until it says that it's ready.
 fn start() -> exec.Child {
@@ -69,6 +70,14 @@ fn fill(api: web.Client) {
   }
 
   for _ in 0..title_count { _ = api.post_json<Row>("/titles", title_body()) }
+}
+
+// From now on, each proposal is solved twice.
+fn pin_a_title(api: web.Client, slot: Str) {
+  title = json.parse(api.get("/titles").body).at("items").item(0).at("id").text()
+  booking = json.object().put("slot", slot).finish()
+  _ = api.request("/titles/{title}/slot", web.Request { method: "PUT", body: :json(booking) })
+  _ = api.request("/titles/{title}/pin", web.Request { method: "PUT" })
 }
 
 fn expect_count(api: web.Client, path: Url, field: Str, wanted: Int) {
@@ -131,10 +140,16 @@ fn main() {
   _ = api.post_json<Row>("/editors", account_body("eve"))
   expect_a_fair_share(api, log_in(url, "eve"))
 
-  unused = json.parse(api.get("/unused-slots").body).at("items").item(0).at("slot").text()
-  _ = api.post("/slots/{unused}/release", :json(`{}`))
+  unused = json.parse(api.get("/unused-slots").body)
+  _ = api.post("/slots/{unused.at("items").item(0).at("slot").text()}/release", :json(`{}`))
 
-  _ = api.post("/proposal/approval", :json(json.encode(api.get_json<Row>("/proposal"))))
+  pin_a_title(api, unused.at("items").item(1).at("slot").text())
+  approval = Approval {
+    id: api.get_json<Row>("/proposal").id,
+    chains: List.filled_by(title_count - 1, position => Int(position)),
+  }
+
+  _ = api.post("/proposal/approval", :json(json.encode(approval)))
 
   _ = exec.stop(server, :kill, 10s)
   server = start()
