@@ -86,6 +86,14 @@ pub fn approve(edit state: State, solution: Solution, approved: Approval, now: M
 
   claim if succeeds and (old state).has_no_double_booking() { state.has_no_double_booking() }
 
+  // No title goes where it couldn't be booked by hand, had that slot been empty.
+  claim if succeeds {
+    every id: Text {
+      state.titles.row(id) == (old state).titles.row(id)
+        or bookings.can_move(old state, id, state.titles.row(id)?.slot, board.today)
+    }
+  }
+
   // Nothing else changes.
   claim if succeeds {
     every id: Text {
@@ -118,14 +126,29 @@ pub fn approve(edit state: State, solution: Solution, approved: Approval, now: M
 
 fn approved_moves(solution: Solution, approved: Approval) -> List<Move> {
   claim exchanges.are_among_the_moves(solution.board, solution.picks, result)
+  claim if approved.chains is none {
+    exchanges.are_the_moves(solution.board, solution.picks, result)
+  }
+
   claim exchanges.stand_alone(solution.board, result)
   claim every id: Text {
     approved.moves_title(solution.chains, id) == any move in result { move.title == id }
   }
 
   var moves = List<Move>()
+  spec var left_out: [Move] = []
   for position, chain in solution.chains {
-    if approved.covers(position) { moves.extend(chain.moves) }
+    invariant is_permutation(
+      moves + left_out,
+      solution.chains[..position].flat_map(done => done.moves),
+    )
+    invariant approved.chains is not none or left_out.size == 0
+
+    if approved.covers(position) {
+      moves.extend(chain.moves)
+    } else {
+      spec left_out = left_out + chain.moves
+    }
   }
 
   moves

@@ -77,6 +77,7 @@ pub fn chains(board: Board, picks: Picks) -> List<Chain> {
   vacated = Set.of(waiting.filter_map(move => move.from?.slot))
   while not waiting.is_empty() {
     invariant is_permutation(found.flat_map(chain => chain.moves) + waiting, all)
+    invariant every chain in found { is_linked(chain.moves) and stand_alone(board, chain.moves) }
 
     unblocked = waiting.find_where(move => not (move.to is some(to) and vacated.has(to.slot)))
     moves = take_chain(edit waiting, unblocked else 0)
@@ -84,6 +85,7 @@ pub fn chains(board: Board, picks: Picks) -> List<Chain> {
       panic("once every move that's left is blocked, they make circles")
     }
 
+    proof a_whole_chain_stands_alone(board, picks, all, moves)
     saving = savings.of_moving(board, picks, moves.map(move => move.title))
     found.push(Chain {
       is_circle: unblocked is none,
@@ -126,4 +128,14 @@ fn take_chain(edit waiting: List<Move>, first: Size) -> List<Move> {
   }
 
   chain
+}
+
+proof fn a_whole_chain_stands_alone(board: Board, picks: Picks, all: [Move], chain: [Move]) {
+  require planning.is_workable(board, picks), are_the_moves(board, picks, all)
+  require is_linked(chain), all.has(chain[0])
+  require if chain[0].to is some(to) {
+    chain.last()?.from?.slot == to.slot or every move in all { move.from?.slot != to.slot }
+  }
+
+  claim stand_alone(board, chain)
 }

@@ -111,6 +111,8 @@ pub fn cost_of_pins(board: Board, made: Plan) -> Int {
   prove every picks: Picks {
     is_workable(board, picks) == is_permitted(unpinned, picks)
       and if is_workable(board, picks) { board.total_cost(picks) == unpinned.total_cost(picks) }
+  } by {
+    pins_change_no_total(board, picks)
   }
 
   made.cost.total() - best.cost.total()
@@ -203,6 +205,23 @@ proof fn table_is_faithful(board: Board, costs: Costs, picks: [Size?]) {
     range_list(0, picks.size),
     row => board.title_cost(board.titles[row], picks[row]),
     row => matching.row_cost(costs, row, picks[row]),
+  )
+}
+
+proof fn pins_change_no_total(board: Board, picks: [Size?]) {
+  spec unpinned = board.without_pins()
+  claim if is_workable(board, picks) { board.total_cost(picks) == unpinned.total_cost(picks) }
+
+  if not is_workable(board, picks) { return }
+  sum_same(
+    range_list(0, board.titles.size),
+    row => board.title_cost(board.titles[row], picks[row]),
+    row => unpinned.title_cost(unpinned.titles[row], picks[row]),
+  )
+  sum_same(
+    range_list(0, board.slots.size),
+    at => if picks.has(at) { 0 } else { board.waste(board.slots[at]) },
+    at => if picks.has(at) { 0 } else { unpinned.waste(unpinned.slots[at]) },
   )
 }
 

@@ -70,6 +70,7 @@ spec fn is_on_time(board: Board, title: MovableTitle, pick: Size?) -> Bool {
 pub fn propose(board: Board) -> Proposal {
   spec planned = planning.plan(board)
   claim exchanges.are_the_moves(board, planned.picks, result.chains.flat_map(chain => chain.moves))
+  claim result.chains == exchanges.chains(board, planned.picks)
   claim are_the_risks(board, planned.picks, result.at_risk)
   claim result.cost.total.units == planned.cost.total()
   claim result.cost_of_keeping?.total.units == planned.cost_of_keeping?.total()

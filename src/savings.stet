@@ -72,4 +72,20 @@ proof fn net_costs_add_up(board: Board, picks: [Size?]) {
     == net_total(board, picks, board.titles.size) + matching.sum_unpicked(fees, [])
 
   matching.each_column_counts_once(fees, picks)
+  spec rows = range_list(0, board.titles.size)
+  sum_same(
+    range_list(0, board.slots.size),
+    at => if picks.has(at) { 0 } else { board.waste(board.slots[at]) },
+    at => if picks.has(at) { 0 } else { fees[at] },
+  )
+  sum_same(
+    rows,
+    row => board.title_cost(board.titles[row], picks[row]),
+    row => net_cost(board, board.titles[row], picks[row]) + matching.amount_at(fees, picks[row]),
+  )
+  prove rows.sum(
+    row => net_cost(board, board.titles[row], picks[row]) + matching.amount_at(fees, picks[row])
+  )
+    == net_total(board, picks, board.titles.size)
+      + rows.sum(row => matching.amount_at(fees, picks[row]))
 }
