@@ -151,8 +151,6 @@ proof fn shares_add_up(costs: Costs, shares: Shares, picks: [Size?]) {
   each_column_counts_once(shares.columns, picks)
   spec rows = range_list(0, picks.size)
   spec shared = rows.sum(row => shares.rows[row] + amount_at(shares.columns, picks[row]))
-  prove shared
-    == rows.sum(row => shares.rows[row]) + rows.sum(row => amount_at(shares.columns, picks[row]))
   prove shared <= rows.sum(row => row_cost(costs, row, picks[row]))
 }
 

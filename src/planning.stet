@@ -218,11 +218,6 @@ proof fn pins_change_no_total(board: Board, picks: [Size?]) {
     row => board.title_cost(board.titles[row], picks[row]),
     row => unpinned.title_cost(unpinned.titles[row], picks[row]),
   )
-  sum_same(
-    range_list(0, board.slots.size),
-    at => if picks.has(at) { 0 } else { board.waste(board.slots[at]) },
-    at => if picks.has(at) { 0 } else { unpinned.waste(unpinned.slots[at]) },
-  )
 }
 
 proof fn an_empty_slot_beats_rebooking(board: Board, picks: Picks, row: Size, at: Size) {

@@ -74,11 +74,6 @@ proof fn net_costs_add_up(board: Board, picks: [Size?]) {
   matching.each_column_counts_once(fees, picks)
   spec rows = range_list(0, board.titles.size)
   sum_same(
-    range_list(0, board.slots.size),
-    at => if picks.has(at) { 0 } else { board.waste(board.slots[at]) },
-    at => if picks.has(at) { 0 } else { fees[at] },
-  )
-  sum_same(
     rows,
     row => board.title_cost(board.titles[row], picks[row]),
     row => net_cost(board, board.titles[row], picks[row]) + matching.amount_at(fees, picks[row]),

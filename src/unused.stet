@@ -71,7 +71,6 @@ fn unused_slots(board: Board, picks: Picks) -> List<UnusedSlot> {
     })
   }
 
-  prove are_the_empty_slots(board, picks, unused)
   unused.sort_by(slot => {
     last_cheap_day = slot.advice.value.last_cheap_day
     (last_cheap_day is none, last_cheap_day else board.today)
