@@ -80,11 +80,13 @@ fn pin_a_title(api: web.Client, slot: Str) {
   _ = api.request("/titles/{title}/pin", web.Request { method: "PUT" })
 }
 
-fn expect_count(api: web.Client, path: Url, field: Str, wanted: Int) {
+fn expect_count(api: web.Client, path: Url, field: Str, wanted: Int) -> json.Doc {
   started = Clock.now()
-  count = json.parse(api.get(path).body).at(field).items().count()
+  reply = json.parse(api.get(path).body)
+  count = reply.at(field).items().count()
   Console.print("{Str(path)} took {Clock.now() - started}")
   if count != wanted { panic("{Str(path)} has {count} {field}, and not {wanted}") }
+  reply
 }
 
 fn log_in(url: Url, name: Str) -> web.Client {
@@ -132,15 +134,14 @@ fn main() {
   api = log_in(url, "morgan")
   fill(api)
 
-  expect_count(api, "/slots?limit=500", "items", 500)
-  expect_count(api, "/titles?limit=500", "items", 500)
-  expect_count(api, "/unused-slots", "items", slot_count - title_count)
-  expect_count(api, "/proposal", "chains", title_count)
+  _ = expect_count(api, "/slots?limit=500", "items", 500)
+  _ = expect_count(api, "/titles?limit=500", "items", 500)
+  unused = expect_count(api, "/unused-slots", "items", slot_count - title_count)
+  _ = expect_count(api, "/proposal", "chains", title_count)
 
   _ = api.post_json<Row>("/editors", account_body("eve"))
   expect_a_fair_share(api, log_in(url, "eve"))
 
-  unused = json.parse(api.get("/unused-slots").body)
   _ = api.post("/slots/{unused.at("items").item(0).at("slot").text()}/release", :json(`{}`))
 
   pin_a_title(api, unused.at("items").item(1).at("slot").text())
@@ -153,7 +154,7 @@ fn main() {
 
   _ = exec.stop(server, :kill, 10s)
   server = start()
-  expect_count(api, "/proposal", "chains", 0)
+  _ = expect_count(api, "/proposal", "chains", 0)
 
   if exec.stop(server, :term, 10s) is not :exited(0) { panic("the server didn't stop cleanly") }
 }
