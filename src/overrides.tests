@@ -1,4 +1,3 @@
-import arrays
 import tasks
 import server/scenarios { TestClient, day, move_clock }
 import ./samples
@@ -118,8 +117,9 @@ fn pin_a_title() -> Pinned {
 test "a pin is the last reason to refuse a booking" {
   with_server(() => {
     Pinned { manager, printer, title, .. } = pin_a_title()
-    [passed, early, taken, released, free] =
-      arrays.map([0, 1, 10, 10, 10], starts => add_slot(manager, printer, starts))
+    (passed, early) = (add_slot(manager, printer, 0), add_slot(manager, printer, 1))
+    (taken, released) = (add_slot(manager, printer, 10), add_slot(manager, printer, 10))
+    free = add_slot(manager, printer, 10)
     _ = book(manager, add_title(manager, "Biology", ready: 2, deadline: 25), taken)
     _ = scenes.force_release(manager, released)
     expect book(manager, title, "nowhere").status() == 400
