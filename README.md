@@ -3,6 +3,8 @@
 An HTTP service that reassigns a textbook publisher's prebooked printing slots as books slip. It
 finds the cheapest assignment of titles to slots, presents it as chains of exchanges for the
 production manager to approve, and lists the unused slots with the last cheap day to release each.
+The manager can overrule it by pinning a title, by giving one its own cost of lateness, or by
+approving only some of the chains.
 
 ## Running it
 ```sh
@@ -48,11 +50,13 @@ call GET /unused-slots               # May is free to release until 2035-03-31.
 | `POST /login`, `/logout`, `/password` | All | A login takes `name` and `password`, and a change takes `old_password` and `password` |
 | `GET /titles`, `/slots`, `/printers` | All | Pages, by `limit` and `from`, which is the last page's `next`. Titles and slots also have `/:id` |
 | `POST /titles`, `PATCH` and `DELETE /titles/:id` | All | The bindings are `hardcover`, `paperback`, `spiral`, `saddle_stitch` and `loose_leaf` |
-| `GET /proposal` | All | The `chains` of moves, the titles `at_risk` of being late or having no slot, each with `files_sent`, the `cost`, and the `cost_of_keeping`, which is null if the current assignment isn't workable |
+| `GET /proposal` | All | The `chains` of moves, each with its `saving`, the titles `at_risk` of being late or having no slot, each with `files_sent`, the `cost`, the `cost_of_pins`, and the `cost_of_keeping`, which is null if the current assignment isn't workable |
 | `GET /unused-slots` | All | The slots that the proposal leaves empty, most urgent first, with `fee_today`, `last_cheap_day` and `fee_after`. `held_by` is a title that's there until approval |
 | `GET /policy` | All | The weights below, and the `time_zone` |
-| `POST /proposal/approval` | Manager | Makes all of the proposal's moves at once, or answers 409 `stale_proposal` |
-| `PUT` and `DELETE /titles/:id/slot` | Manager | Books a title by hand, or takes it out of its slot |
+| `POST /proposal/approval` | Manager | Makes all of the proposal's moves at once, or answers 409 `stale_proposal`. With `"chains": [0, 2]` beside the `id`, it makes just the chains at those positions |
+| `PUT` and `DELETE /titles/:id/slot` | Manager | Books a title by hand, or takes it out of its slot. It answers 409 `pinned` if that would move a title whose pin holds |
+| `PUT` and `DELETE /titles/:id/pin` | Manager | Pins a title in its slot, or unpins it. A pin holds while the title fits the slot, and ends when it leaves or its files are sent. A title shows `pinned` |
+| `PUT` and `DELETE /titles/:id/late-day-cost` | Manager | Gives an unsent title its own `late_day_cost`, as in `{"cost": 5000}`, or goes back to the policy's |
 | `POST /titles/:id/files-sent` | Manager | Fixes the title in its slot for good |
 | `POST /slots`, `PATCH` and `DELETE /slots/:id` | Manager | Files are due on `starts_on`, and books reach the schools on `delivers_on` |
 | `POST /slots/:id/release` | Manager | Records the release and its fee. Telling the printer is up to you. If the proposal gives the slot to a title, it answers 409 `slot_needed`, unless the optional body is `{"force": true}` |
@@ -64,11 +68,15 @@ call GET /unused-slots               # May is free to release until 2035-03-31.
 In a chain, each move takes the slot that the one before it left. If `is_circle` is true, the first
 takes the last one's slot, so they only work together.
 
+A chain's `saving` is how much higher the total would be if its titles stayed as they are and the
+other chains were made. It's null if one of them no longer fits its slot. `cost_of_pins` is how much
+lower the total would be with nothing pinned.
+
 ## What an assignment costs
 | For | It costs | At first |
 |-|-|-|
 | A slot that an unsent title has | Its price, which a bill shows under `printing` | |
-| Each day that a title is late | `late_day_cost` | 500 |
+| Each day that a title is late | Its own `late_day_cost`, or else the policy's | 500 |
 | A title that leaves its slot | `move_cost` | 250 |
 | A title that leaves its printer too | `printer_change_cost` more | 750 |
 | A title with no slot | `rebooking_cost`, the price of a new slot, and its lateness if it came `rebooking_days` after it's ready, or after today if that's later | 10,000 and 30 days |
@@ -86,11 +94,13 @@ when the only slot for it is very late.
   its slot another printer or starting day.
 - None puts a title in a slot that it isn't ready for, that doesn't suit it, or that's past or
   released.
+- None takes a pinned title out of a slot that it fits, or lets a pin follow a title to another.
 - None releases a slot with a title in it, or undoes a release. A release records its day and that
   day's fee.
 - None adds a slot, or changes one's terms, so that it has a fee that wouldn't be charged on its day.
 - None leaves a slot without its printer.
-- Only a manager's request changes the policy, printers, slots or bookings.
+- Only a manager's request changes the policy, printers, slots, bookings, pins or a title's own cost
+  of lateness.
 - None sends files for a slot that the title isn't ready for or doesn't suit, or makes a sent title
   stop fitting its slot before that has passed.
 
@@ -99,26 +109,35 @@ The store also refuses any change that would break one of those, apart from the 
 **Checked on every call**
 - The solver's search isn't proved, so each answer is checked, and a request fails if it's wrong. An
   answer that passes is proved to give each title a slot of its own that it fits, or none, and to
-  cost no more than any other workable assignment, which includes the current one.
+  keep the pins that hold. It costs no more than any other workable assignment that keeps them, which
+  includes the current one.
+- That a circle ends by leaving the slot that its first move takes. The proof that approving chains
+  never puts two titles in one slot rests on this.
 - The limits of 1,000 unsent titles and 2,000 upcoming slots.
 
 **Proved of the functions that the routes call**
-- The solver is given every unsent title with its booking, and every slot that isn't past, released
-  or held by a sent title. It gets each once, as it's stored, and gets no others.
+- The solver is given every unsent title, with its booking, its own cost of lateness and whether its
+  pin holds, and every slot that isn't past, released or held by a sent title. It gets each once, as
+  it's stored, and gets no others.
 - The chains have one move for each title that the cheapest assignment moves, and no others. Each
-  move after a chain's first takes the slot that the one before it left.
+  move after a chain's first takes the slot that the one before it left, and no chain needs a slot
+  that a title outside it has.
 - The total in `cost` is that assignment's. `cost_of_keeping` is null just when the current
   assignment isn't workable, and otherwise has its total. If the two tie, nothing moves. Each
   total is the sum of the parts beside it, and counts the price of every open slot that's used and
   today's fee for every other.
+- `cost_of_pins` is the total less that of the cheapest workable assignment of all, pins or no pins.
+- A chain's `saving` is null just when one of its titles no longer fits its slot. Whenever the
+  assignment without that chain is workable, the saving is how much more it would cost.
 - No title is left without a slot if it fits an unused one that would deliver it on time.
 - `at_risk` has the unsent titles that would miss their deadline or have no slot. There and in each
   move, `days_late` is the number that the title was priced by. It also has the sent titles whose
   slot delivers after their deadline, today or later, with that slot and the days between. It has no
   others, and `files_sent` tells the two kinds apart.
-- An approval stores that assignment, and changes nothing else. It's refused just when its id isn't
-  the current proposal's, or the solver's input or the late sent titles changed while it was being
-  solved.
+- An approval puts each title of the approved chains where that assignment has it, and ends its pin.
+  It changes nothing else. It's refused just when its id isn't the current proposal's, the solver's
+  input or the late sent titles changed while it was being solved, or its `chains` is empty or has a
+  repeat or a position that isn't there. A refused one changes nothing.
 - The unused list has just the open slots that the proposal leaves empty, once each and most urgent
   first, with the right `held_by`. It never has a slot that a proposed move takes.
 - A slot's fee stays at today's through its last cheap day, is `fee_after` on the next, and is higher
@@ -137,17 +156,22 @@ The store also refuses any change that would break one of those, apart from the 
 **Only tested**
 - That the solver always finds an answer that passes its check.
 - Pricing an assignment, which is compared part by part with a model that tries every one. That
-  includes the estimates for a title with no slot.
+  includes the estimates for a title with no slot, and a title's own cost of lateness.
+- That a saving is never below 0, and that pinning never changes `cost_of_keeping`.
+- What the routes for pins and own costs store and refuse, the order of a booking's and an approval's
+  refusals, and that adding or editing a title can't set or clear either.
 - That a slot that no title fits adds its own fee to the cost, and changes nothing else.
 - That a release is forced just when its body says so, the order of its refusals, and the title that
   `slot_needed` names.
-- That an older slot with a lower fee from `starts_on` still opens, and is booked and released.
+- That an older slot with a lower fee from `starts_on` still opens, and is booked and released,
+  and that an older title opens with no pin and no cost of its own.
 - That the advice, the release fee and a slot's passing all turn at midnight in the policy's time
   zone. That's tried east and west of UTC, and on the day that the clocks go forward.
 - That the routes call the proved functions and send their answers. Random seasons check that the
   proposal, the unused list and the bookings agree, and that a valid booking is accepted.
-- Which move starts a chain, that a chain isn't cut short, and `is_circle`.
+- Which move starts a chain, and `is_circle`.
 - That a proposal's id changes when what it shows does.
 - That an approval is saved whole or not at all, through races and power failures.
 - Signing in, and the largest size: 1,000 titles and 2,000 slots, where a proposal took 2 to 6 s.
+  While a pin holds, a proposal or an approval is solved twice, and takes up to twice as long.
 - That one account's requests for proposals don't hold up another's.
