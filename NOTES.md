@@ -1,7 +1,11 @@
 # Notes
 
 ## Open questions
-None.
+- What should `POST /unused-slots/release` do with a due slot that still has a title in it? The
+  unused list shows one, with `held_by`, when the proposal would move the title out. The ticket has
+  every due slot on that list released, but rule 7 forbids it. So that slot is left alone, and the
+  others are released. The answer doesn't mention it, and its fee will still rise, so approve the
+  proposal first. Should the answer name such slots, or the call be refused?
 
 ## Rules that must always hold
 1. No slot holds two titles.
@@ -23,6 +27,9 @@ None.
 12. A slot that's added or changed has no fee that wouldn't be charged on its day.
 13. A slot that the current proposal needs is never released unless the manager forces it.
 14. A pinned title that fits its slot never leaves it, by a proposal or by hand.
+15. The answer to releasing the due slots lists just those that the call released, each with the fee
+    that was recorded.
+16. The due slots are saved together or not at all, and a refused call releases nothing.
 
 ## Other rules
 - A slot can be used through its `starts_on`, by a title that's ready on or before that day. Days
@@ -65,6 +72,8 @@ None.
   up to 20 fees, which never fall or pass the price. If the fee can't rise, there's no last cheap day.
 - A release gets 404, `slot_taken` or `released` first, whether or not it's forced. An unforced one
   that races with an edit or another release may get 409 `stale_proposal`, and can be sent again.
+- Releasing the due slots goes by one unused list, from before any of them is released. It may get
+  409 `stale_proposal` in a race even if none was due. Its `total_fee` may be over the highest price.
 - Deleting an empty slot is never refused because the proposal needs it.
 - Adding or changing a slot gets 400 `fee_below_price` if it would then have a fee from `starts_on`
   that's below its price. An older slot that has one is booked and released like any other, but a
@@ -78,5 +87,5 @@ None.
   over 0 and at most 1,000,000.
 - There may be 1,000 titles whose files haven't been sent, and 2,000 slots that aren't past or
   released. One more gets 409, as does a change of time zone that brings back too many.
-- An account's proposals, unused lists, approvals and unforced releases are solved one at a time. One
-  that has waited 45 s for its turn gets 429 `busy`.
+- An account's proposals, unused lists, approvals and unforced releases, of one slot or of all that
+  are due, are solved one at a time. One that has waited 45 s for its turn gets 429 `busy`.
