@@ -3,6 +3,7 @@ import json
 import server/access_test { Customer }
 import server/request_search
 import server/scenarios
+import ./samples
 import ./scenes {
   add_printer, add_slot, add_title, approve, approve_chains, book, force_release, hire_editor,
   log_in, log_in_manager, pin, proposal_id, send_files, set_late_day_cost, with_server,
@@ -47,6 +48,8 @@ fn set_up_publisher(name: Str) -> Customer {
   _ = add_slot(manager, printer, 13)
   expect approve_chains(manager, proposal_id(manager), [1, 0]).status() == 204
   _ = approve(manager, proposal_id(manager))
+  _ = add_slot(manager, printer, 2)
+  expect scenes.release_through(manager, samples.march(1)).int_at("released.size") == 1
   _ = add_title(editor, name, ready: 9, deadline: 25)
   _ = add_slot(manager, printer, 14)
   Customer {

@@ -1,6 +1,7 @@
 // Releasing a slot. That's final, so one that the proposal needs is kept unless it's forced.
 import error
 import json { Json }
+import time { Date }
 import server/http { Request, Response }
 import server/verbs { Verbs }
 import ./accounts { Manager }
@@ -104,7 +105,7 @@ fn release_slot(edit state: State, id: Str, basis: Basis, now: Moment) -> Slot {
     identical(state, old state)
   }
 
-  var slot = find_empty(state, id)
+  slot = find_empty(state, id)
   match basis {
     :forced => {}
     :solved(Assignment { board, picks }) if board == board_at(state, now) => {
@@ -115,7 +116,10 @@ fn release_slot(edit state: State, id: Str, basis: Basis, now: Moment) -> Slot {
     else => fail approval.stale_proposal()
   }
 
-  today = state.policy.date_at(now)
+  record_release(edit state, id, slot, state.policy.date_at(now))
+}
+
+pub fn record_release(edit state: State, id: Str, take slot: Slot, today: Date) -> Slot {
   slot.released = Release { on: today, fee: cancellation.fee_on(slot.reservation, today) }
   state.slots.put(id, slot)
   slot

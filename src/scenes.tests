@@ -1,6 +1,7 @@
 // Helpers for the tests that run the real server on a simulated network, disk and clock. A scene
 // starts on 2027-03-01.
 import json
+import time { Date }
 import server/scenarios { Reply, TestClient, anonymous, as_user }
 import ./main
 import ./samples
@@ -53,6 +54,10 @@ pub fn set_late_day_cost(manager: TestClient, title: Str, cost: Str) -> Reply {
 
 pub fn force_release(manager: TestClient, slot: Str) -> Reply {
   manager.post("/slots/{slot}/release", `{"force":true}`)
+}
+
+pub fn release_through(manager: TestClient, through: Date) -> Reply {
+  manager.post("/unused-slots/release", json.object().put("through", through).finish())
 }
 
 pub fn proposal_id(client: TestClient) -> Text { client.get("/proposal").text_at("id") }

@@ -1,0 +1,191 @@
+// The first seven tests are the owner's cases. Days count from the day that a scene starts.
+import server/scenarios { Reply, TestClient, kill, start }
+import ./printing { FeeStep, Reservation }
+import ./samples { march }
+import ./scenes {
+  add_printer, add_title, approve, book, hire_editor, log_in_manager, pin, proposal_id,
+  release_through, with_server,
+}
+
+with scenarios
+
+fn on_day(number: Int) -> Date { march(1 + number) }
+
+fn fee_from(number: Int, fee: Money) -> FeeStep { FeeStep { from: on_day(number), fee } }
+
+data Office { manager: TestClient, printer: Text }
+
+fn set_up() -> Office {
+  manager = log_in_manager()
+  Office { manager, printer: add_printer(manager) }
+}
+
+// The slot delivers 20 days after it starts.
+fn Office.reserve(self, starts: Int, price: Money, fees: [FeeStep] = []) -> Text {
+  reservation = Reservation {
+    printer: @printer,
+    starts_on: on_day(starts),
+    delivers_on: on_day(starts + 20),
+    price,
+    cancellation_fees: fees,
+  }
+
+  @manager.post("/slots", json.encode(reservation)).text_at("id")
+}
+
+fn Office.add_a(self) -> Text { @reserve(30, 8_000, [fee_from(0, 800), fee_from(10, 2_000)]) }
+
+fn Office.add_a_b_c(self) -> (Text, Text, Text) {
+  (
+    @add_a(),
+    @reserve(45, 40_000, [fee_from(0, 4_000), fee_from(20, 10_000)]),
+    @reserve(60, 12_000, [fee_from(5, 3_000)]),
+  )
+}
+
+// It's ready on day 10, and its deadline is on day 90.
+fn Office.add_algebra(self) -> Text {
+  add_title(@manager, "Algebra", ready: 1 + 10, deadline: 1 + 90)
+}
+
+// `fees` has each slot that should be released, in order, with its fee.
+fn Office.expect_release(self, through: Int, fees: [(Text, Money)], total: Str) -> Reply {
+  reply = release_through(@manager, on_day(through))
+  expect reply.status() == 200 and reply.json_at("total_fee") == total
+  expect json.decode<Receipt>(reply.body).released.map(line => (line.slot, line.fee)) == fees
+  reply
+}
+
+fn Office.release_of(self, slot: Str) -> Text { @manager.get("/slots/{slot}").json_at("released") }
+
+fn Office.unused_ids(self) -> List<Text> {
+  items = json.parse(@manager.get("/unused-slots").body)
+  items.at("items").items().map(item => item.at("slot").text())
+}
+
+test "slots are released as they come due, most urgent first" {
+  with_server(() => {
+    office = set_up()
+    (a, b, c) = office.add_a_b_c()
+    expect release_through(office.manager, on_day(3)).body == `{"released":[],"total_fee":0.00}`
+
+    reply = office.expect_release(through: 9, [(c, 0), (a, 800)], total: "800.00")
+    expect reply.text_at("released.0.printer_name") == "Lakeside"
+    expect reply.json_at("released.1")
+      == "\{\"slot\":\"{a}\",\"printer\":\"{office.printer}\","
+        + `"printer_name":"Lakeside","starts_on":"2027-03-31","fee":800.00}`
+    _ = office.expect_release(through: 18, [], total: "0.00")
+    _ = office.expect_release(through: 19, [(b, 4_000)], total: "4000.00")
+
+    kill()
+    start([])
+    expect office.release_of(a) == `{"on":"2027-03-01","fee":800.00}`
+    expect office.release_of(b) == `{"on":"2027-03-01","fee":4000.00}`
+    expect office.release_of(c) == `{"on":"2027-03-01","fee":0.00}`
+    expect office.unused_ids().is_empty()
+  })
+}
+
+test "a slot that the proposal needs isn't released" {
+  with_server(() => {
+    office = set_up()
+    (a, b, c) = office.add_a_b_c()
+    _ = office.add_algebra()
+    before = office.manager.get("/proposal")
+    expect before.text_at("chains.0.moves.0.to.slot") == a
+    expect before.json_at("cost.total") == "12000.00"
+
+    _ = office.expect_release(through: 60, [(c, 0), (b, 4_000)], total: "4000.00")
+    after = office.manager.get("/proposal")
+    expect after.text_at("chains.0.moves.0.to.slot") == a
+    expect after.json_at("cost.total") == "8000.00"
+  })
+}
+
+test "the slots that a pin keeps a title from are released" {
+  with_server(() => {
+    office = set_up()
+    (a, b, c) = office.add_a_b_c()
+    algebra = office.add_algebra()
+    expect book(office.manager, algebra, b).status() == 204
+    expect pin(office.manager, algebra).status() == 204
+    expect office.manager.get("/proposal").json_at("cost_of_pins") == "28550.00"
+
+    _ = office.expect_release(through: 60, [(c, 0), (a, 800)], total: "800.00")
+    expect office.manager.get("/proposal").json_at("cost_of_pins") == "0.00"
+  })
+}
+
+test "a slot with no last cheap day is left alone" {
+  with_server(() => {
+    office = set_up()
+    starting = office.reserve(0, 8_000)
+    forfeit = office.reserve(30, 8_000, [fee_from(0, 8_000)])
+    tomorrows = office.reserve(1, 8_000)
+    _ = office.expect_release(through: -1, [], total: "0.00")
+    _ = office.expect_release(through: 0, [(tomorrows, 0)], total: "0.00")
+    _ = office.expect_release(through: 400, [], total: "0.00")
+    expect office.unused_ids() == [starting, forfeit]
+  })
+}
+
+test "the total may be over the highest price" {
+  with_server(() => {
+    office = set_up()
+    fee: Money = 9_000_000.01
+    fees = List.filled_by(2, _ => (office.reserve(30, 10_000_000, [fee_from(0, fee)]), fee))
+    _ = office.expect_release(through: 29, fees, total: "18000000.02")
+  })
+}
+
+test "an editor's call or a bad body releases nothing" {
+  with_server(() => {
+    office = set_up()
+    a = office.add_a()
+    expect release_through(hire_editor(office.manager, "eve"), on_day(60)).status() == 403
+    for body in [
+      `{}`,
+      `{"through":null}`,
+      `{"through":"soon"}`,
+      `{"through":"2027-04-30","force":true}`,
+      `{"through":"2027-04-31"}`,
+      "",
+    ] {
+      expect office.manager.post("/unused-slots/release", body).status() == 400
+    }
+
+    expect office.release_of(a) == "null"
+  })
+}
+
+test "one call releases 1,000 of 2,000 slots, and every title still gets one" {
+  set_time_limit(120s)
+  with_server(() => {
+    office = set_up()
+    for _ in 0..2_000 { _ = office.add_a() }
+    for _ in 0..1_000 { _ = office.add_algebra() }
+    reply = release_through(office.manager, on_day(9))
+    expect reply.int_at("released.size") == 1_000 and reply.json_at("total_fee") == "800000.00"
+
+    proposal = office.manager.get("/proposal")
+    expect proposal.int_at("chains.size") == 1_000 and proposal.json_at("at_risk") == "[]"
+    expect office.unused_ids().is_empty()
+  })
+}
+
+test "a due slot that a title is still in is left alone, until the title is moved out" {
+  with_server(() => {
+    office = set_up()
+    (a, b, c) = office.add_a_b_c()
+    algebra = office.add_algebra()
+    expect book(office.manager, algebra, b).status() == 204
+    expect office.unused_ids() == [c, b]
+
+    _ = office.expect_release(through: 60, [(c, 0)], total: "0.00")
+    expect office.manager.get("/titles/{algebra}").text_at("slot") == b
+    expect office.release_of(a) == "null" and office.release_of(b) == "null"
+
+    expect approve(office.manager, proposal_id(office.manager)).status() == 204
+    _ = office.expect_release(through: 60, [(b, 4_000)], total: "4000.00")
+  })
+}
