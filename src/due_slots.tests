@@ -1,10 +1,12 @@
 // The first seven tests are the owner's cases. Days count from the day that a scene starts.
-import server/scenarios { Reply, TestClient, kill, start }
-import ./printing { FeeStep, Reservation }
+import error
+import tasks
+import server/scenarios { Reply, TestClient, kill, power_loss, start }
+import ./printing { FeeStep, Reservation, Slot, Title }
 import ./samples { march }
 import ./scenes {
-  add_printer, add_title, approve, book, hire_editor, log_in_manager, pin, proposal_id,
-  release_through, with_server,
+  add_printer, add_title, approve, book, expect_conflict, force_release, hire_editor,
+  log_in_manager, pin, proposal_id, release_through, with_server,
 }
 
 with scenarios
@@ -187,5 +189,111 @@ test "a due slot that a title is still in is left alone, until the title is move
 
     expect approve(office.manager, proposal_id(office.manager)).status() == 204
     _ = office.expect_release(through: 60, [(b, 4_000)], total: "4000.00")
+  })
+}
+
+test "each released slot has its own printer's name" {
+  with_server(() => {
+    office = set_up()
+    hilltop = Office { ..office, printer: add_printer(office.manager, `"Hilltop" \ Côte`) }
+    (a, d) = (office.add_a(), hilltop.add_a())
+    reply = office.expect_release(through: 9, [(a, 800), (d, 800)], total: "1600.00")
+    expect json.decode<Receipt>(reply.body).released.map(line => (line.printer, line.printer_name))
+      == [(office.printer, "Lakeside"), (hilltop.printer, `"Hilltop" \ Côte`)]
+  })
+}
+
+test "a list from before a title slipped, or from before midnight, releases nothing" {
+  var state = State {}
+  state.printers.put("lakeside", samples.printer())
+  state.slots.put("early", Slot { reservation: samples.reservation(10) })
+  state.slots.put("late", Slot { reservation: samples.reservation(20) })
+  state.titles.put("algebra", Title { book: samples.book("Algebra", 5, 40), slot: "early" })
+  var now = march(1).start_of_day()
+  listing = Listing(board_at(state, now))
+
+  if each(true, false) {
+    expect state.titles.update("algebra", title => title.book.ready_on = march(15))
+  } else {
+    now = march(2).start_of_day()
+  }
+
+  expect release_due(edit state, listing, march(30), now) fails error.Error {
+    code: "stale_proposal",
+    ..,
+  }
+
+  expect state.slots.all().values().all(slot => slot.released is none)
+}
+
+test "of two calls that race, just one lists the slots" {
+  with_server(() => {
+    office = set_up()
+    _ = office.add_a_b_c()
+    replies =
+      simulate(only: [], () => tasks.map_index(2, _ => release_through(office.manager, on_day(9))))
+    expect replies.count(reply => reply.contains(`"total_fee":800.00`)) == 1
+    for reply in replies.filter(reply => not reply.contains(`"total_fee":800.00`)) {
+      if reply.status() == 200 {
+        expect reply.json_at("released") == "[]"
+      } else {
+        expect_conflict(reply, "stale_proposal")
+      }
+    }
+  })
+}
+
+test "a call that races with a booking or a single release lists just what it released" {
+  with_server(() => {
+    office = set_up()
+    manager = office.manager
+    (_, b, c) = office.add_a_b_c()
+    algebra = office.add_algebra()
+    is_booking = each(false, true)
+    (reply, rival) = simulate(
+      only: [],
+      () => tasks.all(
+        () => release_through(manager, on_day(60)),
+        () => if is_booking { book(manager, algebra, b) } else { force_release(manager, b) },
+      ),
+    )
+
+    if reply.status() == 200 {
+      listed = json.decode<Receipt>(reply.body).released.map(line => line.slot)
+      expect listed == if rival.status() == 409 { [copy c, copy b] } else { [copy c] }
+      expect office.release_of(c) != "null"
+    } else {
+      expect_conflict(reply, "stale_proposal")
+      expect rival.status() == if is_booking { 204 } else { 200 }
+      expect office.release_of(c) == "null"
+      _ = office.expect_release(through: 60, [(c, 0)], total: "0.00")
+    }
+  })
+}
+
+test "whatever fails, the due slots are all released or none is" {
+  with_server(() => {
+    office = set_up()
+    (a, b, c) = office.add_a_b_c()
+    reply = simulate(() => release_through(office.manager, on_day(60)))
+    power_loss()
+    start([])
+    released = [a, b, c].count(slot => office.release_of(slot) != "null")
+    match reply.end {
+      :status(200) => expect released == 3
+      :status(400..=499) => expect released == 0
+      else => expect released == 0 or released == 3
+    }
+  })
+}
+
+test "a call that's repeated under its idempotency key gets its first reply" {
+  with_server(() => {
+    office = set_up()
+    (a, _, c) = office.add_a_b_c()
+    manager = office.manager.with_header("idempotency-key", "release-before-the-holiday")
+    for _ in 0..2 {
+      _ = Office { ..office, manager }.expect_release(9, [(c, 0), (a, 800)], total: "800.00")
+    }
   })
 }

@@ -71,6 +71,23 @@ test "the advice and the fee for a release turn together at the publisher's midn
   })
 }
 
+test "the due slots are released at the day and the fee of the publisher's calendar" {
+  with_server(() => {
+    (manager, eve) = approach_midnight()
+    slot = add_slot(manager, add_printer(manager), eve + 6)
+    (today, fee) = each((eve, "0.00"), (eve + 1, "500.00"))
+    if today > eve {
+      pass_midnight()
+      expect scenes.release_through(manager, march(eve)).json_at("released") == "[]"
+    }
+
+    expect scenes.release_through(manager, march(eve + 5)).json_at("total_fee") == fee
+    released = manager.get("/slots/{slot}")
+    expect released.text_at("released.on") == march(today).text()
+    expect released.json_at("released.fee") == fee
+  })
+}
+
 test "a slot passes for every route at the publisher's midnight" {
   with_server(() => {
     (manager, eve) = approach_midnight()

@@ -8,7 +8,7 @@ import ./printing { Amount }
 import ./samples { march }
 import ./scenes {
   add_printer, add_slot, add_title, approve, approve_chains, book, expect_conflict, log_in_manager,
-  pin, send_files, set_late_day_cost, unpin, with_server,
+  pin, release_through, send_files, set_late_day_cost, unpin, with_server,
 }
 
 with scenarios
@@ -24,7 +24,9 @@ data Title is Json {
 
 data Slot is Json { id: Text, starts_on: Date, released: Release? }
 data Release { on: Date, fee: Amount }
-data Unused is Json { slot: Text, fee_today: Amount, held_by: Text? }
+data Unused is Json { slot: Text, fee_today: Amount, last_cheap_day: Date?, held_by: Text? }
+data Released { slot: Text, fee: Amount }
+data Receipt is Json { released: List<Released>, total_fee: Amount }
 data Place { slot: Text }
 data Move { title: Text, from: Place?, to: Place? }
 data Chain { moves: List<Move>, saving: Amount? }
@@ -51,11 +53,15 @@ fn list_titles(manager: TestClient) -> List<Title> {
   json.decode<List<Title>>(manager.get("/titles").json_at("items"))
 }
 
+fn list_slots(manager: TestClient) -> List<Slot> {
+  json.decode<List<Slot>>(manager.get("/slots").json_at("items"))
+}
+
 fn look(manager: TestClient, today: Int) -> Desk {
   Desk {
     today: march(today),
     titles: list_titles(manager),
-    slots: json.decode<List<Slot>>(manager.get("/slots").json_at("items")),
+    slots: list_slots(manager),
     unused: json.decode<List<Unused>>(manager.get("/unused-slots").json_at("items")),
     proposal: json.decode<Proposal>(manager.get("/proposal").body),
   }
@@ -126,12 +132,27 @@ fn Desk.reason_to_keep(self, slot: Slot, force: Bool) -> Text? {
   none
 }
 
+fn Desk.due_through(self, through: Date) -> List<Released> {
+  @unused
+    .filter(item => item.last_cheap_day is some(last) and last <= through)
+    .filter(item => @titles.all(title => title.slot != item.slot))
+    .map(item => Released { slot: item.slot, fee: item.fee_today })
+}
+
+fn Desk.slots_after(self, released: [Released]) -> List<Slot> {
+  @slots.map(slot => {
+    line = released.first_where(other => other.slot == slot.id) else return slot
+    Slot { ..slot, released: Release { on: @today, fee: line.fee } }
+  })
+}
+
 type Action =
   | slip
   | book_by_hand
   | send
   | release
   | release_any
+  | release_due
   | approval
   | partial_approval
   | pin
@@ -170,6 +191,14 @@ fn act(manager: TestClient, desk: Desk, edit rng: Rng) {
       } else {
         expect reply.status() == 200
       }
+    }
+    :release_due => {
+      through = desk.today.plus_days(rng.below(5) - 1) else panic("the season is in March")
+      due = desk.due_through(through)
+      receipt = json.decode<Receipt>(release_through(manager, through).body)
+      expect receipt.released == due
+      expect receipt.total_fee.units == due.sum(line => line.fee.units)
+      expect list_slots(manager) == desk.slots_after(due)
     }
     :approval => {
       expect approve(manager, desk.proposal.id).status() == 204
