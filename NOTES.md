@@ -74,6 +74,7 @@
   that races with an edit or another release may get 409 `stale_proposal`, and can be sent again.
 - Releasing the due slots goes by one unused list, from before any of them is released. It may get
   409 `stale_proposal` in a race even if none was due. Its `total_fee` may be over the highest price.
+  A repeat under an idempotency key gets 409 `already_done` if the first answer was over 1 MiB.
 - Deleting an empty slot is never refused because the proposal needs it.
 - Adding or changing a slot gets 400 `fee_below_price` if it would then have a fee from `starts_on`
   that's below its price. An older slot that has one is booked and released like any other, but a

@@ -89,6 +89,15 @@ fn expect_count(api: web.Client, path: Url, field: Str, wanted: Int) -> json.Doc
   reply
 }
 
+fn release_all_unused(api: web.Client, wanted: Int) {
+  started = Clock.now()
+  cutoff = json.object().put("through", day(0)).finish()
+  reply = json.parse(api.post("/unused-slots/release", :json(cutoff)).body)
+  count = reply.at("released").items().count()
+  Console.print("/unused-slots/release took {Clock.now() - started}")
+  if count != wanted { panic("{count} slots were released, and not {wanted}") }
+}
+
 fn log_in(url: Url, name: Str) -> web.Client {
   var api = web.Client { site: web.site(url), timeout: 60s }
   session = api.post_json<Session>("/login", account_body(name))
@@ -155,6 +164,7 @@ fn main() {
   _ = exec.stop(server, :kill, 10s)
   server = start()
   _ = expect_count(api, "/proposal", "chains", 0)
+  release_all_unused(api, slot_count - title_count - 1)
 
   if exec.stop(server, :term, 10s) is not :exited(0) { panic("the server didn't stop cleanly") }
 }
