@@ -6,7 +6,9 @@ import server/verbs { Verbs }
 import ./accounts { Manager }
 import ./approval
 import ./board { Board }
+import ./cancellation
 import ./gathering { board_at }
+import ./planning
 import ./printing { Amount, Money }
 import ./proposals { solve_in_turn, solver_limits }
 import ./releases { record_release }
@@ -24,11 +26,15 @@ data ReleasedSlot { slot: Text, printer: Text, printer_name: Text, starts_on: Da
 data Receipt is Json { released: List<ReleasedSlot>, total_fee: Amount }
 
 // The unused list, with the board that it was made for.
-type Listing { board: Board, unused: List<UnusedSlot> }
+type Listing { board: Board, items: List<UnusedSlot> }
+  claim @items == slots_to_release(@board)
+  claim unused.are_the_empty_slots(@board, planning.plan(@board).picks, @items)
 
 fn Listing.new(take board: Board) -> Listing {
-  unused = slots_to_release(board)
-  Listing { board, unused }
+  claim result.board == old board
+
+  items = slots_to_release(board)
+  Listing { board, items }
 }
 
 fn release(caller: Manager, request: Request, cutoff: Cutoff) -> Response {
@@ -44,13 +50,130 @@ fn is_due(item: UnusedSlot, through: Date) -> Bool {
   item.held_by is none and item.advice.value.last_cheap_day is some(day) and day <= through
 }
 
+// The slot was still reserved, and all that changed is its release, which the line describes.
+spec fn is_recorded(before: State, after: State, line: ReleasedSlot, today: Date) -> Bool {
+  before.slots.row(line.slot) is some(was)
+    and after.slots.row(line.slot) is some(slot)
+    and was.released is none
+    and slot.reservation == was.reservation
+    and slot.released?.on == today
+    and slot.released?.fee == line.fee
+    and line.fee == cancellation.fee_on(was.reservation, today)
+    and line.printer == was.reservation.printer
+    and line.printer_name == before.printers.row(line.printer)?.name
+    and line.starts_on == was.reservation.starts_on
+}
+
 fn release_due(edit state: State, listing: Listing, through: Date, now: Moment) -> Receipt {
+  spec board = listing.board
+  spec picks = planning.plan(board).picks
+
+  // A stale list is refused, but nothing else is.
+  claim succeeds == (board_at(old state, now) == board)
+  claim if fails { identical(state, old state) }
+
+  // The answer has the empty slots that are due, in the list's order. This doesn't call `is_due`.
+  claim if succeeds {
+    result.released.map(line => line.slot)
+      == listing.items
+        .filter(
+          item => item.advice.value.last_cheap_day is some(day)
+            and day <= through
+            and item.held_by is none
+        )
+        .map(item => item.which.value.slot)
+  }
+
+  // Those were released as it says, and nothing else changes.
+  claim if succeeds {
+    every line in result.released {
+      is_recorded(old state, state, line, state.policy.date_at(now))
+    }
+  }
+
+  claim if succeeds {
+    every id: Text {
+      state.slots.row(id) == (old state).slots.row(id)
+        or any line in result.released { line.slot == id }
+    }
+  }
+
+  claim identical(state, State { ..old state, slots: state.slots })
+  claim if succeeds {
+    result.total_fee.units == result.released.sum(line => line.fee.units)
+  }
+
+  // No title loses the slot that it has, or the one that the proposal gives it.
+  claim if succeeds {
+    every line in result.released {
+      state.titles.count_by(it => it.slot, line.slot) == 0
+        and every pick in picks { board.slot_id(pick) != line.slot }
+    }
+  }
+
   if listing.board != board_at(state, now) { fail approval.stale_proposal() }
 
+  due = listing.items.filter(item => is_due(item, through)).map(item => item.which.value.slot)
+  prove every id in due { is_spare(state, board, picks, id) } by {
+    an_unheld_slot_is_spare(state, board, picks, listing.items, id)
+  }
+
+  released = release_each(edit state, due, listing.board.today)
+  total_fee = Amount.units(released.sum(line => line.fee.units))
+  Receipt { released, total_fee }
+}
+
+spec fn can_release(state: State, id: Text) -> Bool {
+  state.slots.row(id) is some(slot)
+    and slot.released is none
+    and state.titles.rows_with(it => it.slot, id).size() == 0
+}
+
+spec fn is_spare(state: State, board: Board, picks: [Size?], id: Text) -> Bool {
+  can_release(state, id) and every pick in picks { board.slot_id(pick) != id }
+}
+
+// An open slot has no sent title, and `held_by` would name an unsent one.
+proof fn an_unheld_slot_is_spare(
+  state: State,
+  board: Board,
+  picks: [Size?],
+  items: [UnusedSlot],
+  id: Text,
+) {
+  require gathering.is_board_of(state, board), unused.are_the_empty_slots(board, picks, items)
+  require any item in items { item.held_by is none and item.which.value.slot == id }
+  claim is_spare(state, board, picks, id)
+
+  prove every title in board.titles { title.booking?.slot != id }
+  prove every title_id: Text { state.titles.row(title_id)?.slot != id }
+  prove state.titles.rows_with(it => it.slot, id).size() == 0
+}
+
+fn release_each(edit state: State, ids: [Text], today: Date) -> List<ReleasedSlot> {
+  proved require ids.all_distinct(id => id)
+  proved require every id in ids { can_release(state, id) }
+  claim succeeds and result.map(line => line.slot) == ids
+  claim succeeds and every line in result { is_recorded(old state, state, line, today) }
+  claim every id: Text {
+    state.slots.row(id) == (old state).slots.row(id) or ids.has(id)
+  }
+
+  claim identical(state, State { ..old state, slots: state.slots })
+
   var released = List<ReleasedSlot>()
-  for item in listing.unused.filter(item => is_due(item, through)) {
-    id = item.which.value.slot
-    slot = record_release(edit state, id, find_empty(state, id), listing.board.today)
+  for done, id in ids {
+    invariant identical(state, State { ..old state, slots: state.slots })
+    invariant released.size == done
+    invariant every at in 0..done {
+      released[at].slot == ids[at] and is_recorded(old state, state, released[at], today)
+    }
+
+    invariant every other: Text {
+      state.slots.row(other) == (old state).slots.row(other) or ids[..done].has(other)
+    }
+
+    slot = record_release(edit state, id, find_empty(state, id), today)
     released.push(ReleasedSlot {
       slot: id,
       printer: slot.reservation.printer,
@@ -60,6 +183,5 @@ fn release_due(edit state: State, listing: Listing, through: Date, now: Moment) 
     })
   }
 
-  total_fee = Amount.units(released.sum(line => line.fee.units))
-  Receipt { released, total_fee }
+  released
 }

@@ -12,7 +12,7 @@ pub data UnusedSlot { which: format.Flat<Booking>, advice: format.Flat<Advice>, 
 pub UnusedSlot is Json { writes_null = true }
 
 // Each slot that no title is given is listed once, with its own advice, and no other is.
-spec fn are_the_empty_slots(board: Board, picks: [Size?], listed: [UnusedSlot]) -> Bool {
+pub spec fn are_the_empty_slots(board: Board, picks: [Size?], listed: [UnusedSlot]) -> Bool {
   listed.all_distinct(item => item.which.value.slot)
     and (every at, slot in board.slots {
       picks.has(at) or any item in listed { item.which.value.slot == slot.id }
