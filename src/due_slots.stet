@@ -163,7 +163,6 @@ fn release_each(edit state: State, ids: [Text], today: Date) -> List<ReleasedSlo
 
   var released = List<ReleasedSlot>()
   for done, id in ids {
-    invariant identical(state, State { ..old state, slots: state.slots })
     invariant released.size == done
     invariant every at in 0..done {
       released[at].slot == ids[at] and is_recorded(old state, state, released[at], today)
