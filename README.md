@@ -4,7 +4,7 @@ An HTTP service that reassigns a textbook publisher's prebooked printing slots a
 finds the cheapest assignment of titles to slots, presents it as chains of exchanges for the
 production manager to approve, and lists the unused slots with the last cheap day to release each.
 The manager can overrule it by pinning a title, by giving one its own cost of lateness, or by
-approving only some of the chains.
+approving only some of the chains. The unused slots that are coming due can be released in one call.
 
 ## Running it
 ```sh
@@ -42,6 +42,7 @@ call PATCH /titles/$title '{"ready_on": "2035-05-15"}'
 id=$(call GET /proposal | field id)  # Algebra moves from May to June.
 call POST /proposal/approval '{"id": "'$id'"}'
 call GET /unused-slots               # May is free to release until 2035-03-31.
+call POST /unused-slots/release '{"through": "2035-03-31"}'  # May is released, for nothing.
 ```
 
 ## Routes
@@ -60,6 +61,7 @@ call GET /unused-slots               # May is free to release until 2035-03-31.
 | `POST /titles/:id/files-sent` | Manager | Fixes the title in its slot for good |
 | `POST /slots`, `PATCH` and `DELETE /slots/:id` | Manager | Files are due on `starts_on`, and books reach the schools on `delivers_on` |
 | `POST /slots/:id/release` | Manager | Records the release and its fee. Telling the printer is up to you. If the proposal gives the slot to a title, it answers 409 `slot_needed`, unless the optional body is `{"force": true}` |
+| `POST /unused-slots/release` | Manager | Releases the unused slots whose `last_cheap_day` is on or before the body's date, as in `{"through": "2035-03-31"}`. It answers with those `released`, each with its `slot`, `printer`, `printer_name`, `starts_on` and `fee`, and the `total_fee`. After 409 `stale_proposal` or 429 `busy`, send it again |
 | `POST /printers`, `PATCH /printers/:id`, `PATCH /policy` | Manager | |
 | `GET` and `POST /editors`, `DELETE /editors/:id` | Manager | A new editor has a `name` and a `password` |
 
@@ -71,6 +73,10 @@ takes the last one's slot, so they only work together.
 A chain's `saving` is how much higher the total would be if its titles stayed as they are and the
 other chains were made. It's null if one of them no longer fits its slot. `cost_of_pins` is how much
 lower the total would be with nothing pinned.
+
+A slot is never released with a title in it, so `POST /unused-slots/release` leaves a due slot alone
+if it has a `held_by`. **Its answer doesn't mention that slot, whose fee will still rise, so approve
+the proposal first.**
 
 ## What an assignment costs
 | For | It costs | At first |
@@ -146,6 +152,12 @@ The store also refuses any change that would break one of those, apart from the 
   empty slot that's still reserved can be released, unless the data or the day changed after the
   request came in. A forced release takes any empty slot that's still reserved. A refused one changes
   nothing.
+- Releasing the due slots takes just those on the unused list that have no `held_by`, and a last
+  cheap day on or before the given one. So it takes none that a title has, or that the proposal gives
+  to one. Each is recorded with today's date and fee, and nothing else changes.
+- Its answer lists just those slots, in the list's order, each with its printer, its starting day and
+  the fee that was recorded. `total_fee` is their sum. It's refused just when the solver's input or
+  the late sent titles changed while it was being solved, and then changes nothing.
 
 **Where the proofs stop**
 - They take the store's word for what it saves and what its indexes find.
@@ -171,7 +183,10 @@ The store also refuses any change that would break one of those, apart from the 
   proposal, the unused list and the bookings agree, and that a valid booking is accepted.
 - Which move starts a chain, and `is_circle`.
 - That a proposal's id changes when what it shows does.
-- That an approval is saved whole or not at all, through races and power failures.
+- That an approval, or a release of the due slots, is saved whole or not at all, through races and
+  power failures.
+- That releasing the due slots gets 400 for a missing or bad date, or any other field.
 - Signing in, and the largest size: 1,000 titles and 2,000 slots, where a proposal took 2 to 6 s.
   While a pin holds, a proposal or an approval is solved twice, and takes up to twice as long.
+  Releasing the due slots solves once, and releasing 2,000 added about 0.05 s.
 - That one account's requests for proposals don't hold up another's.
