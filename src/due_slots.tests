@@ -279,11 +279,8 @@ test "whatever fails, the due slots are all released or none is" {
     power_loss()
     start([])
     released = [a, b, c].count(slot => office.release_of(slot) != "null")
-    match reply.end {
-      :status(200) => expect released == 3
-      :status(400..=499) => expect released == 0
-      else => expect released == 0 or released == 3
-    }
+    expect released == 0 or released == 3
+    if reply.end is :status(code) and code < 500 { expect (released == 3) == (code == 200) }
   })
 }
 
