@@ -94,76 +94,95 @@ A slot is open unless it's past, released or held by a sent title. A title may b
 when the only slot for it is very late.
 
 ## What's checked
+A title *fits* a slot that isn't past or released, if it's ready in time and the printer does its
+binding and quantity. An assignment is *workable* if each title has a slot of its own that it fits,
+or has none. A title is *sent* once the manager has recorded that its files were sent.
+
 **Proved of every route**
-- None puts two titles in one slot.
-- None moves a title whose files have been sent, changes more than its name and deadline, or gives
-  its slot another printer or starting day.
-- None puts a title in a slot that it isn't ready for, that doesn't suit it, or that's past or
-  released.
-- None takes a pinned title out of a slot that it fits, or lets a pin follow a title to another.
-- None releases a slot with a title in it, or undoes a release. A release records its day and that
-  day's fee.
-- None adds a slot, or changes one's terms, so that it has a fee that wouldn't be charged on its day.
-- None leaves a slot without its printer.
-- Only a manager's request changes the policy, printers, slots, bookings, pins or a title's own cost
-  of lateness.
-- None sends files for a slot that the title isn't ready for or doesn't suit, or makes a sent title
-  stop fitting its slot before that has passed.
+- No slot gets two titles.
+- A title is only put in a slot that it fits. A later edit can still break an unsent title's booking.
+- A sent title never moves, and only its name and deadline can change. Its slot keeps its printer and
+  starting day.
+- A pinned title never leaves a slot that it fits, and a pin never follows a title to another.
+- A slot is never released with a title in it. A release is final, and records its day and that day's
+  fee.
+- When a slot is added or its terms change, each fee that it lists is what a release on that fee's
+  first day would cost.
+- Every slot has a printer.
+- Only a manager changes the policy, printers, slots, bookings, pins or a title's own cost of
+  lateness. But an editor can change a pinned title so that it no longer fits, and can delete a title
+  that has no slot, even one with its own cost.
+- Files are only recorded as sent if the title is ready for its slot and suits the printer. No change
+  breaks that before the slot has passed.
 
 The store also refuses any change that would break one of those, apart from the last.
 
 **Checked on every call**
 - The solver's search isn't proved, so each answer is checked, and a request fails if it's wrong. An
-  answer that passes is proved to give each title a slot of its own that it fits, or none, and to
-  keep the pins that hold. It costs no more than any other workable assignment that keeps them, which
-  includes the current one.
-- That a circle ends by leaving the slot that its first move takes. The proof that approving chains
-  never puts two titles in one slot rests on this.
-- The limits of 1,000 unsent titles and 2,000 upcoming slots.
+  answer that passes is proved to be the cheapest workable assignment that keeps the pins that hold.
+  So it costs no more than the current one, if that's workable.
+- A circle's last move leaves the slot that its first takes. The proof that approving chains never
+  puts two titles in one slot rests on this.
+- There are at most 1,000 unsent titles and 2,000 upcoming slots.
 
 **Proved of the functions that the routes call**
-- The solver is given every unsent title, with its booking, its own cost of lateness and whether its
-  pin holds, and every slot that isn't past, released or held by a sent title. It gets each once, as
-  it's stored, and gets no others.
+
+The proposal:
+- It goes by every unsent title and every open slot, each once and as it's stored, and by no others.
 - The chains have one move for each title that the cheapest assignment moves, and no others. Each
-  move after a chain's first takes the slot that the one before it left, and no chain needs a slot
-  that a title outside it has.
-- The total in `cost` is that assignment's. `cost_of_keeping` is null just when the current
-  assignment isn't workable, and otherwise has its total. If the two tie, nothing moves. Each
-  total is the sum of the parts beside it, and counts the price of every open slot that's used and
-  today's fee for every other.
-- `cost_of_pins` is the total less that of the cheapest workable assignment of all, pins or no pins.
-- A chain's `saving` is null just when one of its titles no longer fits its slot. Whenever the
-  assignment without that chain is workable, the saving is how much more it would cost.
+  move after a chain's first takes the slot that the one before it left. No chain needs a slot that
+  a title outside it has.
+- `cost` has the cheapest assignment's total. `cost_of_keeping` has the current one's, and is null
+  just when that isn't workable. If the two tie, nothing moves.
+- Each total is the sum of its parts. It counts the price of each open slot that's used, and today's
+  fee for each open slot that isn't. Money for any other slot is left out.
+- `cost_of_pins` is how much lower the total would be with nothing pinned.
+- A chain's `saving` is null just when one of its titles no longer fits its slot. If the assignment
+  without that chain is workable, the saving is how much more it would cost.
 - No title is left without a slot if it fits an unused one that would deliver it on time.
-- `at_risk` has the unsent titles that would miss their deadline or have no slot. There and in each
-  move, `days_late` is the number that the title was priced by. It also has the sent titles whose
-  slot delivers after their deadline, today or later, with that slot and the days between. It has no
-  others, and `files_sent` tells the two kinds apart.
-- An approval puts each title of the approved chains where that assignment has it, and ends its pin.
-  It changes nothing else. It's refused just when its id isn't the current proposal's, the solver's
-  input or the late sent titles changed while it was being solved, or its `chains` is empty or has a
-  repeat or a position that isn't there. A refused one changes nothing.
-- The unused list has just the open slots that the proposal leaves empty, once each and most urgent
-  first, with the right `held_by`. It never has a slot that a proposed move takes.
+- `at_risk` has the unsent titles that would be late or have no slot **once the whole proposal is
+  approved**. So it leaves out a title that's late now, if a proposed move would mend that.
+- It also has each sent title whose slot delivers after its deadline, today or later, with that slot
+  and its days late. It has no others, and `files_sent` tells the two kinds apart.
+
+An approval:
+- It makes the approved chains' moves, ends those titles' pins, and changes nothing else.
+- It's refused just when its id isn't the current proposal's, it's overtaken, or its `chains` is
+  empty or has a repeat or a position that isn't there. It then changes nothing.
+
+A request is *overtaken* if something that a proposal goes by changes before the request is saved.
+That's the day, the policy, an unsent title, an open slot or its printer, or a late sent title.
+
+The unused list:
+- It has just the open slots that the proposal leaves empty, once each and most urgent first, with
+  the right `held_by`. It never has a slot that a proposed move takes.
 - A slot's fee stays at today's through its last cheap day, is `fee_after` on the next, and is higher
   than today's from then on. It never falls, or passes the price.
-- An unforced release never takes a slot that the proposal at that moment gives to a title. Any other
-  empty slot that's still reserved can be released, unless the data or the day changed after the
-  request came in. A forced release takes any empty slot that's still reserved. A refused one changes
-  nothing.
+
+A release:
+- Unless it's forced, it never takes a slot that the proposal gives to a title. Any other empty slot
+  that's still reserved can be released, unless the request is overtaken. A forced one takes any
+  empty slot that's still reserved. A refused one changes nothing.
 - Releasing the due slots takes just those on the unused list that have no `held_by`, and a last
   cheap day on or before the given one. So it takes none that a title has, or that the proposal gives
   to one. Each is recorded with today's date and fee, and nothing else changes.
-- Its answer lists just those slots, in the list's order, each with its printer, its starting day and
-  the fee that was recorded. `total_fee` is their sum. It's refused just when the solver's input or
-  the late sent titles changed while it was being solved, and then changes nothing.
+- That call's answer lists just those slots, in the list's order, each with its printer, its starting
+  day and the fee that was recorded. `total_fee` is their sum. It's refused just when it's overtaken,
+  and then changes nothing.
 
 **Where the proofs stop**
-- They take the store's word for what it saves and what its indexes find.
+- A release goes by the proposal from just before it. Releasing a dear slot can lower the estimated
+  price of a new one, and the next proposal may then leave a late title with no slot. **So releasing
+  the due slots a second time can take a slot that the first call kept for a title.** Look at the
+  proposal in between. Deleting a slot doesn't go by the proposal at all.
+- "Refused just when" is about a well-formed request from a manager, which may also get 429 `busy`.
+- "Cheapest" takes as given how many days late an unsent title is, and what lateness, disruption and
+  rebooking cost. Working those out is only tested.
+- An approval is proved to make the current proposal's moves. That those are the ones that the
+  manager saw rests on the id, which is only tested.
+- The proofs take as given what day it is, who is a manager, what the store saves and what its
+  indexes find.
 - They say nothing about a request that panics, as one does if the solver's check fails.
-- They take as given what day it is, how many days late an unsent title is, what lateness,
-  disruption and rebooking cost, and a proposal's id.
 
 **Only tested**
 - That the solver always finds an answer that passes its check.
