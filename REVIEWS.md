@@ -58,3 +58,65 @@ Each was tried, and is as NOTES.md says.
 - An editor's change can break a pinned booking, and the proposal then moves the title. An editor can
   delete a title that has its own cost of lateness and no slot.
 - A manager can't be removed, and `MANAGER_PASSWORD` doesn't reset their password.
+
+## 2027-01-08, at f9494e7
+A second review of the same code, looking where the first didn't. **No bug was found.** Four more
+things are for the owner to decide.
+
+### What was tried
+All of it went through the built server.
+- Midnight on a real clock, in Pacific/Marquesas. Fees, last cheap days, a pin's hold and a sent
+  title's place in `at_risk` all turned then. An approval and both kinds of release that were being
+  solved at midnight got 409 `stale_proposal`, so no slot went at the higher fee.
+- Data saved by three older versions, after a clean stop and after a kill. It kept its rows, policy,
+  logins and idempotency keys. Once a title was pinned, the older versions refused to open it.
+- A history of 30,000 sent titles and their slots, some from before 1970, under a full season. A
+  proposal took 1.5 s, and paging found every row.
+- A hard case for the solver: 1,000 late titles, each with its own cost, and a pin. It took 5 s, and
+  had a chain of 958 moves. With 40 editors asking for it at once on four cores, all were answered
+  within a minute. With 70, 49 got 504. Other routes stayed quick with 40, and it recovered at once.
+- One account's queue up to 429 `busy`, callers who hang up, SIGTERM during an approval, and a repeat
+  under an idempotency key while the first call was still being solved.
+- Editors' names and passwords, a `role` in a new editor, a manager removing themselves, an editor's
+  name as `MANAGER_NAME`, guessed passwords, and one idempotency key across accounts and routes.
+- Odd `PATCH` bodies, a data folder reached through a link, and the example in README.md.
+
+### For the owner to decide
+Each follows the rules as they stand. The numbers and the setting go on from the first review's.
+
+**3. Sending one title's files can cost an unrelated title its only slot.** This is question 1 with
+no repeat, so guarding against a second call wouldn't settle it. Algebra has no slot, its deadline is
+on day 45, and there's slot A from that table. Atlas, a hardcover, is booked in a slot priced 40,000
+at a printer that does only hardcovers.
+- The proposal gives Algebra A, 30 days late, and the unused list is empty.
+- Record that Atlas's files were sent. The proposal now leaves Algebra with no slot, 0 days late.
+- The first release through day 9 releases A for good.
+- If Algebra is booked in A, the proposal goes from moving nothing to taking it out, to save 3,200.
+
+Should the price of rebooking a title depend on a slot that it could never use?
+
+**4. An editor's slip of the hand can have a needed slot released.** Algebra has no slot, and is
+proposed for the only one, whose last cheap day is day 9. The manager sees an empty unused list. An
+editor then gives Algebra's `ready_on` the wrong year. Releasing through day 9 answers 200, and that
+slot is gone for good, though the manager never saw it listed. An approval is guarded by the id of
+what was shown. Should a release be able to name what the manager saw too?
+
+**5. The empty slot of a chain that's turned down is on no list.** Algebra is in B, and A is empty.
+
+| Slot | Starts | Delivers | Price | Fees |
+|-|-|-|-|-|
+| A | 30 | 50 | 8,000 | 800 from today, and 2,000 from day 10 |
+| B | 45 | 65 | 40,000 | 4,000 from today, and 10,000 from day 20 |
+
+Its deadline is on day 90, and it's proposed for A. The manager approves only another title's chain.
+The unused list still shows just B, and releasing through day 60 releases nothing. So A stays empty
+with no warning, while its fee rises from 800 to 8,000. README.md's advice to approve first doesn't
+help here. Pinning Algebra does, and A is then released at 800. Should the empty slots that only an
+unapproved move needs be shown with their last cheap days?
+
+**6. An approval can move a title that's already being printed.** NOTES.md names this gap. Algebra is
+pinned in a slot that started yesterday. Its files went in time, but that isn't recorded yet. The
+proposal moves it to a slot priced 40,000, with a `saving` of null, as for any title that slipped.
+After approval, booking it back gets 409 `slot_passed`. It can be put back by changing the old slot's
+`starts_on` to today, booking it and changing the date again. Should such a move say that the slot
+has passed, so that the manager checks first?
