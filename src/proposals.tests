@@ -69,6 +69,25 @@ test "a sent title is left where it is, though moving it would be cheaper" {
   })
 }
 
+test "a move out of a slot that has passed says so, until the files are recorded as sent" {
+  with_server(() => {
+    manager = log_in_manager()
+    printer = add_printer(manager)
+    (started, dear) = (add_slot(manager, printer, 1), add_slot(manager, printer, 47))
+    expect manager.patch("/slots/{dear}", `{"price":40000}`).status() == 200
+    algebra = add_title(manager, "Algebra", ready: -3, deadline: 92)
+    expect book(manager, algebra, started).status() == 204 and pin(manager, algebra).status() == 204
+
+    move_clock(day)
+    proposal = manager.get("/proposal")
+    expect proposal.text_at("chains.0.moves.0.to.slot") == dear
+    expect proposal.text_at("chains.0.moves.0.problem") == "slot_passed"
+
+    expect send_files(manager, algebra).status() == 204
+    expect manager.get("/proposal").json_at("chains") == "[]"
+  })
+}
+
 test "a released slot isn't offered, nor one that has passed" {
   with_server(() => {
     publisher = set_up()
