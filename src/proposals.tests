@@ -88,6 +88,27 @@ test "a move out of a slot that has passed says so, until the files are recorded
   })
 }
 
+test "a move has the problem that its title shows, however the booking is broken" {
+  with_server(() => {
+    Publisher { manager, slots, algebra, .. } = set_up()
+
+    // Algebra is moved out of so dear a slot even if it fits.
+    expect manager.patch("/slots/{slots[0]}", `{"price":40000}`).status() == 200
+    for (path, change) in [
+      ("/slots/{slots[0]}", `{"starts_on":"2027-02-28"}`),
+      ("/titles/{algebra}", `{"ready_on":"2027-03-12"}`),
+      ("/titles/{algebra}", `{"binding":"spiral"}`),
+      ("/titles/{algebra}", `{"quantity":999}`),
+    ] {
+      if each(false, true) { expect manager.patch(path, change).status() == 200 }
+    }
+
+    moves = json.parse(manager.get("/proposal").json_at("chains.0.moves"))
+    move = moves.root().items().first_where(item => item.at("title").text() == algebra)
+    expect move?.at("problem").json() == manager.get("/titles/{algebra}").json_at("problem")
+  })
+}
+
 test "a released slot isn't offered, nor one that has passed" {
   with_server(() => {
     publisher = set_up()

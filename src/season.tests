@@ -18,6 +18,7 @@ data Title is Json {
   ready_on: Date,
   slot: Text?,
   files_sent_on: Date?,
+  problem: Text?,
   pinned: Bool,
   late_day_cost: Amount?,
 }
@@ -28,7 +29,7 @@ data Unused is Json { slot: Text, fee_today: Amount, last_cheap_day: Date?, held
 data Released { slot: Text, fee: Amount }
 data Receipt is Json { released: List<Released>, total_fee: Amount }
 data Place { slot: Text }
-data Move { title: Text, from: Place?, to: Place? }
+data Move { title: Text, from: Place?, to: Place?, problem: Text? }
 data Chain { moves: List<Move>, saving: Amount? }
 data Bill { total: Amount }
 
@@ -95,6 +96,8 @@ fn Desk.titles_after(self, chains: [Chain]) -> List<Title> {
     edit title = titles.first_where(other => other.id == move.title) else panic("no such title")
     expect title.files_sent_on is none and title.slot == move.from?.slot
     expect not @pin_holds(title)
+    expect move.problem == title.problem
+    title.problem = none
     title.pinned = false
     title.slot = move.to?.slot
   }
