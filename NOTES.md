@@ -30,6 +30,7 @@
 15. The answer to releasing the due slots lists just those that the call released, each with the fee
     that was recorded.
 16. The due slots are saved together or not at all, and a refused call releases nothing.
+17. A move's `problem` is the one that its title shows.
 
 ## Other rules
 - A slot can be used through its `starts_on`, by a title that's ready on or before that day. Days

@@ -70,6 +70,11 @@ call POST /unused-slots/release '{"through": "2035-03-31"}'  # May is released, 
 In a chain, each move takes the slot that the one before it left. If `is_circle` is true, the first
 takes the last one's slot, so they only work together.
 
+A move's `problem` is the one that its title shows before the move: `slot_passed`, `not_ready`,
+`wrong_binding`, `wrong_quantity` or null. **Before you approve a `slot_passed` move, check whether
+the title's files went to the printer.** If they did, record them as sent, and the title stays where
+it is. Once it has moved, it can't be booked back.
+
 A chain's `saving` is how much higher the total would be if its titles stayed as they are and the
 other chains were made. It's null if one of them no longer fits its slot. `cost_of_pins` is how much
 lower the total would be with nothing pinned.

@@ -5,7 +5,7 @@ import time { Date }
 import ./cancellation
 import ./matching { Picks }
 import ./policy { Policy }
-import ./printing { Book, Charge, Money, Printer, Reservation }
+import ./printing { Book, Charge, Misfit, Money, Printer, Reservation }
 
 // Where and when a title is printed.
 pub data Booking { slot: Text, printer: Text, starts_on: Date, delivers_on: Date }
@@ -21,6 +21,7 @@ pub data MovableTitle {
   id: Text,
   book: Book,
   booking: Booking?,
+  problem: Misfit? = none,  // Why it no longer fits that slot. This is only shown.
   late_day_cost: Charge? = none,
   pin_holds: Bool = false,  // It's pinned in a slot that it fits, so it stays there for now.
 } where not pin_holds or booking is not none

@@ -3,11 +3,20 @@ import json { Json }
 import ./board { Board, Booking, MovableTitle }
 import ./matching { Picks }
 import ./planning
-import ./printing { Amount }
+import ./printing { Amount, Misfit }
 import ./savings
 
-// `days_late` is how late the title will be once it has moved.
-pub data Move { title: Text, name: Text, from: Booking?, to: Booking?, days_late: Int }
+// `days_late` is how late the title will be once it has moved, and `problem` is why it doesn't fit
+// the slot that it has now.
+pub data Move {
+  title: Text,
+  name: Text,
+  from: Booking?,
+  to: Booking?,
+  days_late: Int,
+  problem: Misfit?,
+}
+
 pub Move is Json { writes_null = true }
 
 // Each move takes the slot that the one before it has left. The first takes an empty slot or none,
@@ -40,6 +49,7 @@ spec fn is_move_of(board: Board, title: MovableTitle, pick: Size?, move: Move) -
     and move.title == title.id
     and move.name == title.book.name
     and move.from == title.booking
+    and move.problem == title.problem
     and move.to?.slot == board.slot_id(pick)
     and if pick is some(at) {
       at < board.slots.size and move.to == board.slots[at].booking()
@@ -111,6 +121,7 @@ fn list_moves(board: Board, picks: Picks) -> List<Move> {
       from: title.booking,
       to,
       days_late: board.days_late(title, picks[row]),
+      problem: title.problem,
     })
   }
 

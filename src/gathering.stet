@@ -43,6 +43,7 @@ spec fn is_stored_title(state: State, today: Date, title: MovableTitle) -> Bool 
   state.titles.row(title.id) is some(stored)
     and title.book == stored.book
     and title.late_day_cost == stored.late_day_cost
+    and title.problem == state.problem_of(stored, today)
     and title.pin_holds == state.pin_holds(stored, today)
     and title.booking?.slot == stored.slot
     and if title.booking is some(booking) {
@@ -130,6 +131,7 @@ fn movable_titles(state: State, today: Date) -> List<MovableTitle> {
       id,
       book: title.book,
       booking,
+      problem: state.problem_of(title, today),
       late_day_cost: title.late_day_cost,
       pin_holds: state.pin_holds(title, today),
     }

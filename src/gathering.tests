@@ -25,7 +25,7 @@ test "the board has the unsent titles, and the open slots in the order that they
   expect board.slots == [open_slot("today", 1), open_slot("taken", 7), open_slot("late", 300)]
   expect board.titles == [
     movable("booked", 1, 9, open_slot("taken", 7)),
-    movable("missed", 1, 9, open_slot("passed", 0)),
+    MovableTitle { ..movable("missed", 1, 9, open_slot("passed", 0)), problem: :slot_passed },
     movable("new", 1, 9),
   ]
 }

@@ -4,7 +4,7 @@ import server/saved_state { Tx }
 import server/store
 import ./cancellation
 import ./policy { Policy }
-import ./printing { Book, Printer, Slot, Title }
+import ./printing { Book, Misfit, Printer, Slot, Title }
 
 // An editor's role is 0.
 pub const manager_role = 1
@@ -71,6 +71,13 @@ pub fn State.booked_slot(self, slot_id: Str) -> Slot {
 
 pub fn State.printer_of(self, slot: Slot) -> Printer {
   @printers.get(slot.reservation.printer) else panic("a printer is never removed")
+}
+
+// Returns why a title whose files haven't been sent no longer fits its slot.
+pub fn State.problem_of(self, title: Title, today: Date) -> Misfit? {
+  if title.files_sent_on is not none { return none }
+  slot = @booked_slot(try title.slot)
+  printing.misfit(title.book, slot.reservation, @printer_of(slot), today)
 }
 
 // This doesn't call `misfit`, so that a mistake there can't get past the rules below.

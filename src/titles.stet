@@ -19,7 +19,6 @@ pub fn add_routes(edit router: http.Router<Text>) {
   router.write("DELETE /titles/:id", remove)
 }
 
-// `problem` says why a title whose files haven't been sent no longer fits its slot.
 data TitleView {
   id: Text,
   book: format.Flat<Book>,
@@ -38,16 +37,10 @@ fn view(state: State, id: Str, title: Title, today: Date) -> TitleView {
     book: format.Flat(title.book),
     slot: title.slot,
     files_sent_on: title.files_sent_on,
-    problem: problem(state, title, today),
+    problem: state.problem_of(title, today),
     pinned: title.pinned,
     late_day_cost: title.late_day_cost,
   }
-}
-
-fn problem(state: State, title: Title, today: Date) -> Misfit? {
-  if title.files_sent_on is not none { return none }
-  slot = state.booked_slot(try title.slot)
-  printing.misfit(title.book, slot.reservation, state.printer_of(slot), today)
 }
 
 fn list(_: SignedIn<Text>, request: Request, wanted: Wanted) -> Page<TitleView> {
