@@ -1,4 +1,4 @@
-// The first seven tests are the owner's cases. Days count from the day that a scene starts.
+// Days count from the day that a scene starts.
 import error
 import tasks
 import server/scenarios { Reply, TestClient, kill, power_loss, start }
@@ -37,12 +37,12 @@ fn Office.reserve(self, starts: Int, price: Money, fees: [FeeStep] = []) -> Text
 
 fn Office.add_a(self) -> Text { @reserve(30, 8_000, [fee_from(0, 800), fee_from(10, 2_000)]) }
 
+fn Office.add_b(self) -> Text {
+  @reserve(45, 40_000, [fee_from(0, 4_000), fee_from(20, 10_000)])
+}
+
 fn Office.add_a_b_c(self) -> (Text, Text, Text) {
-  (
-    @add_a(),
-    @reserve(45, 40_000, [fee_from(0, 4_000), fee_from(20, 10_000)]),
-    @reserve(60, 12_000, [fee_from(5, 3_000)]),
-  )
+  (@add_a(), @add_b(), @reserve(60, 12_000, [fee_from(5, 3_000)]))
 }
 
 // It's ready on day 10, and its deadline is on day 90.
@@ -56,6 +56,26 @@ fn Office.expect_release(self, through: Int, fees: [(Text, Money)], total: Str) 
   expect reply.status() == 200 and reply.json_at("total_fee") == total
   expect json.decode<Receipt>(reply.body).released.map(line => (line.slot, line.fee)) == fees
   reply
+}
+
+// `slots` has each slot that should be left, in order, with its reason and its title.
+fn Office.expect_left(self, reply: Reply, slots: [(Text, Text, Text?)]) {
+  expect reply.int_at("left.size") == slots.size
+  for at, (slot, reason, title) in slots {
+    expect reply.text_at("left.{at}.slot") == slot and reply.text_at("left.{at}.reason") == reason
+    expect reply.json_at("left.{at}.title") == json.encode(title)
+    name = title.map(id => @manager.get("/titles/{id}").text_at("name"))
+    expect reply.json_at("left.{at}.name") == json.encode(name)
+  }
+}
+
+fn Office.expect_only_left(self, through: Int, slots: [(Text, Text, Text?)]) {
+  @expect_left(@expect_release(through, [], total: "0.00"), slots)
+}
+
+fn Office.slip(self, title: Str, ready: Int) {
+  change = json.object().put("ready_on", on_day(ready)).finish()
+  expect @manager.patch("/titles/{title}", change).status() == 200
 }
 
 fn Office.release_of(self, slot: Str) -> Text { @manager.get("/slots/{slot}").json_at("released") }
@@ -189,6 +209,47 @@ test "a due slot that a title is still in is left alone, until the title is move
 
     expect approve(office.manager, proposal_id(office.manager)).status() == 204
     _ = office.expect_release(through: 60, [(b, 4_000)], total: "4000.00")
+  })
+}
+
+test "a due slot that a slipped title is still in is listed as left" {
+  with_server(() => {
+    office = set_up()
+    (a, b, algebra) = (office.add_a(), office.add_b(), office.add_algebra())
+    expect book(office.manager, algebra, a).status() == 204
+    office.slip(algebra, ready: 40)
+    expect office.manager.get("/proposal").text_at("chains.0.moves.0.problem") == "not_ready"
+    office.expect_only_left(through: 8, [])
+    office.expect_only_left(through: 19, [(a, "held", algebra), (b, "proposed", algebra)])
+
+    expect approve(office.manager, proposal_id(office.manager)).status() == 204
+    office.expect_left(office.expect_release(through: 19, [(a, 800)], total: "800.00"), [])
+  })
+}
+
+test "the empty slot of a chain that wasn't approved is listed as left" {
+  with_server(() => {
+    office = set_up()
+    (a, b, algebra) = (office.add_a(), office.add_b(), office.add_algebra())
+    expect book(office.manager, algebra, b).status() == 204
+    expect office.manager.get("/proposal").json_at("chains.0.moves.0.problem") == "null"
+    office.expect_only_left(through: 60, [(a, "proposed", algebra), (b, "held", algebra)])
+
+    expect pin(office.manager, algebra).status() == 204
+    office.expect_left(office.expect_release(through: 60, [(a, 800)], total: "800.00"), [])
+  })
+}
+
+test "a slot that has a title both now and in the proposal is in neither list" {
+  with_server(() => {
+    office = set_up()
+    (a, b, c) = office.add_a_b_c()
+    algebra = office.add_algebra()
+    biology = add_title(office.manager, "Biology", ready: 1 + 10, deadline: 1 + 90)
+    expect book(office.manager, algebra, a).status() == 204
+    expect book(office.manager, biology, b).status() == 204
+    office.slip(algebra, ready: 40)
+    office.expect_only_left(through: 60, [(c, "proposed", algebra), (b, "held", biology)])
   })
 }
 
