@@ -27,7 +27,18 @@ data Slot is Json { id: Text, starts_on: Date, released: Release? }
 data Release { on: Date, fee: Amount }
 data Unused is Json { slot: Text, fee_today: Amount, last_cheap_day: Date?, held_by: Text? }
 data Released { slot: Text, fee: Amount }
-data Receipt is Json { released: List<Released>, total_fee: Amount }
+
+data Left {
+  slot: Text,
+  starts_on: Date,
+  last_cheap_day: Date,
+  fee_today: Amount,
+  fee_after: Amount,
+  reason: Text,
+  title: Text?,
+}
+
+data Receipt is Json { released: List<Released>, total_fee: Amount, left: List<Left> }
 data Place { slot: Text }
 data Move { title: Text, from: Place?, to: Place?, problem: Text? }
 data Chain { moves: List<Move>, saving: Amount? }
@@ -142,6 +153,37 @@ fn Desk.due_through(self, through: Date) -> List<Released> {
     .map(item => Released { slot: item.slot, fee: item.fee_today })
 }
 
+// Returns why a due slot that wasn't released is listed, and for which title.
+fn Desk.reason_to_list(self, slot: Slot) -> (Text, Text?)? {
+  holder = @titles.first_where(title => title.slot == slot.id)?.id
+  taker = @titles_as_proposed().first_where(title => title.slot == slot.id)?.id
+  if holder is not none and taker is not none { return none }
+  if holder is not none { return ("held", holder) }
+  ("proposed", taker)
+}
+
+// Each slot here costs 500 to release from five days before it starts, and 5,000 once it has.
+fn Desk.left_through(self, through: Date, released: [Released]) -> List<Left> {
+  left = @slots_after(released).filter_map(slot => {
+    days_to_go = slot.starts_on.day_number() - @today.day_number()
+    is_free = days_to_go > 5
+    last_cheap_day = Date.from_day_number(slot.starts_on.day_number() - if is_free { 6 } else { 1 })
+    if slot.released is not none or days_to_go <= 0 or through < last_cheap_day { return none }
+    (reason, title) = try @reason_to_list(slot)
+    Left {
+      slot: slot.id,
+      starts_on: slot.starts_on,
+      last_cheap_day,
+      fee_today: if is_free { 0 } else { 500 },
+      fee_after: if is_free { 500 } else { 5_000 },
+      reason,
+      title,
+    }
+  })
+
+  left.sorted_by(line => (line.last_cheap_day, line.starts_on, line.slot[..]))
+}
+
 fn Desk.slots_after(self, released: [Released]) -> List<Slot> {
   @slots.map(slot => {
     line = released.first_where(other => other.slot == slot.id) else return slot
@@ -200,6 +242,7 @@ fn act(manager: TestClient, desk: Desk, edit rng: Rng) {
       due = desk.due_through(through)
       receipt = json.decode<Receipt>(release_through(manager, through).body)
       expect receipt.released == due
+      expect receipt.left == desk.left_through(through, due)
       expect receipt.total_fee.units == due.sum(line => line.fee.units)
       expect list_slots(manager) == desk.slots_after(due)
     }
