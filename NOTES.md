@@ -1,11 +1,7 @@
 # Notes
 
 ## Open questions
-- What should `POST /unused-slots/release` do with a due slot that still has a title in it? The
-  unused list shows one, with `held_by`, when the proposal would move the title out. The ticket has
-  every due slot on that list released, but rule 7 forbids it. So that slot is left alone, and the
-  others are released. The answer doesn't mention it, and its fee will still rise, so approve the
-  proposal first. Should the answer name such slots, or the call be refused?
+None.
 
 ## Rules that must always hold
 1. No slot holds two titles.
@@ -31,6 +27,7 @@
     that was recorded.
 16. The due slots are saved together or not at all, and a refused call releases nothing.
 17. A move's `problem` is the one that its title shows.
+18. Each due slot that's empty, now or in the proposal, is in just one of `released` and `left`.
 
 ## Other rules
 - A slot can be used through its `starts_on`, by a title that's ready on or before that day. Days

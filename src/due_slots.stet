@@ -8,6 +8,7 @@ import ./approval
 import ./board { Board }
 import ./cancellation
 import ./gathering { board_at }
+import ./leaving { LeftSlot, left_slots }
 import ./planning
 import ./printing { Amount, Money }
 import ./proposals { solve_in_turn, solver_limits }
@@ -23,25 +24,27 @@ pub fn add_routes(edit router: http.Router<Text>) {
 data Cutoff is Json { through: Date }
 
 data ReleasedSlot { slot: Text, printer: Text, printer_name: Text, starts_on: Date, fee: Money }
-data Receipt is Json { released: List<ReleasedSlot>, total_fee: Amount }
+data Receipt is Json { released: List<ReleasedSlot>, total_fee: Amount, left: List<LeftSlot> }
 
-// The unused list, with the board that it was made for.
-type Listing { board: Board, items: List<UnusedSlot> }
+// The unused list and the due slots to leave, with the board and the request that they're for.
+type Listing { board: Board, cutoff: Cutoff, items: List<UnusedSlot>, left: List<LeftSlot> }
   claim @items == slots_to_release(@board)
   claim unused.are_the_empty_slots(@board, planning.plan(@board).picks, @items)
 
-fn Listing.new(take board: Board) -> Listing {
-  claim result.board == old board
+fn Listing.new(take board: Board, cutoff: Cutoff) -> Listing {
+  claim result.board == old board and result.cutoff == cutoff
 
-  items = slots_to_release(board)
-  Listing { board, items }
+  picks = planning.plan(board).picks
+  items = unused.unused_slots(board, picks)
+  left = left_slots(board, picks, cutoff.through)
+  Listing { board, cutoff, items, left }
 }
 
 fn release(caller: Manager, request: Request, cutoff: Cutoff) -> Response {
   // Other writers would have to wait if this were solved inside the change.
-  listing = solve_in_turn(request, caller.id, board => Listing(board))
+  listing = solve_in_turn(request, caller.id, board => Listing(board, cutoff))
   database.write(request, caller, (state, tx) => {
-    http.json_of(200, release_due(edit state, listing, cutoff.through, tx.now))
+    http.json_of(200, release_due(edit state, listing, tx.now))
   })
 }
 
@@ -64,7 +67,7 @@ spec fn is_recorded(before: State, after: State, line: ReleasedSlot, today: Date
     and line.starts_on == was.reservation.starts_on
 }
 
-fn release_due(edit state: State, listing: Listing, through: Date, now: Moment) -> Receipt {
+fn release_due(edit state: State, listing: Listing, now: Moment) -> Receipt {
   spec board = listing.board
   spec picks = planning.plan(board).picks
 
@@ -78,7 +81,7 @@ fn release_due(edit state: State, listing: Listing, through: Date, now: Moment) 
       == listing.items
         .filter(
           item => item.advice.value.last_cheap_day is some(day)
-            and day <= through
+            and day <= listing.cutoff.through
             and item.held_by is none
         )
         .map(item => item.which.value.slot)
@@ -113,14 +116,16 @@ fn release_due(edit state: State, listing: Listing, through: Date, now: Moment) 
 
   if listing.board != board_at(state, now) { fail approval.stale_proposal() }
 
-  due = listing.items.filter(item => is_due(item, through)).map(item => item.which.value.slot)
+  due = listing.items
+    .filter(item => is_due(item, listing.cutoff.through))
+    .map(item => item.which.value.slot)
   prove every id in due { is_spare(state, board, picks, id) } by {
     an_unheld_slot_is_spare(state, board, picks, listing.items, id)
   }
 
   released = release_each(edit state, due, listing.board.today)
   total_fee = Amount.units(released.sum(line => line.fee.units))
-  Receipt { released, total_fee }
+  Receipt { released, total_fee, left: listing.left }
 }
 
 spec fn can_release(state: State, id: Text) -> Bool {

@@ -89,7 +89,8 @@ test "slots are released as they come due, most urgent first" {
   with_server(() => {
     office = set_up()
     (a, b, c) = office.add_a_b_c()
-    expect release_through(office.manager, on_day(3)).body == `{"released":[],"total_fee":0.00}`
+    expect release_through(office.manager, on_day(3)).body
+      == `{"released":[],"total_fee":0.00,"left":[]}`
 
     reply = office.expect_release(through: 9, [(c, 0), (a, 800)], total: "800.00")
     expect reply.text_at("released.0.printer_name") == "Lakeside"
@@ -271,7 +272,7 @@ test "a list from before a title slipped, or from before midnight, releases noth
   state.slots.put("late", Slot { reservation: samples.reservation(20) })
   state.titles.put("algebra", Title { book: samples.book("Algebra", 5, 40), slot: "early" })
   var now = march(1).start_of_day()
-  listing = Listing(board_at(state, now))
+  listing = Listing(board_at(state, now), Cutoff { through: march(30) })
 
   if each(true, false) {
     expect state.titles.update("algebra", title => title.book.ready_on = march(15))
@@ -279,10 +280,7 @@ test "a list from before a title slipped, or from before midnight, releases noth
     now = march(2).start_of_day()
   }
 
-  expect release_due(edit state, listing, march(30), now) fails error.Error {
-    code: "stale_proposal",
-    ..,
-  }
+  expect release_due(edit state, listing, now) fails error.Error { code: "stale_proposal", .. }
 
   expect state.slots.all().values().all(slot => slot.released is none)
 }

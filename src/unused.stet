@@ -57,7 +57,7 @@ pub fn slots_to_release(board: Board) -> List<UnusedSlot> {
   unused_slots(board, planning.plan(board).picks)
 }
 
-fn unused_slots(board: Board, picks: Picks) -> List<UnusedSlot> {
+pub fn unused_slots(board: Board, picks: Picks) -> List<UnusedSlot> {
   claim are_the_empty_slots(board, picks, result)
   claim is_most_urgent_first(result)
 
