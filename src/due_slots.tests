@@ -6,7 +6,7 @@ import ./printing { FeeStep, Reservation, Slot, Title }
 import ./samples { march }
 import ./scenes {
   add_printer, add_title, approve, book, expect_conflict, force_release, hire_editor,
-  log_in_manager, pin, proposal_id, release_through, with_server,
+  log_in_manager, pin, proposal_id, release_through, send_files, with_server,
 }
 
 with scenarios
@@ -45,9 +45,15 @@ fn Office.add_a_b_c(self) -> (Text, Text, Text) {
   (@add_a(), @add_b(), @reserve(60, 12_000, [fee_from(5, 3_000)]))
 }
 
-// It's ready on day 10, and its deadline is on day 90.
-fn Office.add_algebra(self) -> Text {
-  add_title(@manager, "Algebra", ready: 1 + 10, deadline: 1 + 90)
+fn Office.add_l(self) -> Text { @reserve(55, 8_000, [fee_from(0, 800), fee_from(10, 2_000)]) }
+
+fn Office.add_m(self) -> Text {
+  @reserve(60, 40_000, [fee_from(0, 4_000), fee_from(10, 10_000)])
+}
+
+// It's ready on day 10.
+fn Office.add_algebra(self, deadline: Int = 90) -> Text {
+  add_title(@manager, "Algebra", ready: 1 + 10, deadline: 1 + deadline)
 }
 
 // `fees` has each slot that should be released, in order, with its fee.
@@ -251,6 +257,43 @@ test "a slot that has a title both now and in the proposal is in neither list" {
     expect book(office.manager, biology, b).status() == 204
     office.slip(algebra, ready: 40)
     office.expect_only_left(through: 60, [(c, "proposed", algebra), (b, "held", biology)])
+  })
+}
+
+test "a second call leaves the only slot of a title that's now to be rebooked" {
+  with_server(() => {
+    office = set_up()
+    (l, m, algebra) = (office.add_l(), office.add_m(), office.add_algebra(deadline: 45))
+    first = office.expect_release(through: 9, [(m, 4_000)], total: "4000.00")
+    office.expect_left(first, [(l, "proposed", algebra)])
+
+    expect office.expect_release(through: 9, [], total: "0.00").json_at("left")
+      == "[\{\"slot\":\"{l}\",\"printer\":\"{office.printer}\","
+        + `"printer_name":"Lakeside","starts_on":"2027-04-25","last_cheap_day":"2027-03-10",`
+        + `"fee_today":800.00,"fee_after":2000.00,"reason":"fits_waiting",`
+        + "\"title\":\"{algebra}\",\"name\":\"Algebra\"}]"
+
+    expect office.unused_ids() == [l]
+    expect office.manager.post("/slots/{l}/release", "").json_at("released.fee") == "800.00"
+  })
+}
+
+test "sending one title's files doesn't cost another its only slot" {
+  with_server(() => {
+    office = set_up()
+    manager = office.manager
+    hilltop = Office { manager, printer: add_printer(manager, "Hilltop") }
+    expect manager.patch("/printers/{office.printer}", `{"bindings":["paperback"]}`).status() == 200
+    expect manager.patch("/printers/{hilltop.printer}", `{"bindings":["hardcover"]}`).status()
+      == 200
+    (l, m, algebra) = (office.add_l(), hilltop.add_m(), office.add_algebra(deadline: 45))
+    atlas = add_title(manager, "Atlas", ready: 1 + 10, deadline: 1 + 90)
+    expect manager.patch("/titles/{atlas}", `{"binding":"hardcover"}`).status() == 200
+    expect book(manager, atlas, m).status() == 204 and send_files(manager, atlas).status() == 204
+    office.expect_only_left(through: 9, [(l, "fits_waiting", algebra)])
+
+    expect manager.patch("/titles/{algebra}", `{"binding":"spiral"}`).status() == 200
+    office.expect_left(office.expect_release(through: 9, [(l, 800)], total: "800.00"), [])
   })
 }
 
