@@ -67,6 +67,14 @@ spec fn is_recorded(before: State, after: State, line: ReleasedSlot, today: Date
     and line.starts_on == was.reservation.starts_on
 }
 
+spec fn is_awaited(board: Board, picks: [Size?], id: Text) -> Bool {
+  any slot in board.slots {
+    slot.id == id and any row, title in board.titles {
+      picks[row] is none and planning.fits(board, title, slot)
+    }
+  }
+}
+
 fn release_due(edit state: State, listing: Listing, now: Moment) -> Receipt {
   spec board = listing.board
   spec picks = planning.plan(board).picks
@@ -112,6 +120,11 @@ fn release_due(edit state: State, listing: Listing, now: Moment) -> Receipt {
       state.titles.count_by(it => it.slot, line.slot) == 0
         and every pick in picks { board.slot_id(pick) != line.slot }
     }
+  }
+
+  // A title that the proposal leaves with no slot loses none that it fits, however late.
+  claim if succeeds {
+    every line in result.released { not is_awaited(board, picks, line.slot) }
   }
 
   if listing.board != board_at(state, now) { fail approval.stale_proposal() }
