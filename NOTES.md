@@ -28,6 +28,7 @@ None.
 16. The due slots are saved together or not at all, and a refused call releases nothing.
 17. A move's `problem` is the one that its title shows.
 18. Each due slot that's empty, now or in the proposal, is in just one of `released` and `left`.
+19. Releasing the due slots never takes one that fits a title that the proposal leaves with no slot.
 
 ## Other rules
 - A slot can be used through its `starts_on`, by a title that's ready on or before that day. Days

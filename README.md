@@ -94,9 +94,10 @@ The `reason` is the first of these that applies:
 |-|-|-|
 | `held` | A title is still in it | That title |
 | `proposed` | The proposal gives it to a title | That title |
+| `fits_waiting` | The proposal leaves a title with no slot, and it fits this one, however late | The first such title in `at_risk` |
 
 To free a `held` slot, approve the move. To free a `proposed` one whose move you've turned down, pin
-the title where it is.
+the title where it is. A `fits_waiting` slot is still on the unused list, and can be released alone.
 
 ## What an assignment costs
 | For | It costs | At first |

@@ -48,9 +48,8 @@ fn release(caller: Manager, request: Request, cutoff: Cutoff) -> Response {
   })
 }
 
-// A slot is never released with a title in it, even one that the proposal would move out.
 fn is_due(item: UnusedSlot, through: Date) -> Bool {
-  item.held_by is none and item.advice.value.last_cheap_day is some(day) and day <= through
+  item.advice.value.last_cheap_day is some(day) and day <= through
 }
 
 // The slot was still reserved, and all that changed is its release, which the line describes.
@@ -83,7 +82,7 @@ fn release_due(edit state: State, listing: Listing, now: Moment) -> Receipt {
   claim succeeds == (board_at(old state, now) == board)
   claim if fails { identical(state, old state) }
 
-  // The answer has the empty slots that are due, in the list's order. This doesn't call `is_due`.
+  // The answer has the spare slots that are due, in the list's order. This doesn't call `is_due`.
   claim if succeeds {
     result.released.map(line => line.slot)
       == listing.items
@@ -91,6 +90,7 @@ fn release_due(edit state: State, listing: Listing, now: Moment) -> Receipt {
           item => item.advice.value.last_cheap_day is some(day)
             and day <= listing.cutoff.through
             and item.held_by is none
+            and not is_awaited(board, picks, item.which.value.slot)
         )
         .map(item => item.which.value.slot)
   }
@@ -129,8 +129,9 @@ fn release_due(edit state: State, listing: Listing, now: Moment) -> Receipt {
 
   if listing.board != board_at(state, now) { fail approval.stale_proposal() }
 
+  kept = Set.of(listing.left.map(line => line.slot))
   due = listing.items
-    .filter(item => is_due(item, listing.cutoff.through))
+    .filter(item => is_due(item, listing.cutoff.through) and not kept.has(item.which.value.slot))
     .map(item => item.which.value.slot)
   prove every id in due { is_spare(state, board, picks, id) } by {
     an_unheld_slot_is_spare(state, board, picks, listing.items, id)

@@ -1,12 +1,12 @@
 // The slots that are left when the due ones are released, though their fees are about to rise.
 import json { Json }
 import time { Date }
-import ./board { Board }
+import ./board { Board, OpenSlot }
 import ./cancellation
 import ./matching { Picks }
 import ./printing { Money }
 
-pub type Reason = held | proposed
+pub type Reason = held | proposed | fits_waiting
 
 pub data LeftSlot {
   slot: Text,
@@ -59,6 +59,15 @@ fn grounds_to_leave(board: Board, picks: Picks, at: Size) -> Grounds? {
     (some(_), some(_)) => none
     (some(row), none) => Grounds { reason: :held, row }
     (none, some(row)) => Grounds { reason: :proposed, row }
-    (none, none) => none
+    (none, none) => Grounds { reason: :fits_waiting, row: try first_waiting(board, picks, slot) }
   }
+}
+
+// Returns the first title that fits the slot and is given none. `at_risk` has them in this order.
+fn first_waiting(board: Board, picks: Picks, slot: OpenSlot) -> Size? {
+  for row, title in board.titles {
+    if picks[row] is none and title.can_take(slot, board.today) { return row }
+  }
+
+  none
 }

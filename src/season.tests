@@ -42,11 +42,13 @@ data Receipt is Json { released: List<Released>, total_fee: Amount, left: List<L
 data Place { slot: Text }
 data Move { title: Text, from: Place?, to: Place?, problem: Text? }
 data Chain { moves: List<Move>, saving: Amount? }
+data Risk { title: Text, slot: Text? }
 data Bill { total: Amount }
 
 data Proposal is Json {
   id: Text,
   chains: List<Chain>,
+  at_risk: List<Risk>,
   cost: Bill,
   cost_of_keeping: Bill?,
   cost_of_pins: Amount,
@@ -146,10 +148,17 @@ fn Desk.reason_to_keep(self, slot: Slot, force: Bool) -> Text? {
   none
 }
 
+fn Desk.first_waiting_for(self, id: Str) -> Text? {
+  slot = @slots.first_where(other => other.id == id) else panic("no such slot")
+  waiting = @proposal.at_risk.filter(risk => risk.slot is none).map(risk => risk.title)
+  waiting.first_where(waiter => @titles.any(title => title.id == waiter and @fits(title, slot)))
+}
+
 fn Desk.due_through(self, through: Date) -> List<Released> {
   @unused
     .filter(item => item.last_cheap_day is some(last) and last <= through)
     .filter(item => @titles.all(title => title.slot != item.slot))
+    .filter(item => @first_waiting_for(item.slot) is none)
     .map(item => Released { slot: item.slot, fee: item.fee_today })
 }
 
@@ -159,7 +168,8 @@ fn Desk.reason_to_list(self, slot: Slot) -> (Text, Text?)? {
   taker = @titles_as_proposed().first_where(title => title.slot == slot.id)?.id
   if holder is not none and taker is not none { return none }
   if holder is not none { return ("held", holder) }
-  ("proposed", taker)
+  if taker is not none { return ("proposed", taker) }
+  ("fits_waiting", @first_waiting_for(slot.id))
 }
 
 // Each slot here costs 500 to release from five days before it starts, and 5,000 once it has.
@@ -280,6 +290,12 @@ test "the proposal, the unused slots and the bookings agree all season" (seed: u
   with_server(() => {
     var rng = random.new(seed), today = 1
     manager = log_in_manager()
+
+    // If rebooking is this quick and cheap, late titles go without slots that they fit.
+    if each(false, true) {
+      expect manager.patch("/policy", `{"rebooking_cost":100,"rebooking_days":0}`).status() == 200
+    }
+
     printers = [add_printer(manager, "Lakeside"), add_printer(manager, "Hilltop")]
     for _ in 0..6 {
       _ = add_slot(manager, printers[rng.below(2)], 1 + rng.below(12))
