@@ -6,7 +6,7 @@ import ./printing { FeeStep, Reservation, Slot, Title }
 import ./samples { march }
 import ./scenes {
   add_printer, add_title, approve, book, expect_conflict, force_release, hire_editor,
-  log_in_manager, pin, proposal_id, release_through, send_files, with_server,
+  log_in_manager, pin, proposal_id, release_named, release_through, send_files, with_server,
 }
 
 with scenarios
@@ -57,8 +57,18 @@ fn Office.add_algebra(self, deadline: Int = 90) -> Text {
 }
 
 // `fees` has each slot that should be released, in order, with its fee.
-fn Office.expect_release(self, through: Int, fees: [(Text, Money)], total: Str) -> Reply {
-  reply = release_through(@manager, on_day(through))
+fn Office.expect_release(
+  self,
+  through: Int,
+  fees: [(Text, Money)],
+  total: Str,
+  named: List<Text>? = none,
+) -> Reply {
+  reply = match named {
+    some(ids) => release_named(@manager, on_day(through), ids)
+    none => release_through(@manager, on_day(through))
+  }
+
   expect reply.status() == 200 and reply.json_at("total_fee") == total
   expect json.decode<Receipt>(reply.body).released.map(line => (line.slot, line.fee)) == fees
   reply
@@ -75,8 +85,13 @@ fn Office.expect_left(self, reply: Reply, slots: [(Text, Text, Text?)]) {
   }
 }
 
-fn Office.expect_only_left(self, through: Int, slots: [(Text, Text, Text?)]) {
-  @expect_left(@expect_release(through, [], total: "0.00"), slots)
+fn Office.expect_only_left(
+  self,
+  through: Int,
+  slots: [(Text, Text, Text?)],
+  named: List<Text>? = none,
+) {
+  @expect_left(@expect_release(through, [], total: "0.00", named), slots)
 }
 
 fn Office.slip(self, title: Str, ready: Int) {
@@ -191,10 +206,17 @@ test "one call releases 1,000 of 2,000 slots, and every title still gets one" {
   set_time_limit(120s)
   with_server(() => {
     office = set_up()
-    for _ in 0..2_000 { _ = office.add_a() }
+    ids = List.filled_by(2_000, _ => office.add_a())
     for _ in 0..1_000 { _ = office.add_algebra() }
-    reply = release_through(office.manager, on_day(9))
+    reply = if each(false, true) {
+      release_named(office.manager, on_day(9), ids)
+    } else {
+      release_through(office.manager, on_day(9))
+    }
+
     expect reply.int_at("released.size") == 1_000 and reply.json_at("total_fee") == "800000.00"
+    left = json.decode<Receipt>(reply.body).left
+    expect left.size == 1_000 and left.all(line => line.reason is :proposed)
 
     proposal = office.manager.get("/proposal")
     expect proposal.int_at("chains.size") == 1_000 and proposal.json_at("at_risk") == "[]"
@@ -291,9 +313,35 @@ test "sending one title's files doesn't cost another its only slot" {
     expect manager.patch("/titles/{atlas}", `{"binding":"hardcover"}`).status() == 200
     expect book(manager, atlas, m).status() == 204 and send_files(manager, atlas).status() == 204
     office.expect_only_left(through: 9, [(l, "fits_waiting", algebra)])
+    office.expect_only_left(through: 9, [(l, "fits_waiting", algebra)], named: [])
+    office.expect_only_left(through: 9, [(l, "fits_waiting", algebra)], named: [l])
 
     expect manager.patch("/titles/{algebra}", `{"binding":"spiral"}`).status() == 200
     office.expect_left(office.expect_release(through: 9, [(l, 800)], total: "800.00"), [])
+  })
+}
+
+test "a slot that an editor's mistake frees isn't released unless it's named" {
+  with_server(() => {
+    office = set_up()
+    (a, b, c) = office.add_a_b_c()
+    algebra = office.add_algebra()
+    proposal = office.manager.get("/proposal")
+    expect proposal.text_at("chains.0.moves.0.to.slot") == a
+    expect proposal.json_at("chains.0.moves.0.problem") == "null"
+    office.slip(algebra, ready: 375)
+
+    for bad in ["null", "\"{c}\"", "[1]", "[\"{c}\",null]"] {
+      body = "\{\"through\":\"{on_day(9)}\",\"slots\":{bad}}"
+      expect office.manager.post("/unused-slots/release", body).status() == 400
+    }
+
+    office.expect_only_left(through: 9, [(c, "not_named", none), (a, "not_named", none)], named: [])
+    named: List<Text> = [c, c, b, "nonsense"]
+    reply = office.expect_release(through: 9, [(c, 0)], total: "0.00", named)
+    office.expect_left(reply, [(a, "not_named", none)])
+    office.expect_only_left(through: 9, [(a, "not_named", none)], named)
+    office.expect_left(office.expect_release(through: 9, [(a, 800)], total: "800.00"), [])
   })
 }
 

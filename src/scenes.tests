@@ -60,6 +60,11 @@ pub fn release_through(manager: TestClient, through: Date) -> Reply {
   manager.post("/unused-slots/release", json.object().put("through", through).finish())
 }
 
+pub fn release_named(manager: TestClient, through: Date, slots: List<Text>) -> Reply {
+  body = json.object().put("through", through).put("slots", slots).finish()
+  manager.post("/unused-slots/release", body)
+}
+
 pub fn proposal_id(client: TestClient) -> Text { client.get("/proposal").text_at("id") }
 
 pub fn approve(manager: TestClient, id: Str) -> Reply {
