@@ -8,7 +8,7 @@ import ./printing { Amount }
 import ./samples { march }
 import ./scenes {
   add_printer, add_slot, add_title, approve, approve_chains, book, expect_conflict, log_in_manager,
-  pin, release_through, send_files, set_late_day_cost, unpin, with_server,
+  pin, release_named, release_through, send_files, set_late_day_cost, unpin, with_server,
 }
 
 with scenarios
@@ -71,9 +71,9 @@ fn list_slots(manager: TestClient) -> List<Slot> {
   json.decode<List<Slot>>(manager.get("/slots").json_at("items"))
 }
 
-fn look(manager: TestClient, today: Int) -> Desk {
+fn look(manager: TestClient, today: Date) -> Desk {
   Desk {
-    today: march(today),
+    today,
     titles: list_titles(manager),
     slots: list_slots(manager),
     unused: json.decode<List<Unused>>(manager.get("/unused-slots").json_at("items")),
@@ -169,7 +169,8 @@ fn Desk.reason_to_list(self, slot: Slot) -> (Text, Text?)? {
   if holder is not none and taker is not none { return none }
   if holder is not none { return ("held", holder) }
   if taker is not none { return ("proposed", taker) }
-  ("fits_waiting", @first_waiting_for(slot.id))
+  if @first_waiting_for(slot.id) is some(waiter) { return ("fits_waiting", waiter) }
+  ("not_named", none)
 }
 
 // Each slot here costs 500 to release from five days before it starts, and 5,000 once it has.
@@ -201,6 +202,29 @@ fn Desk.slots_after(self, released: [Released]) -> List<Slot> {
   })
 }
 
+fn slip(manager: TestClient, title: Title, edit rng: Rng) {
+  change = json.object().put("ready_on", march(rng.below(12))).finish()
+  _ = manager.patch("/titles/{title.id}", change)
+}
+
+fn release_due(manager: TestClient, desk: Desk, named: List<Text>?, edit rng: Rng) {
+  through = desk.today.plus_days(rng.below(5) - 1) else panic("the season is in March")
+  var due = desk.due_through(through)
+  reply = if named is some(ids) {
+    due.retain(line => ids.has(line.slot))
+    release_named(manager, through, ids)
+  } else {
+    release_through(manager, through)
+  }
+
+  expect reply.status() == 200
+  receipt = json.decode<Receipt>(reply.body)
+  expect receipt.released == due
+  expect receipt.left == desk.left_through(through, due)
+  expect receipt.total_fee.units == due.sum(line => line.fee.units)
+  expect list_slots(manager) == desk.slots_after(due)
+}
+
 type Action =
   | slip
   | book_by_hand
@@ -208,6 +232,7 @@ type Action =
   | release
   | release_any
   | release_due
+  | release_named
   | approval
   | partial_approval
   | pin
@@ -217,10 +242,7 @@ type Action =
 fn act(manager: TestClient, desk: Desk, edit rng: Rng) {
   title = desk.titles[rng.below(desk.titles.size)]
   match Action.all[rng.below(Action.all.size)] {
-    :slip => {
-      change = json.object().put("ready_on", march(rng.below(12))).finish()
-      _ = manager.patch("/titles/{title.id}", change)
-    }
+    :slip => slip(manager, title, edit rng)
     :book_by_hand => {
       slot = desk.slots[rng.below(desk.slots.size)]
       is_free = desk.titles.all(other => other.id == title.id or other.slot != slot.id)
@@ -247,14 +269,18 @@ fn act(manager: TestClient, desk: Desk, edit rng: Rng) {
         expect reply.status() == 200
       }
     }
-    :release_due => {
-      through = desk.today.plus_days(rng.below(5) - 1) else panic("the season is in March")
-      due = desk.due_through(through)
-      receipt = json.decode<Receipt>(release_through(manager, through).body)
-      expect receipt.released == due
-      expect receipt.left == desk.left_through(through, due)
-      expect receipt.total_fee.units == due.sum(line => line.fee.units)
-      expect list_slots(manager) == desk.slots_after(due)
+    :release_due => release_due(manager, desk, none, edit rng)
+    :release_named => {
+      // The manager picks from the list that they read, and mistypes some. Then a title slips.
+      var named = desk.unused.map(item => item.slot)
+      rng.shuffle(edit named)
+      named.truncate(rng.below(4))
+      if rng.below(2) == 0 {
+        named.append([desk.slots[rng.below(desk.slots.size)].id, ""])
+      }
+
+      slip(manager, title, edit rng)
+      release_due(manager, look(manager, desk.today), named, edit rng)
     }
     :approval => {
       expect approve(manager, desk.proposal.id).status() == 204
@@ -306,7 +332,7 @@ test "the proposal, the unused slots and the bookings agree all season" (seed: u
     }
 
     for _ in 0..35 {
-      desk = look(manager, today)
+      desk = look(manager, march(today))
       desk.expect_agreement()
       act(manager, desk, edit rng)
       if rng.below(3) == 0 {
