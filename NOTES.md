@@ -29,6 +29,7 @@ None.
 17. A move's `problem` is the one that its title shows.
 18. Each due slot that's empty, now or in the proposal, is in just one of `released` and `left`.
 19. Releasing the due slots never takes one that fits a title that the proposal leaves with no slot.
+20. Releasing the due slots never takes one outside `slots`, if the manager gives that.
 
 ## Other rules
 - A slot can be used through its `starts_on`, by a title that's ready on or before that day. Days
@@ -74,6 +75,7 @@ None.
 - Releasing the due slots goes by one unused list, from before any of them is released. It may get
   409 `stale_proposal` in a race even if none was due. Its `total_fee` may be over the highest price.
   A repeat under an idempotency key gets 409 `already_done` if the first answer was over 1 MiB.
+  Its body may be up to 2 MB, so that `slots` can name every slot. Any other's may be up to 64 KiB.
 - Deleting an empty slot is never refused because the proposal needs it.
 - Adding or changing a slot gets 400 `fee_below_price` if it would then have a fee from `starts_on`
   that's below its price. An older slot that has one is booked and released like any other, but a

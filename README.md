@@ -61,7 +61,7 @@ call POST /unused-slots/release '{"through": "2035-03-31"}'  # May is released, 
 | `POST /titles/:id/files-sent` | Manager | Fixes the title in its slot for good |
 | `POST /slots`, `PATCH` and `DELETE /slots/:id` | Manager | Files are due on `starts_on`, and books reach the schools on `delivers_on` |
 | `POST /slots/:id/release` | Manager | Records the release and its fee. Telling the printer is up to you. If the proposal gives the slot to a title, it answers 409 `slot_needed`, unless the optional body is `{"force": true}` |
-| `POST /unused-slots/release` | Manager | Releases the unused slots whose `last_cheap_day` is on or before the body's date, as in `{"through": "2035-03-31"}`. It answers with those `released`, each with its `slot`, `printer`, `printer_name`, `starts_on` and `fee`, the `total_fee`, and the due slots that it `left` (see below). After 409 `stale_proposal` or 429 `busy`, send it again |
+| `POST /unused-slots/release` | Manager | Releases the unused slots whose `last_cheap_day` is on or before the body's date, as in `{"through": "2035-03-31"}`, or just those in its optional `slots`. It answers with those `released`, each with its `slot`, `printer`, `printer_name`, `starts_on` and `fee`, the `total_fee`, and the due slots that it `left` (see below). After 409 `stale_proposal` or 429 `busy`, send it again |
 | `POST /printers`, `PATCH /printers/:id`, `PATCH /policy` | Manager | |
 | `GET` and `POST /editors`, `DELETE /editors/:id` | Manager | A new editor has a `name` and a `password` |
 
@@ -80,9 +80,17 @@ other chains were made. It's null if one of them no longer fits its slot. `cost_
 lower the total would be with nothing pinned.
 
 ## Releasing the due slots
-An open slot is *due* if its last cheap day is on or before `through`. **Read `left` in the answer,
-since those slots' fees will still rise.** It lists each due slot that wasn't released, unless that
-has a title both now and in the proposal. They're in order of last cheap day, `starts_on` and id.
+An open slot is *due* if its last cheap day is on or before `through`. To release no more than
+you saw on the unused list, add their ids, as in `{"through": "2035-03-31", "slots": ["…"]}`. Then
+only those of them are released that would have been anyway. Any other id is ignored, and so is a
+repeat. An empty list releases nothing, and anything but a list of strings gets 400, even null.
+
+A release or sent files can lower the estimate for rebooking, and so change the proposal. **So a call
+that may be repeated should name its `slots`,** or it may take one that the first call kept.
+
+Read `left` in the answer, since those slots' fees will still rise. It lists each due slot that
+wasn't released, unless that has a title both now and in the proposal. They're in order of last cheap
+day, `starts_on` and id.
 ```json
 {"slot": "…", "printer": "…", "printer_name": "Lakeside", "starts_on": "2035-05-01",
  "last_cheap_day": "2035-03-31", "fee_today": 800, "fee_after": 2000,
@@ -95,6 +103,7 @@ The `reason` is the first of these that applies:
 | `held` | A title is still in it | That title |
 | `proposed` | The proposal gives it to a title | That title |
 | `fits_waiting` | The proposal leaves a title with no slot, and it fits this one, however late | The first such title in `at_risk` |
+| `not_named` | It isn't in `slots` | Both null |
 
 To free a `held` slot, approve the move. To free a `proposed` one whose move you've turned down, pin
 the title where it is. A `fits_waiting` slot is still on the unused list, and can be released alone.

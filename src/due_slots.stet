@@ -8,7 +8,7 @@ import ./approval
 import ./board { Board }
 import ./cancellation
 import ./gathering { board_at }
-import ./leaving { LeftSlot, left_slots }
+import ./leaving { LeftSlot, Selection, left_slots }
 import ./planning
 import ./printing { Amount, Money }
 import ./proposals { solve_in_turn, solver_limits }
@@ -18,31 +18,31 @@ import ./state { database, State }
 import ./unused { UnusedSlot, slots_to_release }
 
 pub fn add_routes(edit router: http.Router<Text>) {
-  router.with(solver_limits, group => group.write("POST /unused-slots/release", release))
+  // The ids of 2,000 slots don't fit in the body that other routes allow.
+  limits = http.Options { ..solver_limits, max_body: 2_000_000 }
+  router.with(limits, group => group.write("POST /unused-slots/release", release))
 }
-
-data Cutoff is Json { through: Date }
 
 data ReleasedSlot { slot: Text, printer: Text, printer_name: Text, starts_on: Date, fee: Money }
 data Receipt is Json { released: List<ReleasedSlot>, total_fee: Amount, left: List<LeftSlot> }
 
 // The unused list and the due slots to leave, with the board and the request that they're for.
-type Listing { board: Board, cutoff: Cutoff, items: List<UnusedSlot>, left: List<LeftSlot> }
+type Listing { board: Board, selection: Selection, items: List<UnusedSlot>, left: List<LeftSlot> }
   claim @items == slots_to_release(@board)
   claim unused.are_the_empty_slots(@board, planning.plan(@board).picks, @items)
 
-fn Listing.new(take board: Board, cutoff: Cutoff) -> Listing {
-  claim result.board == old board and result.cutoff == cutoff
+fn Listing.new(take board: Board, selection: Selection) -> Listing {
+  claim result.board == old board and result.selection == selection
 
   picks = planning.plan(board).picks
   items = unused.unused_slots(board, picks)
-  left = left_slots(board, picks, cutoff.through)
-  Listing { board, cutoff, items, left }
+  left = left_slots(board, picks, selection)
+  Listing { board, selection, items, left }
 }
 
-fn release(caller: Manager, request: Request, cutoff: Cutoff) -> Response {
+fn release(caller: Manager, request: Request, selection: Selection) -> Response {
   // Other writers would have to wait if this were solved inside the change.
-  listing = solve_in_turn(request, caller.id, board => Listing(board, cutoff))
+  listing = solve_in_turn(request, caller.id, board => Listing(board, selection))
   database.write(request, caller, (state, tx) => {
     http.json_of(200, release_due(edit state, listing, tx.now))
   })
@@ -88,9 +88,10 @@ fn release_due(edit state: State, listing: Listing, now: Moment) -> Receipt {
       == listing.items
         .filter(
           item => item.advice.value.last_cheap_day is some(day)
-            and day <= listing.cutoff.through
+            and day <= listing.selection.through
             and item.held_by is none
             and not is_awaited(board, picks, item.which.value.slot)
+            and listing.selection.names(item.which.value.slot)
         )
         .map(item => item.which.value.slot)
   }
@@ -127,11 +128,16 @@ fn release_due(edit state: State, listing: Listing, now: Moment) -> Receipt {
     every line in result.released { not is_awaited(board, picks, line.slot) }
   }
 
+  // A manager who names some slots loses no other.
+  claim if succeeds and listing.selection.slots is some(named) {
+    every line in result.released { named.has(line.slot) }
+  }
+
   if listing.board != board_at(state, now) { fail approval.stale_proposal() }
 
   kept = Set.of(listing.left.map(line => line.slot))
   due = listing.items
-    .filter(item => is_due(item, listing.cutoff.through) and not kept.has(item.which.value.slot))
+    .filter(item => is_due(item, listing.selection.through) and not kept.has(item.which.value.slot))
     .map(item => item.which.value.slot)
   prove every id in due { is_spare(state, board, picks, id) } by {
     an_unheld_slot_is_spare(state, board, picks, listing.items, id)
