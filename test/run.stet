@@ -55,7 +55,8 @@ fn title_body() -> Text {
     .finish()
 }
 
-fn fill(api: web.Client) {
+// Returns the slots' ids.
+fn fill(api: web.Client) -> List<Text> {
   _ = api.request("/policy", web.Request {
     method: "PATCH",
     body: :json(`{"late_day_cost":1000000,"rebooking_days":365}`),
@@ -65,11 +66,14 @@ fn fill(api: web.Client) {
     "/printers",
     `{"name":"Lakeside","bindings":["spiral"],"min_quantity":1,"max_quantity":100000000}`,
   )
+  var slots = List<Text>()
   for number in 0..slot_count {
-    _ = api.post_json<Row>("/slots", slot_body(printer.id, number))
+    slots.push(api.post_json<Row>("/slots", slot_body(printer.id, number)).id)
   }
 
   for _ in 0..title_count { _ = api.post_json<Row>("/titles", title_body()) }
+
+  slots
 }
 
 // From now on, each proposal is solved twice.
@@ -89,13 +93,15 @@ fn expect_count(api: web.Client, path: Url, field: Str, wanted: Int) -> json.Doc
   reply
 }
 
-fn release_all_unused(api: web.Client, wanted: Int) {
+fn expect_release(api: web.Client, slots: List<Text>, released: Int, left: Int) {
   started = Clock.now()
-  cutoff = json.object().put("through", day(0)).finish()
-  reply = json.parse(api.post("/unused-slots/release", :json(cutoff)).body)
-  count = reply.at("released").items().count()
+  body = json.object().put("through", day(0)).put("slots", slots).finish()
+  reply = json.parse(api.post("/unused-slots/release", :json(body)).body)
   Console.print("/unused-slots/release took {Clock.now() - started}")
-  if count != wanted { panic("{count} slots were released, and not {wanted}") }
+  for (field, wanted) in [("released", released), ("left", left)] {
+    count = reply.at(field).items().count()
+    if count != wanted { panic("{count} slots were {field}, and not {wanted}") }
+  }
 }
 
 fn log_in(url: Url, name: Str) -> web.Client {
@@ -141,12 +147,13 @@ fn main() {
   url = settings.url("URL") else panic("URL isn't set")
   var server = start()
   api = log_in(url, "morgan")
-  fill(api)
+  slots = fill(api)
 
   _ = expect_count(api, "/slots?limit=500", "items", 500)
   _ = expect_count(api, "/titles?limit=500", "items", 500)
   unused = expect_count(api, "/unused-slots", "items", slot_count - title_count)
   _ = expect_count(api, "/proposal", "chains", title_count)
+  expect_release(api, [], released: 0, left: slot_count)
 
   _ = api.post_json<Row>("/editors", account_body("eve"))
   expect_a_fair_share(api, log_in(url, "eve"))
@@ -164,7 +171,7 @@ fn main() {
   _ = exec.stop(server, :kill, 10s)
   server = start()
   _ = expect_count(api, "/proposal", "chains", 0)
-  release_all_unused(api, slot_count - title_count - 1)
+  expect_release(api, slots, released: slot_count - title_count - 1, left: 0)
 
   if exec.stop(server, :term, 10s) is not :exited(0) { panic("the server didn't stop cleanly") }
 }
