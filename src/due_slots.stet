@@ -8,7 +8,8 @@ import ./approval
 import ./board { Board }
 import ./cancellation
 import ./gathering { board_at }
-import ./leaving { LeftSlot, Selection, left_slots }
+import ./leaving { LeftSlot, Selection, is_awaited, left_slots }
+import ./matching { Picks }
 import ./planning
 import ./printing { Amount, Money }
 import ./proposals { solve_in_turn, solver_limits }
@@ -27,9 +28,18 @@ data ReleasedSlot { slot: Text, printer: Text, printer_name: Text, starts_on: Da
 data Receipt is Json { released: List<ReleasedSlot>, total_fee: Amount, left: List<LeftSlot> }
 
 // The unused list and the due slots to leave, with the board and the request that they're for.
-type Listing { board: Board, selection: Selection, items: List<UnusedSlot>, left: List<LeftSlot> }
+type Listing {
+  board: Board,
+  selection: Selection,
+  items: List<UnusedSlot>,
+  left: List<LeftSlot>,
+  picks: ProofOnly<Picks>,
+}
+  claim @picks == planning.plan(@board).picks
+  claim @picks.size == @board.titles.size
   claim @items == slots_to_release(@board)
-  claim unused.are_the_empty_slots(@board, planning.plan(@board).picks, @items)
+  claim unused.are_the_empty_slots(@board, @picks, @items)
+  claim leaving.are_the_left_slots(@board, @picks, @selection, @left)
 
 fn Listing.new(take board: Board, selection: Selection) -> Listing {
   claim result.board == old board and result.selection == selection
@@ -37,7 +47,7 @@ fn Listing.new(take board: Board, selection: Selection) -> Listing {
   picks = planning.plan(board).picks
   items = unused.unused_slots(board, picks)
   left = left_slots(board, picks, selection)
-  Listing { board, selection, items, left }
+  Listing { board, selection, items, left, picks: proof_only(picks) }
 }
 
 fn release(caller: Manager, request: Request, selection: Selection) -> Response {
@@ -50,6 +60,79 @@ fn release(caller: Manager, request: Request, selection: Selection) -> Response 
 
 fn is_due(item: UnusedSlot, through: Date) -> Bool {
   item.advice.value.last_cheap_day is some(day) and day <= through
+}
+
+// This doesn't call `is_due` or look at `left`, which the code goes by.
+spec fn Listing.should_release(self, item: UnusedSlot) -> Bool {
+  item.advice.value.last_cheap_day is some(day)
+    and day <= @selection.through
+    and item.held_by is none
+    and not is_awaited(@board, @picks, item.which.value.slot)
+    and @selection.names(item.which.value.slot)
+}
+
+fn Listing.ids_to_release(self) -> List<Text> {
+  claim result == @items.filter(item => @should_release(item)).map(item => item.which.value.slot)
+  claim result.all_distinct(id => id)
+  claim every id in result { not is_awaited(@board, @picks, id) and @selection.names(id) }
+  claim every at, slot in @board.slots {
+    if leaving.is_at_stake(@board, @picks, @selection, at) {
+      result.has(slot.id) != any line in @left { line.slot == slot.id }
+    }
+  } by {
+    is_released_or_left(self, result, at)
+  }
+
+  kept = Set.of(@left.map(line => line.slot))
+  prove every id: Text {
+    kept.has(id) == any line in @left { line.slot == id }
+  }
+
+  proof leaving.which_unused_slots_are_left(@board, @picks, @selection, @items, @left)
+  proof filter_same(
+    @items,
+    item => is_due(item, @selection.through) and not kept.has(item.which.value.slot),
+    item => @should_release(item),
+  )
+  spare =
+    @items.filter(item => is_due(item, @selection.through) and not kept.has(item.which.value.slot))
+  ids = spare.map(item => item.which.value.slot)
+  prove every item in spare { ids.has(item.which.value.slot) }
+  prove every item in @items {
+    if @should_release(item) { ids.has(item.which.value.slot) }
+  }
+
+  prove every id in ids {
+    any item in @items { @should_release(item) and item.which.value.slot == id }
+  }
+
+  ids
+}
+
+proof fn is_released_or_left(listing: Listing, ids: [Text], at: Size) {
+  require at < listing.board.slots.size
+  require every item in listing.items {
+    if listing.should_release(item) { ids.has(item.which.value.slot) }
+  }
+
+  require every id in ids {
+    any item in listing.items { listing.should_release(item) and item.which.value.slot == id }
+  }
+
+  spec id = listing.board.slots[at].id
+  claim if leaving.is_at_stake(listing.board, listing.picks, listing.selection, at) {
+    ids.has(id) != any line in listing.left { line.slot == id }
+  }
+
+  if not leaving.is_at_stake(listing.board, listing.picks, listing.selection, at) { return }
+  if listing.picks.has(at) {
+    prove not ids.has(id)
+  } else {
+    prove any item in listing.items { item.which.value.slot == id }
+    leaving.which_unused_slots_are_left(
+      listing.board, listing.picks, listing.selection, listing.items, listing.left,
+    )
+  }
 }
 
 // The slot was still reserved, and all that changed is its release, which the line describes.
@@ -66,14 +149,6 @@ spec fn is_recorded(before: State, after: State, line: ReleasedSlot, today: Date
     and line.starts_on == was.reservation.starts_on
 }
 
-spec fn is_awaited(board: Board, picks: [Size?], id: Text) -> Bool {
-  any slot in board.slots {
-    slot.id == id and any row, title in board.titles {
-      picks[row] is none and planning.fits(board, title, slot)
-    }
-  }
-}
-
 fn release_due(edit state: State, listing: Listing, now: Moment) -> Receipt {
   spec board = listing.board
   spec picks = planning.plan(board).picks
@@ -82,17 +157,11 @@ fn release_due(edit state: State, listing: Listing, now: Moment) -> Receipt {
   claim succeeds == (board_at(old state, now) == board)
   claim if fails { identical(state, old state) }
 
-  // The answer has the spare slots that are due, in the list's order. This doesn't call `is_due`.
+  // The answer has the spare slots that are due, in the list's order.
   claim if succeeds {
     result.released.map(line => line.slot)
       == listing.items
-        .filter(
-          item => item.advice.value.last_cheap_day is some(day)
-            and day <= listing.selection.through
-            and item.held_by is none
-            and not is_awaited(board, picks, item.which.value.slot)
-            and listing.selection.names(item.which.value.slot)
-        )
+        .filter(item => listing.should_release(item))
         .map(item => item.which.value.slot)
   }
 
@@ -133,12 +202,23 @@ fn release_due(edit state: State, listing: Listing, now: Moment) -> Receipt {
     every line in result.released { named.has(line.slot) }
   }
 
+  // No fee rises without a word on a slot that's empty, now or in the proposal.
+  claim if succeeds {
+    every at, slot in board.slots {
+      if leaving.is_at_stake(board, picks, listing.selection, at) {
+        (any line in result.released { line.slot == slot.id })
+          != any line in result.left { line.slot == slot.id }
+      }
+    }
+  }
+
+  claim if succeeds {
+    leaving.are_the_left_slots(board, picks, listing.selection, result.left)
+  }
+
   if listing.board != board_at(state, now) { fail approval.stale_proposal() }
 
-  kept = Set.of(listing.left.map(line => line.slot))
-  due = listing.items
-    .filter(item => is_due(item, listing.selection.through) and not kept.has(item.which.value.slot))
-    .map(item => item.which.value.slot)
+  due = listing.ids_to_release()
   prove every id in due { is_spare(state, board, picks, id) } by {
     an_unheld_slot_is_spare(state, board, picks, listing.items, id)
   }
