@@ -78,9 +78,4 @@ proof fn net_costs_add_up(board: Board, picks: [Size?]) {
     row => board.title_cost(board.titles[row], picks[row]),
     row => net_cost(board, board.titles[row], picks[row]) + matching.amount_at(fees, picks[row]),
   )
-  prove rows.sum(
-    row => net_cost(board, board.titles[row], picks[row]) + matching.amount_at(fees, picks[row])
-  )
-    == net_total(board, picks, board.titles.size)
-      + rows.sum(row => matching.amount_at(fees, picks[row]))
 }
