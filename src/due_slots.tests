@@ -321,6 +321,27 @@ test "sending one title's files doesn't cost another its only slot" {
   })
 }
 
+test "a slot is left for the first title in at_risk that fits it, even one that's still booked" {
+  with_server(() => {
+    office = set_up()
+    manager = office.manager
+    (a, l) = (office.add_a(), office.add_l())
+    unready = add_title(manager, "Civics", ready: 1 + 70, deadline: 1 + 90)
+    (first, second) = (office.add_algebra(deadline: 45), office.add_algebra(deadline: 45))
+    expect book(manager, first, a).status() == 204
+    for title in [first, second] { office.slip(title, ready: 31) }
+    expect manager.patch("/policy", `{"rebooking_days":0}`).status() == 200
+
+    proposal = manager.get("/proposal")
+    for at, title in [unready, first, second] {
+      expect proposal.text_at("at_risk.{at}.title") == title
+      expect proposal.json_at("at_risk.{at}.slot") == "null"
+    }
+
+    office.expect_only_left(through: 9, [(a, "held", first), (l, "fits_waiting", first)])
+  })
+}
+
 test "a slot that an editor's mistake frees isn't released unless it's named" {
   with_server(() => {
     office = set_up()
