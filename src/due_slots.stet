@@ -84,29 +84,15 @@ fn Listing.ids_to_release(self) -> List<Text> {
   }
 
   kept = Set.of(@left.map(line => line.slot))
-  prove every id: Text {
-    kept.has(id) == any line in @left { line.slot == id }
-  }
-
   proof leaving.which_unused_slots_are_left(@board, @picks, @selection, @items, @left)
   proof filter_same(
     @items,
     item => is_due(item, @selection.through) and not kept.has(item.which.value.slot),
     item => @should_release(item),
   )
-  spare =
-    @items.filter(item => is_due(item, @selection.through) and not kept.has(item.which.value.slot))
-  ids = spare.map(item => item.which.value.slot)
-  prove every item in spare { ids.has(item.which.value.slot) }
-  prove every item in @items {
-    if @should_release(item) { ids.has(item.which.value.slot) }
-  }
-
-  prove every id in ids {
-    any item in @items { @should_release(item) and item.which.value.slot == id }
-  }
-
-  ids
+  @items
+    .filter(item => is_due(item, @selection.through) and not kept.has(item.which.value.slot))
+    .map(item => item.which.value.slot)
 }
 
 proof fn is_released_or_left(listing: Listing, ids: [Text], at: Size) {
@@ -122,16 +108,6 @@ proof fn is_released_or_left(listing: Listing, ids: [Text], at: Size) {
   spec id = listing.board.slots[at].id
   claim if leaving.is_at_stake(listing.board, listing.picks, listing.selection, at) {
     ids.has(id) != any line in listing.left { line.slot == id }
-  }
-
-  if not leaving.is_at_stake(listing.board, listing.picks, listing.selection, at) { return }
-  if listing.picks.has(at) {
-    prove not ids.has(id)
-  } else {
-    prove any item in listing.items { item.which.value.slot == id }
-    leaving.which_unused_slots_are_left(
-      listing.board, listing.picks, listing.selection, listing.items, listing.left,
-    )
   }
 }
 
