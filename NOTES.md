@@ -23,8 +23,8 @@ None.
 12. A slot that's added or changed has no fee that wouldn't be charged on its day.
 13. A slot that the current proposal needs is never released unless the manager forces it.
 14. A pinned title that fits its slot never leaves it, by a proposal or by hand.
-15. The answer to releasing the due slots lists just those that the call released, each with the fee
-    that was recorded.
+15. In the answer to releasing the due slots, `released` has just those that the call released, each
+    with the fee that was recorded.
 16. The due slots are saved together or not at all, and a refused call releases nothing.
 17. A move's `problem` is the one that its title shows.
 18. Each due slot that's empty, now or in the proposal, is in just one of `released` and `left`.
@@ -72,7 +72,7 @@ None.
   up to 20 fees, which never fall or pass the price. If the fee can't rise, there's no last cheap day.
 - A release gets 404, `slot_taken` or `released` first, whether or not it's forced. An unforced one
   that races with an edit or another release may get 409 `stale_proposal`, and can be sent again.
-- Releasing the due slots goes by one unused list, from before any of them is released. It may get
+- Releasing the due slots goes by one proposal, from before any of them is released. It may get
   409 `stale_proposal` in a race even if none was due. Its `total_fee` may be over the highest price.
   A repeat under an idempotency key gets 409 `already_done` if the first answer was over 1 MiB.
   Its body may be up to 2 MB, so that `slots` can name every slot. Any other's may be up to 64 KiB.

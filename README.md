@@ -105,8 +105,9 @@ The `reason` is the first of these that applies:
 | `fits_waiting` | The proposal leaves a title with no slot, and it fits this one, however late | The first such title in `at_risk` |
 | `not_named` | It isn't in `slots` | Both null |
 
-To free a `held` slot, approve the move. To free a `proposed` one whose move you've turned down, pin
-the title where it is. A `fits_waiting` slot is still on the unused list, and can be released alone.
+To empty a `held` slot, approve its title's move. If you've turned down the move into a `proposed`
+one, pin that title in the slot that it has. A `fits_waiting` slot is still on the unused list, and
+can be released alone.
 
 ## What an assignment costs
 | For | It costs | At first |
@@ -162,6 +163,7 @@ The proposal:
 - The chains have one move for each title that the cheapest assignment moves, and no others. Each
   move after a chain's first takes the slot that the one before it left. No chain needs a slot that
   a title outside it has.
+- A move's `problem` is what the function behind a title's own `problem` gives for it as it's stored.
 - `cost` has the cheapest assignment's total. `cost_of_keeping` has the current one's, and is null
   just when that isn't workable. If the two tie, nothing moves.
 - Each total is the sum of its parts. It counts the price of each open slot that's used, and today's
@@ -193,18 +195,21 @@ A release:
 - Unless it's forced, it never takes a slot that the proposal gives to a title. Any other empty slot
   that's still reserved can be released, unless the request is overtaken. A forced one takes any
   empty slot that's still reserved. A refused one changes nothing.
-- Releasing the due slots takes just those on the unused list that have no `held_by`, and a last
-  cheap day on or before the given one. So it takes none that a title has, or that the proposal gives
-  to one. Each is recorded with today's date and fee, and nothing else changes.
-- That call's answer lists just those slots, in the list's order, each with its printer, its starting
-  day and the fee that was recorded. `total_fee` is their sum. It's refused just when it's overtaken,
-  and then changes nothing.
+- Releasing the due slots takes none that a title has, that the proposal gives to one, or that fits a
+  title that the proposal leaves with no slot. It takes none outside `slots`, if that's given. It takes
+  every other due slot. Each is recorded with today's date and fee, and nothing else changes.
+- That call's `released` lists just those slots, in the unused list's order, each with its printer,
+  its starting day and the fee that was recorded. `total_fee` is their sum. It's refused just when
+  it's overtaken, and then changes nothing.
+- Each due slot that's empty, now or in the proposal, is in just one of `released` and `left`. `left`
+  has no others, and is in order. Each has its own printer, days and fees, the first reason that
+  applies, and a title that the reason is true of, unless it's `not_named`.
 
 **Where the proofs stop**
 - A release goes by the proposal from just before it. Releasing a dear slot can lower the estimated
-  price of a new one, and the next proposal may then leave a late title with no slot. **So releasing
-  the due slots a second time can take a slot that the first call kept for a title.** Look at the
-  proposal in between. Deleting a slot doesn't go by the proposal at all.
+  price of a new one, and the next proposal may then leave a late title with no slot, even one that
+  fitted the slot that was released. Nothing is proved about two calls together. Deleting a slot
+  doesn't go by the proposal at all.
 - "Refused just when" is about a well-formed request from a manager, which may also get 429 `busy`.
 - "Cheapest" takes as given how many days late an unsent title is, and what lateness, disruption and
   rebooking cost. Working those out is only tested.
@@ -231,11 +236,14 @@ A release:
 - That the routes call the proved functions and send their answers. Random seasons check that the
   proposal, the unused list and the bookings agree, and that a valid booking is accepted.
 - Which move starts a chain, and `is_circle`.
+- Which `problem` a title shows, and that a `fits_waiting` slot's title is the first in `at_risk` that
+  fits it.
 - That a proposal's id changes when what it shows does.
 - That an approval, or a release of the due slots, is saved whole or not at all, through races and
   power failures.
-- That releasing the due slots gets 400 for a missing or bad date, or any other field.
+- That releasing the due slots gets 400 for a missing or bad date, a `slots` that isn't a list of
+  strings, or any other field.
 - Signing in, and the largest size: 1,000 titles and 2,000 slots, where a proposal took 2 to 6 s.
   While a pin holds, a proposal or an approval is solved twice, and takes up to twice as long.
-  Releasing the due slots solves once, and releasing 2,000 added about 0.05 s.
+  Releasing the due slots solves once, and releasing or leaving 2,000 added under 0.1 s.
 - That one account's requests for proposals don't hold up another's.

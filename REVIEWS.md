@@ -1,4 +1,6 @@
 # Reviews
+The owner has since settled questions 1 to 6. README.md, and rules 17 to 20 in NOTES.md, say what
+holds now.
 
 ## 2027-01-08, at 4aed6b1
 **No bug was found.** Two things below can cost money or a slot, and are for the owner to decide.
