@@ -1,45 +1,15 @@
-// Days count from the day that a scene starts.
 import error
 import tasks
-import server/scenarios { Reply, TestClient, kill, power_loss, start }
-import ./printing { FeeStep, Reservation, Slot, Title }
+import server/scenarios { Reply, kill, power_loss, start }
+import ./office { Office, fee_from, on_day, open_office, slip }
+import ./printing { Slot, Title }
 import ./samples { march }
 import ./scenes {
-  add_printer, add_title, approve, book, expect_conflict, force_release, hire_editor,
-  log_in_manager, pin, proposal_id, release_named, release_through, send_files, with_server,
+  add_printer, approve, book, expect_conflict, force_release, hire_editor, pin, proposal_id,
+  release_named, release_through, send_files, with_server,
 }
 
 with scenarios
-
-fn on_day(number: Int) -> Date { march(1 + number) }
-
-fn fee_from(number: Int, fee: Money) -> FeeStep { FeeStep { from: on_day(number), fee } }
-
-data Office { manager: TestClient, printer: Text }
-
-fn set_up() -> Office {
-  manager = log_in_manager()
-  Office { manager, printer: add_printer(manager) }
-}
-
-// The slot delivers 20 days after it starts.
-fn Office.reserve(self, starts: Int, price: Money, fees: [FeeStep] = []) -> Text {
-  reservation = Reservation {
-    printer: @printer,
-    starts_on: on_day(starts),
-    delivers_on: on_day(starts + 20),
-    price,
-    cancellation_fees: fees,
-  }
-
-  @manager.post("/slots", json.encode(reservation)).text_at("id")
-}
-
-fn Office.add_a(self) -> Text { @reserve(30, 8_000, [fee_from(0, 800), fee_from(10, 2_000)]) }
-
-fn Office.add_b(self) -> Text {
-  @reserve(45, 40_000, [fee_from(0, 4_000), fee_from(20, 10_000)])
-}
 
 fn Office.add_a_b_c(self) -> (Text, Text, Text) {
   (@add_a(), @add_b(), @reserve(60, 12_000, [fee_from(5, 3_000)]))
@@ -49,11 +19,6 @@ fn Office.add_l(self) -> Text { @reserve(55, 8_000, [fee_from(0, 800), fee_from(
 
 fn Office.add_m(self) -> Text {
   @reserve(60, 40_000, [fee_from(0, 4_000), fee_from(10, 10_000)])
-}
-
-// It's ready on day 10.
-fn Office.add_algebra(self, deadline: Int = 90) -> Text {
-  add_title(@manager, "Algebra", ready: 1 + 10, deadline: 1 + deadline)
 }
 
 // `fees` has each slot that should be released, in order, with its fee.
@@ -94,11 +59,6 @@ fn Office.expect_only_left(
   @expect_left(@expect_release(through, [], total: "0.00", named), slots)
 }
 
-fn Office.slip(self, title: Str, ready: Int) {
-  change = json.object().put("ready_on", on_day(ready)).finish()
-  expect @manager.patch("/titles/{title}", change).status() == 200
-}
-
 fn Office.release_of(self, slot: Str) -> Text { @manager.get("/slots/{slot}").json_at("released") }
 
 fn Office.unused_ids(self) -> List<Text> {
@@ -108,7 +68,7 @@ fn Office.unused_ids(self) -> List<Text> {
 
 test "slots are released as they come due, most urgent first" {
   with_server(() => {
-    office = set_up()
+    office = open_office()
     (a, b, c) = office.add_a_b_c()
     expect release_through(office.manager, on_day(3)).body
       == `{"released":[],"total_fee":0.00,"left":[]}`
@@ -132,9 +92,9 @@ test "slots are released as they come due, most urgent first" {
 
 test "a slot that the proposal needs isn't released" {
   with_server(() => {
-    office = set_up()
+    office = open_office()
     (a, b, c) = office.add_a_b_c()
-    _ = office.add_algebra()
+    _ = office.add_title("Algebra")
     before = office.manager.get("/proposal")
     expect before.text_at("chains.0.moves.0.to.slot") == a
     expect before.json_at("cost.total") == "12000.00"
@@ -148,9 +108,9 @@ test "a slot that the proposal needs isn't released" {
 
 test "the slots that a pin keeps a title from are released" {
   with_server(() => {
-    office = set_up()
+    office = open_office()
     (a, b, c) = office.add_a_b_c()
-    algebra = office.add_algebra()
+    algebra = office.add_title("Algebra")
     expect book(office.manager, algebra, b).status() == 204
     expect pin(office.manager, algebra).status() == 204
     expect office.manager.get("/proposal").json_at("cost_of_pins") == "28550.00"
@@ -162,7 +122,7 @@ test "the slots that a pin keeps a title from are released" {
 
 test "a slot with no last cheap day is left alone" {
   with_server(() => {
-    office = set_up()
+    office = open_office()
     starting = office.reserve(0, 8_000)
     forfeit = office.reserve(30, 8_000, [fee_from(0, 8_000)])
     tomorrows = office.reserve(1, 8_000)
@@ -175,7 +135,7 @@ test "a slot with no last cheap day is left alone" {
 
 test "the total may be over the highest price" {
   with_server(() => {
-    office = set_up()
+    office = open_office()
     fee: Money = 9_000_000.01
     fees = List.filled_by(2, _ => (office.reserve(30, 10_000_000, [fee_from(0, fee)]), fee))
     _ = office.expect_release(through: 29, fees, total: "18000000.02")
@@ -184,7 +144,7 @@ test "the total may be over the highest price" {
 
 test "an editor's call or a bad body releases nothing" {
   with_server(() => {
-    office = set_up()
+    office = open_office()
     a = office.add_a()
     expect release_through(hire_editor(office.manager, "eve"), on_day(60)).status() == 403
     for body in [
@@ -205,9 +165,9 @@ test "an editor's call or a bad body releases nothing" {
 test "one call releases 1,000 of 2,000 slots, and every title still gets one" {
   set_time_limit(120s)
   with_server(() => {
-    office = set_up()
+    office = open_office()
     ids = List.filled_by(2_000, _ => office.add_a())
-    for _ in 0..1_000 { _ = office.add_algebra() }
+    for _ in 0..1_000 { _ = office.add_title("Algebra") }
     reply = if each(false, true) {
       release_named(office.manager, on_day(9), ids)
     } else {
@@ -226,9 +186,9 @@ test "one call releases 1,000 of 2,000 slots, and every title still gets one" {
 
 test "a due slot that a title is still in is left alone, until the title is moved out" {
   with_server(() => {
-    office = set_up()
+    office = open_office()
     (a, b, c) = office.add_a_b_c()
-    algebra = office.add_algebra()
+    algebra = office.add_title("Algebra")
     expect book(office.manager, algebra, b).status() == 204
     expect office.unused_ids() == [c, b]
 
@@ -243,10 +203,10 @@ test "a due slot that a title is still in is left alone, until the title is move
 
 test "a due slot that a slipped title is still in is listed as left" {
   with_server(() => {
-    office = set_up()
-    (a, b, algebra) = (office.add_a(), office.add_b(), office.add_algebra())
+    office = open_office()
+    (a, b, algebra) = (office.add_a(), office.add_b(), office.add_title("Algebra"))
     expect book(office.manager, algebra, a).status() == 204
-    office.slip(algebra, ready: 40)
+    slip(office.manager, algebra, ready: 40)
     expect office.manager.get("/proposal").text_at("chains.0.moves.0.problem") == "not_ready"
     office.expect_only_left(through: 8, [])
     office.expect_only_left(through: 19, [(a, "held", algebra), (b, "proposed", algebra)])
@@ -258,8 +218,8 @@ test "a due slot that a slipped title is still in is listed as left" {
 
 test "the empty slot of a chain that wasn't approved is listed as left" {
   with_server(() => {
-    office = set_up()
-    (a, b, algebra) = (office.add_a(), office.add_b(), office.add_algebra())
+    office = open_office()
+    (a, b, algebra) = (office.add_a(), office.add_b(), office.add_title("Algebra"))
     expect book(office.manager, algebra, b).status() == 204
     expect office.manager.get("/proposal").json_at("chains.0.moves.0.problem") == "null"
     office.expect_only_left(through: 60, [(a, "proposed", algebra), (b, "held", algebra)])
@@ -271,21 +231,21 @@ test "the empty slot of a chain that wasn't approved is listed as left" {
 
 test "a slot that has a title both now and in the proposal is in neither list" {
   with_server(() => {
-    office = set_up()
+    office = open_office()
     (a, b, c) = office.add_a_b_c()
-    algebra = office.add_algebra()
-    biology = add_title(office.manager, "Biology", ready: 1 + 10, deadline: 1 + 90)
+    algebra = office.add_title("Algebra")
+    biology = office.add_title("Biology")
     expect book(office.manager, algebra, a).status() == 204
     expect book(office.manager, biology, b).status() == 204
-    office.slip(algebra, ready: 40)
+    slip(office.manager, algebra, ready: 40)
     office.expect_only_left(through: 60, [(c, "proposed", algebra), (b, "held", biology)])
   })
 }
 
 test "a second call leaves the only slot of a title that's now to be rebooked" {
   with_server(() => {
-    office = set_up()
-    (l, m, algebra) = (office.add_l(), office.add_m(), office.add_algebra(deadline: 45))
+    office = open_office()
+    (l, m, algebra) = (office.add_l(), office.add_m(), office.add_title("Algebra", deadline: 45))
     first = office.expect_release(through: 9, [(m, 4_000)], total: "4000.00")
     office.expect_left(first, [(l, "proposed", algebra)])
 
@@ -302,14 +262,12 @@ test "a second call leaves the only slot of a title that's now to be rebooked" {
 
 test "sending one title's files doesn't cost another its only slot" {
   with_server(() => {
-    office = set_up()
+    office = open_office()
     manager = office.manager
-    hilltop = Office { manager, printer: add_printer(manager, "Hilltop") }
+    hilltop = office.at_hilltop(:hardcover)
     expect manager.patch("/printers/{office.printer}", `{"bindings":["paperback"]}`).status() == 200
-    expect manager.patch("/printers/{hilltop.printer}", `{"bindings":["hardcover"]}`).status()
-      == 200
-    (l, m, algebra) = (office.add_l(), hilltop.add_m(), office.add_algebra(deadline: 45))
-    atlas = add_title(manager, "Atlas", ready: 1 + 10, deadline: 1 + 90)
+    (l, m, algebra) = (office.add_l(), hilltop.add_m(), office.add_title("Algebra", deadline: 45))
+    atlas = office.add_title("Atlas")
     expect manager.patch("/titles/{atlas}", `{"binding":"hardcover"}`).status() == 200
     expect book(manager, atlas, m).status() == 204 and send_files(manager, atlas).status() == 204
     office.expect_only_left(through: 9, [(l, "fits_waiting", algebra)])
@@ -323,13 +281,14 @@ test "sending one title's files doesn't cost another its only slot" {
 
 test "a slot is left for the first title in at_risk that fits it, even one that's still booked" {
   with_server(() => {
-    office = set_up()
+    office = open_office()
     manager = office.manager
     (a, l) = (office.add_a(), office.add_l())
-    unready = add_title(manager, "Civics", ready: 1 + 70, deadline: 1 + 90)
-    (first, second) = (office.add_algebra(deadline: 45), office.add_algebra(deadline: 45))
+    unready = office.add_title("Civics", ready: 70)
+    (first, second) =
+      (office.add_title("Algebra", deadline: 45), office.add_title("Algebra", deadline: 45))
     expect book(manager, first, a).status() == 204
-    for title in [first, second] { office.slip(title, ready: 31) }
+    for title in [first, second] { slip(office.manager, title, ready: 31) }
     expect manager.patch("/policy", `{"rebooking_days":0}`).status() == 200
 
     proposal = manager.get("/proposal")
@@ -344,13 +303,13 @@ test "a slot is left for the first title in at_risk that fits it, even one that'
 
 test "a slot that an editor's mistake frees isn't released unless it's named" {
   with_server(() => {
-    office = set_up()
+    office = open_office()
     (a, b, c) = office.add_a_b_c()
-    algebra = office.add_algebra()
+    algebra = office.add_title("Algebra")
     proposal = office.manager.get("/proposal")
     expect proposal.text_at("chains.0.moves.0.to.slot") == a
     expect proposal.json_at("chains.0.moves.0.problem") == "null"
-    office.slip(algebra, ready: 375)
+    slip(office.manager, algebra, ready: 375)
 
     for bad in ["null", "\"{c}\"", "[1]", "[\"{c}\",null]"] {
       body = "\{\"through\":\"{on_day(9)}\",\"slots\":{bad}}"
@@ -368,7 +327,7 @@ test "a slot that an editor's mistake frees isn't released unless it's named" {
 
 test "each released slot has its own printer's name" {
   with_server(() => {
-    office = set_up()
+    office = open_office()
     hilltop = Office { ..office, printer: add_printer(office.manager, `"Hilltop" \ Côte`) }
     (a, d) = (office.add_a(), hilltop.add_a())
     reply = office.expect_release(through: 9, [(a, 800), (d, 800)], total: "1600.00")
@@ -399,7 +358,7 @@ test "a list from before a title slipped, or from before midnight, releases noth
 
 test "of two calls that race, just one lists the slots" {
   with_server(() => {
-    office = set_up()
+    office = open_office()
     _ = office.add_a_b_c()
     replies =
       simulate(only: [], () => tasks.map_index(2, _ => release_through(office.manager, on_day(9))))
@@ -416,10 +375,10 @@ test "of two calls that race, just one lists the slots" {
 
 test "a call that races with a booking or a single release lists just what it released" {
   with_server(() => {
-    office = set_up()
+    office = open_office()
     manager = office.manager
     (_, b, c) = office.add_a_b_c()
-    algebra = office.add_algebra()
+    algebra = office.add_title("Algebra")
     is_booking = each(false, true)
     (reply, rival) = simulate(
       only: [],
@@ -444,7 +403,7 @@ test "a call that races with a booking or a single release lists just what it re
 
 test "whatever fails, the due slots are all released or none is" {
   with_server(() => {
-    office = set_up()
+    office = open_office()
     (a, b, c) = office.add_a_b_c()
     reply = simulate(() => release_through(office.manager, on_day(60)))
     power_loss()
@@ -457,7 +416,7 @@ test "whatever fails, the due slots are all released or none is" {
 
 test "a call that's repeated under its idempotency key gets its first reply" {
   with_server(() => {
-    office = set_up()
+    office = open_office()
     (a, _, c) = office.add_a_b_c()
     manager = office.manager.with_header("idempotency-key", "release-before-the-holiday")
     for _ in 0..2 {

@@ -1,73 +1,26 @@
-// The owner's worked examples. Days count from the day that a scene starts.
+// The owner's worked examples.
 import json
-import time { Date }
-import server/scenarios { Reply, TestClient, day, kill, move_clock, start }
-import ./printing { FeeStep, Money, Printer, Reservation }
-import ./samples { march }
+import server/scenarios { day, kill, move_clock, start }
+import ./office { Office, fee_from, on_day, open_office, set_day, slip }
 import ./scenes {
-  add_printer, add_title, approve, approve_chains, book, expect_conflict, force_release,
-  hire_editor, log_in_manager, pin, proposal_id, send_files, set_late_day_cost, unpin, with_server,
+  approve, approve_chains, book, expect_conflict, force_release, hire_editor, log_in_manager, pin,
+  proposal_id, send_files, set_late_day_cost, unpin, with_server,
 }
 
 with scenarios
 
-fn on_day(number: Int) -> Date { march(1 + number) }
-
-data Office { manager: TestClient, printer: Text, algebra: Text }
-
-// Algebra is ready on day 10, and its deadline is on day 90.
-fn set_up() -> Office {
-  manager = log_in_manager()
-  algebra = add_title(manager, "Algebra", ready: 1 + 10, deadline: 1 + 90)
-  Office { manager, printer: add_printer(manager), algebra }
-}
-
-fn fee_from(number: Int, fee: Money) -> FeeStep { FeeStep { from: on_day(number), fee } }
-
-// The slot delivers 20 days after it starts.
-fn Office.reserve(self, starts: Int, price: Money, fees: [FeeStep] = []) -> Reply {
-  reservation = Reservation {
-    printer: @printer,
-    starts_on: on_day(starts),
-    delivers_on: on_day(starts + 20),
-    price,
-    cancellation_fees: fees,
-  }
-
-  @manager.post("/slots", json.encode(reservation))
-}
-
-fn Office.add_a(self) -> Text { @reserve(30, 8_000, [fee_from(0, 800)]).text_at("id") }
-
-fn Office.book_algebra_in_a(self) -> Text {
-  slot = @add_a()
-  expect book(@manager, @algebra, slot).status() == 204
-  slot
-}
-
-fn Office.add_b(self) -> Text { @reserve(45, 40_000, [fee_from(0, 4_000)]).text_at("id") }
-
-fn Office.set_algebra(self, field: Str, number: Int) {
-  change = json.object().put(field, on_day(number)).finish()
-  expect @manager.patch("/titles/{@algebra}", change).status() == 200
-}
-
-fn Office.proposal(self) -> Reply { @manager.get("/proposal") }
-
 test "a slot that nobody can use takes no title out of its own" {
   with_server(() => {
-    office = set_up()
-    _ = office.book_algebra_in_a()
-    biology = add_title(office.manager, "Biology", ready: 1 + 10, deadline: 1 + 80)
+    office = open_office()
+    _ = office.add_title_in(office.add_a(), "Algebra")
+    biology = office.add_title("Biology", deadline: 80)
     before = office.proposal()
     expect before.json_at("chains") == "[]"
     expect before.int_at("at_risk.size") == 1 and before.text_at("at_risk.0.title") == biology
     expect before.json_at("at_risk.0.slot") == "null" and before.int_at("at_risk.0.days_late") == 0
     expect before.json_at("at_risk.0.files_sent") == "false"
 
-    spiral_only = json.encode(Printer { ..samples.printer("Hilltop"), bindings: [:spiral] })
-    printer = office.manager.post("/printers", spiral_only).text_at("id")
-    expect Office { ..office, printer }.reserve(300, 40_000).status() == 201
+    _ = office.at_hilltop(:spiral).reserve(300, 40_000)
     expect office.proposal().body == before.body
     expect before.json_at("cost.printing") == "8000.00"
     expect before.json_at("cost.rebooking") == "18000.00"
@@ -84,27 +37,29 @@ fn Office.expect_no_slot(self, days_late: Int, total: Str) {
 
 test "a title is left to be rebooked when its only slot is very late" {
   with_server(() => {
-    office = set_up()
-    slot = office.reserve(400, 8_000).text_at("id")
+    office = open_office()
+    algebra = office.add_title("Algebra")
+    slot = office.reserve(400, 8_000)
     office.expect_no_slot(days_late: 0, total: "18000.00")
     expect office.manager.get("/unused-slots").text_at("items.0.slot") == slot
 
-    office.set_algebra("deadline", 35)
+    set_day(office.manager, "/titles/{algebra}", "deadline", 35)
     office.expect_no_slot(days_late: 5, total: "20500.00")
 
     expect office.manager.delete("/slots/{slot}").status() == 204
     office.expect_no_slot(days_late: 5, total: "12500.00")
 
-    office.set_algebra("ready_on", -20)
-    office.set_algebra("deadline", 28)
+    slip(office.manager, algebra, ready: -20)
+    set_day(office.manager, "/titles/{algebra}", "deadline", 28)
     office.expect_no_slot(days_late: 2, total: "11000.00")
   })
 }
 
 test "a title isn't moved to a dear slot to save that slot's fee" {
   with_server(() => {
-    office = set_up()
-    (a, b) = (office.book_algebra_in_a(), office.add_b())
+    office = open_office()
+    (a, b) = (office.add_a(), office.add_b())
+    algebra = office.add_title_in(a, "Algebra")
     staying = office.proposal()
     expect staying.json_at("chains") == "[]"
     for bill in ["cost", "cost_of_keeping"] {
@@ -113,7 +68,7 @@ test "a title isn't moved to a dear slot to save that slot's fee" {
       expect staying.json_at("{bill}.total") == "12000.00"
     }
 
-    expect book(office.manager, office.algebra, b).status() == 204
+    expect book(office.manager, algebra, b).status() == 204
     moving = office.proposal()
     expect moving.text_at("chains.0.moves.0.to.slot") == a
     expect moving.json_at("cost.total") == "12250.00"
@@ -123,7 +78,8 @@ test "a title isn't moved to a dear slot to save that slot's fee" {
 
 test "a title is given a dear slot, since a new one would cost as much" {
   with_server(() => {
-    office = set_up()
+    office = open_office()
+    _ = office.add_title("Algebra")
     b = office.add_b()
     proposal = office.proposal()
     expect proposal.text_at("chains.0.moves.0.to.slot") == b
@@ -136,10 +92,10 @@ test "a title is given a dear slot, since a new one would cost as much" {
 
 test "a fee from the day that a slot starts has to be its whole price" {
   with_server(() => {
-    office = set_up()
-    expect office.reserve(30, 5_000, [fee_from(30, 2_500)]).status() == 400
-    whole = office.reserve(30, 5_000, [fee_from(30, 5_000)])
-    earlier = office.reserve(30, 5_000, [fee_from(29, 2_500)])
+    office = open_office()
+    expect office.try_to_reserve(30, 5_000, [fee_from(30, 2_500)]).status() == 400
+    whole = office.try_to_reserve(30, 5_000, [fee_from(30, 5_000)])
+    earlier = office.try_to_reserve(30, 5_000, [fee_from(29, 2_500)])
     expect whole.status() == 201 and earlier.status() == 201
 
     sooner = json.object().put("starts_on", on_day(29)).finish()
@@ -148,22 +104,18 @@ test "a fee from the day that a slot starts has to be its whole price" {
   })
 }
 
-fn Office.set_delivery(self, slot: Str, number: Int) {
-  change = json.object().put("delivers_on", on_day(number)).finish()
-  expect @manager.patch("/slots/{slot}", change).status() == 200
-}
-
 test "a sent title that will be late is at risk until it's delivered, and costs nothing" {
   with_server(() => {
-    office = set_up()
-    a = office.book_algebra_in_a()
-    expect send_files(office.manager, office.algebra).status() == 204
-    office.set_delivery(a, 90)
+    office = open_office()
+    a = office.add_a()
+    algebra = office.add_title_in(a, "Algebra")
+    expect send_files(office.manager, algebra).status() == 204
+    set_day(office.manager, "/slots/{a}", "delivers_on", 90)
     expect office.proposal().json_at("at_risk") == "[]"
 
-    office.set_delivery(a, 95)
+    set_day(office.manager, "/slots/{a}", "delivers_on", 95)
     risk = json.object()
-      .put("title", office.algebra)
+      .put("title", algebra)
       .put("name", "Algebra")
       .put("slot", a)
       .put("days_late", 5)
@@ -182,9 +134,10 @@ test "a sent title that will be late is at risk until it's delivered, and costs 
 
 test "a slot that a slipped title needs is only released by force" {
   with_server(() => {
-    office = set_up()
-    (manager, a, b) = (office.manager, office.book_algebra_in_a(), office.add_b())
-    office.set_algebra("ready_on", 40)
+    office = open_office()
+    (manager, a, b) = (office.manager, office.add_a(), office.add_b())
+    algebra = office.add_title_in(a, "Algebra")
+    slip(office.manager, algebra, ready: 40)
     refused = manager.post("/slots/{b}/release", each("", `{}`, `{"force":false}`))
     expect_conflict(refused, "slot_needed")
     expect refused.text_at("message").contains("Algebra")
@@ -198,28 +151,29 @@ test "a slot that a slipped title needs is only released by force" {
 
 test "a slot that no title needs is released with no body" {
   with_server(() => {
-    office = set_up()
-    _ = office.book_algebra_in_a()
+    office = open_office()
+    _ = office.add_title_in(office.add_a(), "Algebra")
     released = office.manager.post("/slots/{office.add_b()}/release", "")
     expect released.json_at("released.fee") == "4000.00"
   })
 }
 
-fn Office.clear_algebras_cost(self) {
-  expect @manager.delete("/titles/{@algebra}/late-day-cost").status() == 204
+fn Office.clear_own_cost(self, title: Str) {
+  expect @manager.delete("/titles/{title}/late-day-cost").status() == 204
 }
 
 test "a title's own cost of lateness replaces the policy's, even if it's lower and has no slot" {
   with_server(() => {
-    office = set_up()
-    office.set_algebra("deadline", 35)
-    expect set_late_day_cost(office.manager, office.algebra, "100").status() == 204
+    office = open_office()
+    algebra = office.add_title("Algebra")
+    set_day(office.manager, "/titles/{algebra}", "deadline", 35)
+    expect set_late_day_cost(office.manager, algebra, "100").status() == 204
     office.expect_no_slot(days_late: 5, total: "10500.00")
 
     expect office.manager.patch("/policy", `{"late_day_cost":900}`).status() == 200
     office.expect_no_slot(days_late: 5, total: "10500.00")
 
-    office.clear_algebras_cost()
+    office.clear_own_cost(algebra)
     office.expect_no_slot(days_late: 5, total: "14500.00")
   })
 }
@@ -233,12 +187,11 @@ fn Office.expect_totals(self, total: Str, keeping: Str?, pins: Str) {
   }
 }
 
-fn Office.title(self, id: Str) -> Reply { @manager.get("/titles/{id}") }
-
 test "a pinned title stays in a dear slot, and the proposal says what that costs" {
   with_server(() => {
-    office = set_up()
-    Office { manager, algebra, .. } = office
+    office = open_office()
+    manager = office.manager
+    algebra = office.add_title("Algebra")
     (a, b) = (office.add_a(), office.add_b())
     expect book(manager, algebra, b).status() == 204
     earlier = office.proposal()
@@ -267,12 +220,13 @@ test "a pinned title stays in a dear slot, and the proposal says what that costs
 
 test "a pin gives way while its title has slipped, and ends when it moves" {
   with_server(() => {
-    office = set_up()
-    Office { manager, algebra, .. } = office
-    (_, b) = (office.book_algebra_in_a(), office.add_b())
-    editors = Office { ..office, manager: hire_editor(manager, "eve") }
+    office = open_office()
+    manager = office.manager
+    (a, b) = (office.add_a(), office.add_b())
+    algebra = office.add_title_in(a, "Algebra")
+    editor = hire_editor(manager, "eve")
     expect pin(manager, algebra).status() == 204
-    editors.set_algebra("ready_on", 40)
+    slip(editor, algebra, ready: 40)
     slipped = office.title(algebra)
     expect slipped.json_at("pinned") == "true" and slipped.text_at("problem") == "not_ready"
     expect_conflict(pin(manager, algebra), "not_ready")
@@ -280,10 +234,10 @@ test "a pin gives way while its title has slipped, and ends when it moves" {
     expect office.proposal().json_at("chains.0.saving") == "null"
     office.expect_totals("41050.00", keeping: none, pins: "0.00")
 
-    editors.set_algebra("ready_on", 10)
+    slip(editor, algebra, ready: 10)
     expect_conflict(manager.delete("/titles/{algebra}/slot"), "pinned")
 
-    editors.set_algebra("ready_on", 40)
+    slip(editor, algebra, ready: 40)
     expect approve(manager, proposal_id(manager)).status() == 204
     moved = office.title(algebra)
     expect moved.text_at("slot") == b and moved.json_at("pinned") == "false"
@@ -292,10 +246,11 @@ test "a pin gives way while its title has slipped, and ends when it moves" {
 
 test "a pinned title doesn't make way for an urgent one" {
   with_server(() => {
-    office = set_up()
-    Office { manager, algebra, .. } = office
-    (a, b) = (office.book_algebra_in_a(), office.add_b())
-    biology = add_title(manager, "Biology", ready: 1 + 10, deadline: 1 + 55)
+    office = open_office()
+    manager = office.manager
+    (a, b) = (office.add_a(), office.add_b())
+    algebra = office.add_title_in(a, "Algebra")
+    biology = office.add_title("Biology", deadline: 55)
     free = office.proposal()
     expect free.int_at("chains.size") == 1 and free.int_at("chains.0.moves.size") == 2
     for step, (title, slot) in [(algebra, b), (biology, a)] {
@@ -318,11 +273,12 @@ test "a pinned title doesn't make way for an urgent one" {
 
 test "a title's own cost of lateness moves it, unless it's pinned" {
   with_server(() => {
-    office = set_up()
-    Office { manager, algebra, .. } = office
-    (late, b) = (office.reserve(75, 8_000).text_at("id"), office.add_b())
+    office = open_office()
+    manager = office.manager
+    algebra = office.add_title("Algebra")
+    (late, b) = (office.reserve(75, 8_000), office.add_b())
     expect book(manager, algebra, late).status() == 204
-    office.expect_algebra_stays_late()
+    office.expect_to_stay_late(algebra)
     office.expect_totals("14500.00", keeping: "14500.00", pins: "0.00")
 
     expect set_late_day_cost(manager, algebra, "10000").status() == 204
@@ -332,28 +288,29 @@ test "a title's own cost of lateness moves it, unless it's pinned" {
     office.expect_totals("40250.00", keeping: "62000.00", pins: "0.00")
 
     expect pin(manager, algebra).status() == 204
-    office.expect_algebra_stays_late()
+    office.expect_to_stay_late(algebra)
     office.expect_totals("62000.00", keeping: "62000.00", pins: "21750.00")
 
-    office.clear_algebras_cost()
+    office.clear_own_cost(algebra)
     office.expect_totals("14500.00", keeping: "14500.00", pins: "0.00")
   })
 }
 
-fn Office.expect_algebra_stays_late(self) {
+fn Office.expect_to_stay_late(self, title: Str) {
   proposal = @proposal()
-  expect proposal.json_at("chains") == "[]" and proposal.text_at("at_risk.0.title") == @algebra
+  expect proposal.json_at("chains") == "[]" and proposal.text_at("at_risk.0.title") == title
   expect proposal.int_at("at_risk.0.days_late") == 5
 }
 
 test "a pin can leave another title with no slot, and its slot still sets the price of rebooking" {
   with_server(() => {
-    office = set_up()
-    Office { manager, algebra, .. } = office
-    (a, b) = (office.book_algebra_in_a(), office.add_b())
-    biology = add_title(manager, "Biology", ready: 1 + 10, deadline: 1 + 90)
+    office = open_office()
+    manager = office.manager
+    (a, b) = (office.add_a(), office.add_b())
+    algebra = office.add_title_in(a, "Algebra")
+    biology = office.add_title("Biology")
     expect book(manager, biology, b).status() == 204 and pin(manager, biology).status() == 204
-    office.set_algebra("ready_on", 40)
+    slip(office.manager, algebra, ready: 40)
     pinned = office.proposal()
     expect pinned.text_at("chains.0.moves.0.title") == algebra
     expect pinned.json_at("chains.0.moves.0.to") == "null"
@@ -371,19 +328,18 @@ test "a pin can leave another title with no slot, and its slot still sets the pr
 
 test "one chain is approved, and the other is proposed again" {
   with_server(() => {
-    office = set_up()
-    Office { manager, algebra, .. } = office
+    office = open_office()
+    manager = office.manager
+    algebra = office.add_title("Algebra")
     (_, b) = (office.add_a(), office.add_b())
     expect book(manager, algebra, b).status() == 204
 
-    spiral_only = json.encode(Printer { ..samples.printer("Hilltop"), bindings: [:spiral] })
-    hilltop = Office { ..office, printer: manager.post("/printers", spiral_only).text_at("id") }
+    hilltop = office.at_hilltop(:spiral)
     (d, e) = (hilltop.add_a(), hilltop.add_b())
-    chemistry = add_title(manager, "Chemistry", ready: 1 + 10, deadline: 1 + 90)
+    chemistry = office.add_title("Chemistry")
     expect manager.patch("/titles/{chemistry}", `{"binding":"spiral"}`).status() == 200
     expect book(manager, chemistry, d).status() == 204
-    slip = json.object().put("ready_on", on_day(40)).finish()
-    expect manager.patch("/titles/{chemistry}", slip).status() == 200
+    slip(manager, chemistry, ready: 40)
 
     both = office.proposal()
     id = both.text_at("id")
