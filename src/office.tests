@@ -67,6 +67,23 @@ pub fn Office.proposal(self) -> Reply { @manager.get("/proposal") }
 
 pub fn Office.title(self, id: Str) -> Reply { @manager.get("/titles/{id}") }
 
+pub fn Office.expect_totals(self, total: Str, keeping: Str?, pins: Str) {
+  proposal = @proposal()
+  expect proposal.json_at("cost.total") == total and proposal.json_at("cost_of_pins") == pins
+  match keeping {
+    some(amount) => expect proposal.json_at("cost_of_keeping.total") == amount
+    none => expect proposal.json_at("cost_of_keeping") == "null"
+  }
+}
+
+// The proposal moves nothing, and its first title at risk has no slot.
+pub fn Office.expect_no_slot(self, days_late: Int, total: Str) {
+  proposal = @proposal()
+  expect proposal.json_at("chains") == "[]" and proposal.json_at("at_risk.0.slot") == "null"
+  expect proposal.int_at("at_risk.0.days_late") == days_late
+  expect proposal.json_at("cost.total") == total
+}
+
 // Changes one of the dates of the title or the slot at `path`.
 pub fn set_day(client: TestClient, path: Str, field: Str, day: Int) {
   expect client.patch(path, json.object().put(field, on_day(day)).finish()).status() == 200

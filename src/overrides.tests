@@ -1,9 +1,10 @@
 import tasks
-import server/scenarios { TestClient, day, move_clock }
+import server/scenarios { TestClient, day, kill, move_clock, start }
+import ./office { Office, open_office, set_day, slip }
 import ./samples
 import ./scenes {
-  add_printer, add_slot, add_title, book, expect_conflict, hire_editor, log_in_manager, pin,
-  send_files, unpin, with_server,
+  add_printer, add_slot, add_title, approve, approve_chains, book, expect_conflict, hire_editor,
+  log_in_manager, pin, proposal_id, send_files, unpin, with_server,
 }
 
 with scenarios
@@ -58,7 +59,7 @@ test "a title's own cost stays through moves and edits, and is fixed once its fi
     _ = scenes.set_late_day_cost(manager, title, "900")
     expect book(manager, title, slot).status() == 204
     expect manager.delete("/titles/{title}/slot").status() == 204
-    expect scenes.approve(manager, scenes.proposal_id(manager)).status() == 204
+    expect approve(manager, proposal_id(manager)).status() == 204
     expect hire_editor(manager, "eve").patch("/titles/{title}", `{"quantity":6000}`).status() == 200
     expect send_files(manager, title).status() == 204
 
@@ -74,6 +75,57 @@ test "an editor can still delete a title that has its own cost and no slot" {
     title = add_title(manager, "Algebra", ready: 5, deadline: 25)
     expect scenes.set_late_day_cost(manager, title, "900").status() == 204
     expect hire_editor(manager, "eve").delete("/titles/{title}").status() == 204
+  })
+}
+
+fn Office.clear_own_cost(self, title: Str) {
+  expect @manager.delete("/titles/{title}/late-day-cost").status() == 204
+}
+
+test "a title's own cost of lateness replaces the policy's, even if it's lower and has no slot" {
+  with_server(() => {
+    office = open_office()
+    algebra = office.add_title("Algebra")
+    set_day(office.manager, "/titles/{algebra}", "deadline", 35)
+    expect scenes.set_late_day_cost(office.manager, algebra, "100").status() == 204
+    office.expect_no_slot(days_late: 5, total: "10500.00")
+
+    expect office.manager.patch("/policy", `{"late_day_cost":900}`).status() == 200
+    office.expect_no_slot(days_late: 5, total: "10500.00")
+
+    office.clear_own_cost(algebra)
+    office.expect_no_slot(days_late: 5, total: "14500.00")
+  })
+}
+
+fn Office.expect_to_stay_late(self, title: Str) {
+  proposal = @proposal()
+  expect proposal.json_at("chains") == "[]" and proposal.text_at("at_risk.0.title") == title
+  expect proposal.int_at("at_risk.0.days_late") == 5
+}
+
+test "a title's own cost of lateness moves it, unless it's pinned" {
+  with_server(() => {
+    office = open_office()
+    manager = office.manager
+    algebra = office.add_title("Algebra")
+    (late, b) = (office.reserve(75, 8_000), office.add_b())
+    expect book(manager, algebra, late).status() == 204
+    office.expect_to_stay_late(algebra)
+    office.expect_totals("14500.00", keeping: "14500.00", pins: "0.00")
+
+    expect scenes.set_late_day_cost(manager, algebra, "10000").status() == 204
+    renamed = hire_editor(manager, "eve").patch("/titles/{algebra}", `{"name":"Algebra I"}`)
+    expect renamed.json_at("late_day_cost") == "10000.00"
+    expect office.proposal().text_at("chains.0.moves.0.to.slot") == b
+    office.expect_totals("40250.00", keeping: "62000.00", pins: "0.00")
+
+    expect pin(manager, algebra).status() == 204
+    office.expect_to_stay_late(algebra)
+    office.expect_totals("62000.00", keeping: "62000.00", pins: "21750.00")
+
+    office.clear_own_cost(algebra)
+    office.expect_totals("14500.00", keeping: "14500.00", pins: "0.00")
   })
 }
 
@@ -163,6 +215,114 @@ test "a pin holds through the day that its slot starts" {
   })
 }
 
+test "a pinned title stays in a dear slot, and the proposal says what that costs" {
+  with_server(() => {
+    office = open_office()
+    manager = office.manager
+    algebra = office.add_title("Algebra")
+    (a, b) = (office.add_a(), office.add_b())
+    expect book(manager, algebra, b).status() == 204
+    earlier = office.proposal()
+    expect earlier.text_at("chains.0.moves.0.to.slot") == a
+    expect earlier.json_at("chains.0.saving") == "28550.00"
+    expect earlier.json_at("cost_of_pins") == "0.00"
+
+    expect pin(manager, algebra).status() == 204
+    expect_conflict(approve(manager, earlier.text_at("id")), "stale_proposal")
+    expect office.proposal().json_at("chains") == "[]"
+    office.expect_totals("40800.00", keeping: "40800.00", pins: "28550.00")
+    unused = manager.get("/unused-slots")
+    expect unused.int_at("items.size") == 1 and unused.text_at("items.0.slot") == a
+
+    kill()
+    start([])
+    expect_conflict(book(manager, algebra, a), "pinned")
+    expect_conflict(manager.delete("/titles/{algebra}/slot"), "pinned")
+    expect book(manager, algebra, b).status() == 204
+    expect office.title(algebra).json_at("pinned") == "true"
+
+    expect manager.post("/slots/{a}/release", "").status() == 200
+    expect office.proposal().json_at("cost_of_pins") == "0.00"
+  })
+}
+
+test "a pin gives way while its title has slipped, and ends when it moves" {
+  with_server(() => {
+    office = open_office()
+    manager = office.manager
+    (a, b) = (office.add_a(), office.add_b())
+    algebra = office.add_title_in(a, "Algebra")
+    editor = hire_editor(manager, "eve")
+    expect pin(manager, algebra).status() == 204
+    slip(editor, algebra, ready: 40)
+    slipped = office.title(algebra)
+    expect slipped.json_at("pinned") == "true" and slipped.text_at("problem") == "not_ready"
+    expect_conflict(pin(manager, algebra), "not_ready")
+    expect office.proposal().text_at("chains.0.moves.0.to.slot") == b
+    expect office.proposal().json_at("chains.0.saving") == "null"
+    office.expect_totals("41050.00", keeping: none, pins: "0.00")
+
+    slip(editor, algebra, ready: 10)
+    expect_conflict(manager.delete("/titles/{algebra}/slot"), "pinned")
+
+    slip(editor, algebra, ready: 40)
+    expect approve(manager, proposal_id(manager)).status() == 204
+    moved = office.title(algebra)
+    expect moved.text_at("slot") == b and moved.json_at("pinned") == "false"
+  })
+}
+
+test "a pinned title doesn't make way for an urgent one" {
+  with_server(() => {
+    office = open_office()
+    manager = office.manager
+    (a, b) = (office.add_a(), office.add_b())
+    algebra = office.add_title_in(a, "Algebra")
+    biology = office.add_title("Biology", deadline: 55)
+    free = office.proposal()
+    expect free.int_at("chains.size") == 1 and free.int_at("chains.0.moves.size") == 2
+    for step, (title, slot) in [(algebra, b), (biology, a)] {
+      expect free.text_at("chains.0.moves.{step}.title") == title
+      expect free.text_at("chains.0.moves.{step}.to.slot") == slot
+    }
+
+    expect free.json_at("chains.0.saving") == "13750.00"
+    office.expect_totals("48250.00", keeping: "62000.00", pins: "0.00")
+
+    expect pin(manager, algebra).status() == 204
+    pinned = office.proposal()
+    expect pinned.text_at("chains.0.moves.0.title") == biology
+    expect pinned.text_at("chains.0.moves.0.to.slot") == b
+    expect pinned.int_at("chains.0.moves.0.days_late") == 10
+    expect pinned.json_at("chains.0.saving") == "9000.00"
+    office.expect_totals("53000.00", keeping: "62000.00", pins: "4750.00")
+  })
+}
+
+test "a pin can leave another title with no slot, and its slot still sets the price of rebooking" {
+  with_server(() => {
+    office = open_office()
+    manager = office.manager
+    (a, b) = (office.add_a(), office.add_b())
+    algebra = office.add_title_in(a, "Algebra")
+    biology = office.add_title("Biology")
+    expect book(manager, biology, b).status() == 204 and pin(manager, biology).status() == 204
+    slip(office.manager, algebra, ready: 40)
+    pinned = office.proposal()
+    expect pinned.text_at("chains.0.moves.0.title") == algebra
+    expect pinned.json_at("chains.0.moves.0.to") == "null"
+    expect pinned.json_at("cost.rebooking") == "50000.00"
+    office.expect_totals("91800.00", keeping: none, pins: "43300.00")
+
+    expect unpin(manager, biology).status() == 204
+    free = office.proposal()
+    expect free.int_at("chains.size") == 1 and free.json_at("chains.0.is_circle") == "true"
+    office.expect_totals("48500.00", keeping: none, pins: "0.00")
+    expect approve_chains(manager, free.text_at("id"), [0]).status() == 204
+    expect office.title(algebra).text_at("slot") == b and office.title(biology).text_at("slot") == a
+  })
+}
+
 test "an approval that races with a pin never undoes it" {
   with_server(() => {
     manager = log_in_manager()
@@ -170,11 +330,9 @@ test "an approval that races with a pin never undoes it" {
     (on_time, late) = (add_slot(manager, printer, 10), add_slot(manager, printer, 20))
     title = add_title(manager, "Algebra", ready: 5, deadline: 25)
     _ = book(manager, title, late)
-    id = scenes.proposal_id(manager)
-    (approval, pinning) = simulate(
-      only: [],
-      () => tasks.all(() => scenes.approve(manager, id), () => pin(manager, title)),
-    )
+    id = proposal_id(manager)
+    (approval, pinning) =
+      simulate(only: [], () => tasks.all(() => approve(manager, id), () => pin(manager, title)))
 
     expect pinning.status() == 204 and is_pinned(manager, title)
     slot = manager.get("/titles/{title}").text_at("slot")

@@ -1,5 +1,6 @@
 import tasks
 import server/scenarios { TestClient, day, move_clock, power_loss, start }
+import ./office { open_office, set_day, slip }
 import ./scenes {
   add_printer, add_slot, add_title, approve, approve_chains, book, expect_conflict, force_release,
   log_in_manager, pin, proposal_id, send_files, with_server,
@@ -66,6 +67,34 @@ test "a sent title is left where it is, though moving it would be cheaper" {
     proposal = publisher.manager.get("/proposal")
     expect not proposal.contains(publisher.biology) and not proposal.contains(publisher.slots[1])
     expect proposal.text_at("chains.0.moves.0.to.slot") == publisher.slots[2]
+  })
+}
+
+test "a sent title that will be late is at risk until it's delivered, and costs nothing" {
+  with_server(() => {
+    office = open_office()
+    a = office.add_a()
+    algebra = office.add_title_in(a, "Algebra")
+    expect send_files(office.manager, algebra).status() == 204
+    set_day(office.manager, "/slots/{a}", "delivers_on", 90)
+    expect office.proposal().json_at("at_risk") == "[]"
+
+    set_day(office.manager, "/slots/{a}", "delivers_on", 95)
+    risk = json.object()
+      .put("title", algebra)
+      .put("name", "Algebra")
+      .put("slot", a)
+      .put("days_late", 5)
+      .put("files_sent", true)
+      .finish()
+    proposal = office.proposal()
+    expect proposal.json_at("at_risk") == "[{risk}]"
+    expect proposal.json_at("chains") == "[]" and proposal.json_at("cost.total") == "0.00"
+
+    move_clock(day * 95)
+    expect log_in_manager().get("/proposal").json_at("at_risk") == "[{risk}]"
+    move_clock(day)
+    expect log_in_manager().get("/proposal").json_at("at_risk") == "[]"
   })
 }
 
@@ -198,6 +227,53 @@ test "an edit that changes nothing in a proposal doesn't spoil it" {
     id = proposal_id(publisher.manager)
     _ = publisher.manager.patch("/titles/{publisher.algebra}", `{"quantity":6000}`)
     expect approve(publisher.manager, id).status() == 204
+  })
+}
+
+test "one chain is approved, and the other is proposed again" {
+  with_server(() => {
+    office = open_office()
+    manager = office.manager
+    algebra = office.add_title("Algebra")
+    (_, b) = (office.add_a(), office.add_b())
+    expect book(manager, algebra, b).status() == 204
+
+    hilltop = office.at_hilltop(:spiral)
+    (d, e) = (hilltop.add_a(), hilltop.add_b())
+    chemistry = office.add_title("Chemistry")
+    expect manager.patch("/titles/{chemistry}", `{"binding":"spiral"}`).status() == 200
+    expect book(manager, chemistry, d).status() == 204
+    slip(manager, chemistry, ready: 40)
+
+    both = office.proposal()
+    id = both.text_at("id")
+    (algebras, chemistrys) = if both.text_at("chains.0.moves.0.title") == algebra {
+      (0, 1)
+    } else {
+      (1, 0)
+    }
+
+    expect both.json_at("cost.total") == "53300.00" and both.int_at("chains.size") == 2
+    expect both.json_at("chains.{algebras}.saving") == "28550.00"
+    expect both.json_at("chains.{chemistrys}.saving") == "null"
+
+    mistakes: List<List<Int>> = [[], [0, 0], [0, 2], [-1]]
+    for positions in mistakes {
+      refused = approve_chains(manager, id, positions)
+      expect refused.status() == 400 and refused.text_at("error") == "invalid_chains"
+      expect office.proposal().body == both.body
+    }
+
+    expect approve_chains(manager, id, [chemistrys]).status() == 204
+    expect office.title(chemistry).text_at("slot") == e
+      and office.title(algebra).text_at("slot") == b
+    for positions in mistakes + [[2]] {
+      expect_conflict(approve_chains(manager, id, positions), "stale_proposal")
+    }
+
+    next = office.proposal()
+    expect next.int_at("chains.size") == 1 and next.text_at("chains.0.moves.0.title") == algebra
+    office.expect_totals("53050.00", keeping: "81600.00", pins: "0.00")
   })
 }
 

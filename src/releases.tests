@@ -1,9 +1,38 @@
 import tasks
 import server/scenarios
+import ./office { open_office, slip }
 import ./printing { Title }
 import ./samples { march, printer, reservation }
 import ./scenes {
   add_printer, add_slot, add_title, expect_conflict, force_release, log_in_manager, with_server,
+}
+
+with scenarios
+
+test "a slot that a slipped title needs is only released by force" {
+  with_server(() => {
+    office = open_office()
+    (manager, a, b) = (office.manager, office.add_a(), office.add_b())
+    algebra = office.add_title_in(a, "Algebra")
+    slip(office.manager, algebra, ready: 40)
+    refused = manager.post("/slots/{b}/release", each("", `{}`, `{"force":false}`))
+    expect_conflict(refused, "slot_needed")
+    expect refused.text_at("message").contains("Algebra")
+    expect manager.get("/slots/{b}").json_at("released") == "null"
+
+    expect_conflict(manager.post("/slots/{a}/release", ""), "slot_taken")
+    expect_conflict(force_release(manager, a), "slot_taken")
+    expect force_release(manager, b).json_at("released.fee") == "4000.00"
+  })
+}
+
+test "a slot that no title needs is released with no body" {
+  with_server(() => {
+    office = open_office()
+    _ = office.add_title_in(office.add_a(), "Algebra")
+    released = office.manager.post("/slots/{office.add_b()}/release", "")
+    expect released.json_at("released.fee") == "4000.00"
+  })
 }
 
 test "a release isn't let through by a solution from before a title slipped" {
@@ -22,7 +51,7 @@ test "a release isn't let through by a solution from before a title slipped" {
   }
 }
 
-test "of two releases that race for a title's last two slots, just one wins" with scenarios {
+test "of two releases that race for a title's last two slots, just one wins" {
   with_server(() => {
     manager = log_in_manager()
     lakeside = add_printer(manager)
@@ -36,7 +65,7 @@ test "of two releases that race for a title's last two slots, just one wins" wit
   })
 }
 
-test "a release that races with a slip never takes a slot that was since proposed" with scenarios {
+test "a release that races with a slip never takes a slot that was since proposed" {
   with_server(() => {
     manager = log_in_manager()
     editor = scenes.hire_editor(manager, "eve")
@@ -59,7 +88,7 @@ test "a release that races with a slip never takes a slot that was since propose
   })
 }
 
-test "the refusal has the title's name just as it was written" with scenarios {
+test "the refusal has the title's name just as it was written" {
   with_server(() => {
     manager = log_in_manager()
     slot = add_slot(manager, add_printer(manager), 10)
@@ -69,7 +98,7 @@ test "the refusal has the title's name just as it was written" with scenarios {
   })
 }
 
-test "a body that makes no sense releases nothing, and other refusals come first" with scenarios {
+test "a body that makes no sense releases nothing, and other refusals come first" {
   with_server(() => {
     manager = log_in_manager()
     slot = add_slot(manager, add_printer(manager), 10)
@@ -84,7 +113,7 @@ test "a body that makes no sense releases nothing, and other refusals come first
   })
 }
 
-test "a release that's repeated under its idempotency key gets its first reply" with scenarios {
+test "a release that's repeated under its idempotency key gets its first reply" {
   with_server(() => {
     manager = log_in_manager()
     slot = add_slot(manager, add_printer(manager), 10)

@@ -3,6 +3,7 @@ import server/saved_state
 import server/scenarios { day, move_clock }
 import server/store
 import ./main
+import ./office { fee_from, on_day, open_office }
 import ./policy { Policy }
 import ./printing { FeeStep, Printer }
 import ./samples
@@ -41,6 +42,20 @@ test "terms that make no sense are refused" {
     for (good, bad) in mistakes {
       expect manager.post("/slots", slot_body(printer, 10).replace(good, bad)).status() == 400
     }
+  })
+}
+
+test "a fee from the day that a slot starts has to be its whole price" {
+  with_server(() => {
+    office = open_office()
+    expect office.try_to_reserve(30, 5_000, [fee_from(30, 2_500)]).status() == 400
+    whole = office.try_to_reserve(30, 5_000, [fee_from(30, 5_000)])
+    earlier = office.try_to_reserve(30, 5_000, [fee_from(29, 2_500)])
+    expect whole.status() == 201 and earlier.status() == 201
+
+    sooner = json.object().put("starts_on", on_day(29)).finish()
+    expect office.manager.patch("/slots/{earlier.text_at("id")}", sooner).status() == 400
+    expect office.manager.patch("/slots/{whole.text_at("id")}", `{"price":5000.01}`).status() == 400
   })
 }
 
