@@ -133,6 +133,17 @@ test "a slot with no last cheap day is left alone" {
   })
 }
 
+test "a slot that has passed is on no list, and costs its whole price to release alone" {
+  with_server(() => {
+    office = open_office()
+    passed = office.reserve(-1, 8_000, [fee_from(-10, 800)])
+    expect office.unused_ids().is_empty()
+    office.expect_only_left(through: 60, [], named: [passed])
+    expect office.manager.post("/slots/{passed}/release", "").json_at("released")
+      == `{"on":"2027-03-01","fee":8000.00}`
+  })
+}
+
 test "the total may be over the highest price" {
   with_server(() => {
     office = open_office()
@@ -159,6 +170,21 @@ test "an editor's call or a bad body releases nothing" {
     }
 
     expect office.release_of(a) == "null"
+  })
+}
+
+test "the body may be up to 2 MB, where another route's may be up to 64 KiB" {
+  with_server(() => {
+    office = open_office()
+    (manager, a) = (office.manager, office.add_a())
+    expect manager.patch("/policy", `{}`.pad_end(65_536)).status() == 200
+    expect manager.patch("/policy", `{}`.pad_end(65_537)).status() == 413
+
+    body = json.object().put("through", on_day(9)).finish()
+    expect manager.post("/unused-slots/release", body.pad_end(2_000_001)).status() == 413
+    expect office.release_of(a) == "null"
+    expect manager.post("/unused-slots/release", body.pad_end(2_000_000)).status() == 200
+    expect office.release_of(a) == `{"on":"2027-03-01","fee":800.00}`
   })
 }
 

@@ -70,3 +70,7 @@ test "each route refuses those who may not use it" {
 test "no sequence of requests breaks a rule" (seed: request_search.Seed) {
   request_search.run(with_server, seed, set_up_publisher)
 }
+
+test "the health check needs no account" {
+  with_server(() => { expect scenarios.anonymous().get("/healthz").status() == 200 })
+}

@@ -98,6 +98,29 @@ test "a sent title that will be late is at risk until it's delivered, and costs 
   })
 }
 
+test "sent titles come last in at_risk, as they deliver, and their slots' money is left out" {
+  with_server(() => {
+    office = open_office()
+    manager = office.manager
+    (a, slow) = (office.add_a(), office.reserve(20, 8_000))
+    set_day(manager, "/slots/{slow}", "delivers_on", 60)
+    algebra = office.add_title_in(a, "Algebra", deadline: 45)
+    biology = office.add_title_in(slow, "Biology", deadline: 58)
+    for title in [algebra, biology] { expect send_files(manager, title).status() == 204 }
+    civics = office.add_title("Civics")
+
+    before = office.proposal()
+    expect before.int_at("at_risk.size") == 3 and before.json_at("cost.total") == "10000.00"
+    for at, (title, days_late) in [(civics, 0), (algebra, 5), (biology, 2)] {
+      expect before.text_at("at_risk.{at}.title") == title
+      expect before.int_at("at_risk.{at}.days_late") == days_late
+    }
+
+    expect manager.patch("/slots/{a}", `{"price":40000,"cancellation_fees":[]}`).status() == 200
+    expect office.proposal().body == before.body
+  })
+}
+
 test "a move out of a slot that has passed says so, until the files are recorded as sent" {
   with_server(() => {
     manager = log_in_manager()
@@ -288,6 +311,22 @@ test "an approval whose chains aren't a list of whole numbers moves nothing" {
     }
 
     expect publisher.bookings() == [0, 1]
+  })
+}
+
+test "an approval that's repeated under its idempotency key gets its first reply, and no more" {
+  with_server(() => {
+    office = open_office()
+    (a, algebra) = (office.add_a(), office.add_title("Algebra"))
+    id = proposal_id(office.manager)
+    keyed = office.manager.with_header("idempotency-key", "approval-of-the-first-proposal")
+    for _ in 0..2 { expect approve(keyed, id).status() == 204 }
+    expect office.title(algebra).text_at("slot") == a
+    expect_conflict(approve(office.manager, id), "stale_proposal")
+
+    expect office.manager.delete("/titles/{algebra}/slot").status() == 204
+    expect approve(keyed, id).status() == 204
+    expect office.title(algebra).json_at("slot") == "null"
   })
 }
 

@@ -26,6 +26,17 @@ test "a slot that a slipped title needs is only released by force" {
   })
 }
 
+test "a slot that the proposal needs can be deleted, though it can't be released" {
+  with_server(() => {
+    office = open_office()
+    (a, algebra) = (office.add_a(), office.add_title("Algebra"))
+    expect_conflict(office.manager.post("/slots/{a}/release", ""), "slot_needed")
+    expect office.manager.delete("/slots/{a}").status() == 204
+    office.expect_no_slot(days_late: 0, total: "10000.00")
+    expect office.proposal().text_at("at_risk.0.title") == algebra
+  })
+}
+
 test "a slot that no title needs is released with no body" {
   with_server(() => {
     office = open_office()
