@@ -9,29 +9,29 @@ import ./gathering { board_at }
 import ./matching { Picks }
 import ./planning
 import ./proposal { propose }
+import ./solution { Solution, stale_proposal }
 import ./state { State }
 
-// A proposal with the board that it was made for. It's solved before the change to the store
-// begins, and these claims take what's known about it into that change.
-pub type Solution {
-  pub readonly board: Board,
-  pub readonly proposal_id: Text,
+// What an approval needs of a solution's proposal.
+pub type Offer {
+  pub readonly solution: Solution,
+  pub readonly id: Text,
   pub readonly chains: List<Chain>,
-  pub readonly picks: ProofOnly<Picks>,
 }
-  claim @picks == planning.plan(@board).picks
-  claim planning.is_cheapest(@board, @picks)
-  claim exchanges.are_the_moves(@board, @picks, @chains.flat_map(chain => chain.moves))
-  claim every chain in @chains { exchanges.stand_alone(@board, chain.moves) }
+  claim exchanges.are_the_moves(
+    @solution.board,
+    @solution.plan.picks,
+    @chains.flat_map(chain => chain.moves),
+  )
+  claim every chain in @chains { exchanges.stand_alone(@solution.board, chain.moves) }
 
-pub fn Solution.new(take board: Board) -> Solution {
-  claim result.board == old board
-  claim result.proposal_id == propose(result.board).id()
-  claim result.chains == propose(result.board).chains
+pub fn Offer.new(take solution: Solution) -> Offer {
+  claim result.solution == old solution
+  claim result.id == propose(result.solution).id()
+  claim result.chains == propose(result.solution).chains
 
-  shown = propose(board)
-  spec picks = planning.plan(board).picks
-  Solution { board, proposal_id: shown.id(), chains: shown.chains, picks: proof_only(picks) }
+  shown = propose(solution)
+  Offer { solution, id: shown.id(), chains: shown.chains }
 }
 
 // `chains` has positions in the proposal, and is left out to approve them all.
@@ -60,25 +60,26 @@ spec fn Approval.moves_title(self, chains: [Chain], id: Text) -> Bool {
   }
 }
 
-pub fn approve(edit state: State, solution: Solution, approved: Approval, now: Moment) {
-  spec board = solution.board
+pub fn approve(edit state: State, offer: Offer, approved: Approval, now: Moment) {
+  spec board = offer.solution.board
+  spec picks = offer.solution.plan.picks
 
   // A stale proposal is refused, and so is a bad list of chains, but nothing else is.
   claim succeeds
-    == (approved.id == solution.proposal_id
+    == (approved.id == offer.id
       and board_at(old state, now) == board
-      and approved.suits(solution.chains))
+      and approved.suits(offer.chains))
   claim if fails { identical(state, old state) }
 
   // Each title in an approved chain ends up just where the cheapest assignment has it. If the
   // proposal is approved whole, every unsent title does.
   claim if succeeds {
     every row, title in board.titles {
-      if approved.chains is none or approved.moves_title(solution.chains, title.id) {
+      if approved.chains is none or approved.moves_title(offer.chains, title.id) {
         is_put_in(
           (old state).titles.row(title.id),
           state.titles.row(title.id),
-          board.slot_id(solution.picks[row]),
+          board.slot_id(picks[row]),
         )
       }
     }
@@ -97,21 +98,19 @@ pub fn approve(edit state: State, solution: Solution, approved: Approval, now: M
   // Nothing else changes.
   claim if succeeds {
     every id: Text {
-      state.titles.row(id) == (old state).titles.row(id)
-        or approved.moves_title(solution.chains, id)
+      state.titles.row(id) == (old state).titles.row(id) or approved.moves_title(offer.chains, id)
     }
   }
 
   claim identical(state, State { ..old state, titles: state.titles })
 
-  if approved.id != solution.proposal_id or board_at(state, now) != solution.board {
-    fail stale_proposal()
-  }
+  if approved.id != offer.id { fail stale_proposal() }
+  offer.solution.check_not_overtaken(state, now)
 
   if approved.chains is some(positions) {
     error.check(
       not positions.is_empty()
-        and positions.all(position => 0 <= position < solution.chains.size)
+        and positions.all(position => 0 <= position < offer.chains.size)
         and Set.of(positions).size == positions.size,
       "chains must list one or more of the proposal's chains, once each, counting from 0.",
       code: "invalid_chains",
@@ -119,28 +118,28 @@ pub fn approve(edit state: State, solution: Solution, approved: Approval, now: M
   }
 
   spec before = state
-  moves = approved_moves(solution, approved)
-  make_moves(edit state, moves, solution.board.today)
-  proof no_slot_is_shared(before, state, board, solution.picks, moves)
+  moves = approved_moves(offer, approved)
+  make_moves(edit state, moves, offer.solution.board.today)
+  proof no_slot_is_shared(before, state, board, picks, moves)
 }
 
-fn approved_moves(solution: Solution, approved: Approval) -> List<Move> {
-  claim exchanges.are_among_the_moves(solution.board, solution.picks, result)
-  claim if approved.chains is none {
-    exchanges.are_the_moves(solution.board, solution.picks, result)
-  }
+fn approved_moves(offer: Offer, approved: Approval) -> List<Move> {
+  spec board = offer.solution.board
+  spec picks = offer.solution.plan.picks
+  claim exchanges.are_among_the_moves(board, picks, result)
+  claim if approved.chains is none { exchanges.are_the_moves(board, picks, result) }
 
-  claim exchanges.stand_alone(solution.board, result)
+  claim exchanges.stand_alone(board, result)
   claim every id: Text {
-    approved.moves_title(solution.chains, id) == any move in result { move.title == id }
+    approved.moves_title(offer.chains, id) == any move in result { move.title == id }
   }
 
   var moves = List<Move>()
   spec var left_out: [Move] = []
-  for position, chain in solution.chains {
+  for position, chain in offer.chains {
     invariant is_permutation(
       moves + left_out,
-      solution.chains[..position].flat_map(done => done.moves),
+      offer.chains[..position].flat_map(done => done.moves),
     )
     invariant approved.chains is not none or left_out.size == 0
 
@@ -152,10 +151,6 @@ fn approved_moves(solution: Solution, approved: Approval) -> List<Move> {
   }
 
   moves
-}
-
-pub fn stale_proposal() -> error.Error {
-  error.conflict("The proposal has changed. Look at it again.", code: "stale_proposal")
 }
 
 // A title that moves has its own pick. That's an open slot, so no sent title is there, and any

@@ -4,17 +4,14 @@ import time { Date }
 import server/http { Request, Response }
 import server/verbs { Verbs }
 import ./accounts { Manager }
-import ./approval
 import ./board { Board }
 import ./cancellation
 import ./gathering { board_at }
 import ./leaving { LeftSlot, Selection, is_awaited, left_slots }
-import ./matching { Picks }
-import ./planning
 import ./printing { Amount, Money }
-import ./proposals { solve_in_turn, solver_limits }
 import ./releases { record_release }
 import ./slots { find_empty }
+import ./solution { Solution, solve_in_turn, solver_limits }
 import ./state { database, State }
 import ./unused { UnusedSlot, slots_to_release }
 
@@ -27,32 +24,27 @@ pub fn add_routes(edit router: http.Router<Text>) {
 data ReleasedSlot { slot: Text, printer: Text, printer_name: Text, starts_on: Date, fee: Money }
 data Receipt is Json { released: List<ReleasedSlot>, total_fee: Amount, left: List<LeftSlot> }
 
-// The unused list and the due slots to leave, with the board and the request that they're for.
+// The unused list and the due slots to leave, with the solution and the request that they're for.
 type Listing {
-  board: Board,
+  solution: Solution,
   selection: Selection,
   items: List<UnusedSlot>,
   left: List<LeftSlot>,
-  picks: ProofOnly<Picks>,
 }
-  claim @picks == planning.plan(@board).picks
-  claim @picks.size == @board.titles.size
-  claim @items == slots_to_release(@board)
-  claim unused.are_the_empty_slots(@board, @picks, @items)
-  claim leaving.are_the_left_slots(@board, @picks, @selection, @left)
+  claim @items == slots_to_release(@solution)
+  claim unused.are_the_empty_slots(@solution.board, @solution.plan.picks, @items)
+  claim leaving.are_the_left_slots(@solution.board, @solution.plan.picks, @selection, @left)
 
-fn Listing.new(take board: Board, selection: Selection) -> Listing {
-  claim result.board == old board and result.selection == selection
+fn Listing.new(take solution: Solution, selection: Selection) -> Listing {
+  claim result.solution == old solution and result.selection == selection
 
-  picks = planning.plan(board).picks
-  items = unused.unused_slots(board, picks)
-  left = left_slots(board, picks, selection)
-  Listing { board, selection, items, left, picks: proof_only(picks) }
+  items = slots_to_release(solution)
+  left = left_slots(solution.board, solution.plan.picks, selection)
+  Listing { solution, selection, items, left }
 }
 
 fn release(caller: Manager, request: Request, selection: Selection) -> Response {
-  // Other writers would have to wait if this were solved inside the change.
-  listing = solve_in_turn(request, caller.id, board => Listing(board, selection))
+  listing = solve_in_turn(request, caller.id, solution => Listing(solution, selection))
   database.write(request, caller, (state, tx) => {
     http.json_of(200, release_due(edit state, listing, tx.now))
   })
@@ -67,16 +59,19 @@ spec fn Listing.should_release(self, item: UnusedSlot) -> Bool {
   item.advice.value.last_cheap_day is some(day)
     and day <= @selection.through
     and item.held_by is none
-    and not is_awaited(@board, @picks, item.which.value.slot)
+    and not is_awaited(@solution.board, @solution.plan.picks, item.which.value.slot)
     and @selection.names(item.which.value.slot)
 }
 
 fn Listing.ids_to_release(self) -> List<Text> {
   claim result == @items.filter(item => @should_release(item)).map(item => item.which.value.slot)
   claim result.all_distinct(id => id)
-  claim every id in result { not is_awaited(@board, @picks, id) and @selection.names(id) }
-  claim every at, slot in @board.slots {
-    if leaving.is_at_stake(@board, @picks, @selection, at) {
+  claim every id in result {
+    not is_awaited(@solution.board, @solution.plan.picks, id) and @selection.names(id)
+  }
+
+  claim every at, slot in @solution.board.slots {
+    if leaving.is_at_stake(@solution.board, @solution.plan.picks, @selection, at) {
       result.has(slot.id) != any line in @left { line.slot == slot.id }
     }
   } by {
@@ -84,7 +79,9 @@ fn Listing.ids_to_release(self) -> List<Text> {
   }
 
   kept = Set.of(@left.map(line => line.slot))
-  proof leaving.which_unused_slots_are_left(@board, @picks, @selection, @items, @left)
+  proof leaving.which_unused_slots_are_left(
+    @solution.board, @solution.plan.picks, @selection, @items, @left,
+  )
   proof filter_same(
     @items,
     item => is_due(item, @selection.through) and not kept.has(item.which.value.slot),
@@ -96,7 +93,7 @@ fn Listing.ids_to_release(self) -> List<Text> {
 }
 
 proof fn is_released_or_left(listing: Listing, ids: [Text], at: Size) {
-  require at < listing.board.slots.size
+  require at < listing.solution.board.slots.size
   require every item in listing.items {
     if listing.should_release(item) { ids.has(item.which.value.slot) }
   }
@@ -105,8 +102,10 @@ proof fn is_released_or_left(listing: Listing, ids: [Text], at: Size) {
     any item in listing.items { listing.should_release(item) and item.which.value.slot == id }
   }
 
-  spec id = listing.board.slots[at].id
-  claim if leaving.is_at_stake(listing.board, listing.picks, listing.selection, at) {
+  spec id = listing.solution.board.slots[at].id
+  claim if leaving.is_at_stake(
+    listing.solution.board, listing.solution.plan.picks, listing.selection, at,
+  ) {
     ids.has(id) != any line in listing.left { line.slot == id }
   }
 }
@@ -126,8 +125,8 @@ spec fn is_recorded(before: State, after: State, line: ReleasedSlot, today: Date
 }
 
 fn release_due(edit state: State, listing: Listing, now: Moment) -> Receipt {
-  spec board = listing.board
-  spec picks = planning.plan(board).picks
+  spec board = listing.solution.board
+  spec picks = listing.solution.plan.picks
 
   // A stale list is refused, but nothing else is.
   claim succeeds == (board_at(old state, now) == board)
@@ -192,14 +191,14 @@ fn release_due(edit state: State, listing: Listing, now: Moment) -> Receipt {
     leaving.are_the_left_slots(board, picks, listing.selection, result.left)
   }
 
-  if listing.board != board_at(state, now) { fail approval.stale_proposal() }
+  listing.solution.check_not_overtaken(state, now)
 
   due = listing.ids_to_release()
   prove every id in due { is_spare(state, board, picks, id) } by {
     an_unheld_slot_is_spare(state, board, picks, listing.items, id)
   }
 
-  released = release_each(edit state, due, listing.board.today)
+  released = release_each(edit state, due, listing.solution.board.today)
   total_fee = Amount.units(released.sum(line => line.fee.units))
   Receipt { released, total_fee, left: listing.left }
 }

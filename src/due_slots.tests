@@ -369,7 +369,7 @@ test "a list from before a title slipped, or from before midnight, releases noth
   state.slots.put("late", Slot { reservation: samples.reservation(20) })
   state.titles.put("algebra", Title { book: samples.book("Algebra", 5, 40), slot: "early" })
   var now = march(1).start_of_day()
-  listing = Listing(board_at(state, now), Selection { through: march(30) })
+  listing = Listing(Solution(board_at(state, now)), Selection { through: march(30) })
 
   if each(true, false) {
     expect state.titles.update("algebra", title => title.book.ready_on = march(15))

@@ -7,6 +7,7 @@ import ./exchanges { Chain }
 import ./matching { Picks }
 import ./planning
 import ./printing { Amount }
+import ./solution { Solution }
 
 // `cost_of_keeping` is none if the current assignment is no longer workable.
 pub data Proposal {
@@ -67,8 +68,9 @@ spec fn is_on_time(board: Board, title: MovableTitle, pick: Size?) -> Bool {
   pick is some(at) and board.slots[at].reservation.delivers_on <= title.book.deadline
 }
 
-pub fn propose(board: Board) -> Proposal {
-  spec planned = planning.plan(board)
+pub fn propose(solution: Solution) -> Proposal {
+  spec board = solution.board
+  spec planned = solution.plan
   claim exchanges.are_the_moves(board, planned.picks, result.chains.flat_map(chain => chain.moves))
   claim result.chains == exchanges.chains(board, planned.picks)
   claim are_the_risks(board, planned.picks, result.at_risk)
@@ -77,13 +79,13 @@ pub fn propose(board: Board) -> Proposal {
   claim if result.cost_of_keeping is some(keeping) { result.cost.total <= keeping.total }
   claim result.cost_of_pins.units == planning.cost_of_pins(board, planned)
 
-  plan = planning.plan(board)
+  plan = solution.plan
   Proposal {
-    chains: exchanges.chains(board, plan.picks),
-    at_risk: risks(board, plan.picks),
+    chains: exchanges.chains(solution.board, plan.picks),
+    at_risk: risks(solution.board, plan.picks),
     cost: bill(plan.cost),
     cost_of_keeping: plan.cost_of_keeping.map(cost => bill(cost)),
-    cost_of_pins: Amount.units(planning.cost_of_pins(board, plan)),
+    cost_of_pins: Amount.units(planning.cost_of_pins(solution.board, plan)),
   }
 }
 

@@ -5,15 +5,12 @@ import time { Date }
 import server/http { Request, Response }
 import server/verbs { Verbs }
 import ./accounts { Manager }
-import ./approval
-import ./board { Board }
 import ./cancellation
 import ./gathering { board_at }
-import ./matching { Picks }
 import ./planning
 import ./printing { Release, Slot }
-import ./proposals { solve_in_turn, solver_limits }
 import ./slots { find_empty }
+import ./solution { Solution, solve_in_turn, solver_limits, stale_proposal }
 import ./state { database, State }
 
 pub fn add_routes(edit router: http.Router<Text>) {
@@ -22,19 +19,8 @@ pub fn add_routes(edit router: http.Router<Text>) {
 
 data Choice is Json { force: Bool = false }
 
-// Where the proposal puts each title. A release has no need of its chains or its figures.
-type Assignment { board: Board, picks: Picks }
-  claim @picks == planning.plan(@board).picks
-
-fn Assignment.new(take board: Board) -> Assignment {
-  claim result.board == old board
-
-  picks = planning.plan(board).picks
-  Assignment { board, picks }
-}
-
 // What a release goes by. Nothing is solved for one that looks set to be refused anyway.
-type Basis = forced | solved(Assignment) | unsolved
+type Basis = forced | solved(Solution) | unsolved
 
 data SlotNeeded { title_name: Text }
 
@@ -58,7 +44,7 @@ fn release(
   basis: Basis = if is_forced {
     :forced
   } else if is_empty_and_reserved(database.state(), id) {
-    :solved(solve_in_turn(request, caller.id, board => Assignment(board)))
+    :solved(solve_in_turn(request, caller.id, solution => solution))
   } else {
     :unsolved
   }
@@ -87,12 +73,12 @@ fn release_slot(edit state: State, id: Str, basis: Basis, now: Moment) -> Slot {
     }
   }
 
-  // Any other empty slot that's still reserved can be released, unless the solution is stale.
+  // Any other empty slot that's still reserved can be released, unless the solution is overtaken.
   claim succeeds
     == (is_empty_and_reserved(old state, id) and match basis {
       :forced => true
-      :solved(proposed) => proposed.board == board_at(old state, now)
-        and every pick in proposed.picks { proposed.board.slot_id(pick) != id }
+      :solved(solution) => solution.board == board_at(old state, now)
+        and every pick in solution.plan.picks { solution.board.slot_id(pick) != id }
       :unsolved => false
     })
 
@@ -108,12 +94,14 @@ fn release_slot(edit state: State, id: Str, basis: Basis, now: Moment) -> Slot {
   slot = find_empty(state, id)
   match basis {
     :forced => {}
-    :solved(Assignment { board, picks }) if board == board_at(state, now) => {
-      if picks.find_where(pick => pick is some(at) and board.slots[at].id == id) is some(row) {
+    :solved(solution) => {
+      solution.check_not_overtaken(state, now)
+      Solution { board, plan } = solution
+      if plan.picks.find_where(pick => pick is some(at) and board.slots[at].id == id) is some(row) {
         fail SlotNeeded { title_name: board.titles[row].book.name }
       }
     }
-    else => fail approval.stale_proposal()
+    :unsolved => fail stale_proposal()
   }
 
   record_release(edit state, id, slot, state.policy.date_at(now))

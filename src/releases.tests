@@ -53,7 +53,7 @@ test "a release isn't let through by a solution from before a title slipped" {
   state.slots.put("late", Slot { reservation: reservation(20) })
   state.titles.put("algebra", Title { book: samples.book("Algebra", 5, 40), slot: "early" })
   now = march(1).start_of_day()
-  basis = each(Basis.solved(Assignment(board_at(state, now))), Basis.unsolved)
+  basis = each(Basis.solved(Solution(board_at(state, now))), Basis.unsolved)
 
   expect state.titles.update("algebra", title => title.book.ready_on = march(15))
   expect release_slot(edit state, "late", basis, now) fails error.Error {

@@ -4,8 +4,8 @@ import json { Json }
 import ./board { Board, Booking, OpenSlot }
 import ./cancellation { Advice }
 import ./matching { Picks }
-import ./planning
 import ./proposal
+import ./solution { Solution }
 
 // `held_by` is a title that's in the slot until the proposal is approved.
 pub data UnusedSlot { which: format.Flat<Booking>, advice: format.Flat<Advice>, held_by: Text? }
@@ -43,18 +43,18 @@ spec fn is_most_urgent_first(listed: [UnusedSlot]) -> Bool {
 
 // This goes by the proposal and not by the current bookings, so it never advises releasing an empty
 // slot that a slipped title is about to need.
-pub fn slots_to_release(board: Board) -> List<UnusedSlot> {
-  claim are_the_empty_slots(board, planning.plan(board).picks, result)
+pub fn slots_to_release(solution: Solution) -> List<UnusedSlot> {
+  claim are_the_empty_slots(solution.board, solution.plan.picks, result)
   claim is_most_urgent_first(result)
 
   // Nobody is told both to release a slot and to move a title into it.
-  claim if proposal.propose(board) returns shown {
+  claim if proposal.propose(solution) returns shown {
     every move in shown.chains.flat_map(chain => chain.moves) {
       every item in result { move.to?.slot != item.which.value.slot }
     }
   }
 
-  unused_slots(board, planning.plan(board).picks)
+  unused_slots(solution.board, solution.plan.picks)
 }
 
 pub fn unused_slots(board: Board, picks: Picks) -> List<UnusedSlot> {
