@@ -1,266 +1,300 @@
-// Releasing all of the unused slots whose fees are about to rise, in one change.
+// Decides which of the due slots a request releases, and why it leaves the others. `fate_of` has
+// the rule, and due_release.stet saves what's decided.
 import json { Json }
 import time { Date }
-import server/http { Request, Response }
-import server/verbs { Verbs }
-import ./accounts { Manager }
-import ./board { Board }
-import ./cancellation
-import ./gathering { board_at }
-import ./leaving { LeftSlot, Selection, is_awaited, left_slots }
-import ./printing { Amount, Money }
-import ./releases { record_release }
-import ./slots { find_empty }
-import ./solution { Solution, solve_in_turn, solver_limits }
-import ./state { database, State }
-import ./unused { UnusedSlot, slots_to_release }
+import ./board { Board, MovableTitle, OpenSlot }
+import ./cancellation { Advice }
+import ./matching { Picks }
+import ./outlook { Outlook, is_held, outlooks }
+import ./planning
+import ./printing { Money }
+import ./solution { Solution }
+import ./unused
 
-pub fn add_routes(edit router: http.Router<Text>) {
-  // The ids of 2,000 slots don't fit in the body that other routes allow.
-  limits = http.Options { ..solver_limits, max_body: 2_000_000 }
-  router.with(limits, group => group.write("POST /unused-slots/release", release))
-}
+// What the manager asks to release. `slots` is left out to release all that are due and spare.
+pub data Selection { through: Date, slots: List<Text>? = none }
 
-data ReleasedSlot { slot: Text, printer: Text, printer_name: Text, starts_on: Date, fee: Money }
-data Receipt is Json { released: List<ReleasedSlot>, total_fee: Amount, left: List<LeftSlot> }
+// A null is refused, since a client could send one to mean that nothing was chosen.
+pub Selection is Json { null_is_none = false }
 
-// The unused list and the due slots to leave, with the solution and the request that they're for.
-type Listing {
-  solution: Solution,
+pub type Reason = held | proposed | fits_waiting | not_named
+
+// A slot that's `in_use` has a title both now and in the proposal, so its fee is no concern.
+type Fate = not_due | in_use | left(LeftSlot) | released
+
+// `is_named` is passed in because searching `slots` for each slot would be slow.
+fn fate_of(
+  board: Board,
+  picks: Picks,
   selection: Selection,
-  items: List<UnusedSlot>,
-  left: List<LeftSlot>,
-}
-  claim @items == slots_to_release(@solution)
-  claim unused.are_the_empty_slots(@solution.board, @solution.plan.picks, @items)
-  claim leaving.are_the_left_slots(@solution.board, @solution.plan.picks, @selection, @left)
+  outlook: Outlook,
+  is_named: Bool,
+) -> Fate {
+  proved require picks.size == board.titles.size, outlook.is_true_of(board, picks)
+  proved require is_named == selection.names(board.slots[outlook.at].id)
+  claim (result is :released) == must_release(board, picks, selection, board.slots[outlook.at].id)
+  claim (result is :left(_)) == must_leave(board, picks, selection, outlook.at)
+  claim if result is :left(line) { is_line_of(board, picks, selection, outlook.at, line) }
 
-fn Listing.new(take solution: Solution, selection: Selection) -> Listing {
+  is_due = outlook.advice.last_cheap_day is some(day) and day <= selection.through
+  if not is_due { return :not_due }
+  match (outlook.holder, outlook.taker) {
+    (some(_), some(_)) => :in_use
+    (some(holder), none) => :left(LeftSlot.of(board, outlook, :held, holder))
+    (none, some(taker)) => :left(LeftSlot.of(board, outlook, :proposed, taker))
+    (none, none) => match first_waiting(board, picks, board.slots[outlook.at]) {
+      some(waiter) => :left(LeftSlot.of(board, outlook, :fits_waiting, waiter))
+      none if not is_named => :left(LeftSlot.of(board, outlook, :not_named, none))
+      none => :released
+    }
+  }
+}
+
+// Returns the first title that fits the slot and is given none. `at_risk` has them in this order.
+fn first_waiting(board: Board, picks: Picks, slot: OpenSlot) -> Size? {
+  proved require picks.size == board.titles.size
+  claim if result is some(row) {
+    row < board.titles.size and waits_for(board, picks, row, slot)
+  }
+
+  claim every row in 0..(result else board.titles.size) { not waits_for(board, picks, row, slot) }
+
+  for row, title in board.titles {
+    if picks[row] is none and title.can_take(slot, board.today) { return row }
+  }
+
+  none
+}
+
+pub data LeftSlot {
+  slot: Text,
+  printer: Text,
+  printer_name: Text,
+  starts_on: Date,
+  last_cheap_day: Date,
+  fee_today: Money,
+  fee_after: Money,
+  reason: Reason,
+  title: Text?,
+  name: Text?,
+}
+
+pub LeftSlot is Json { writes_null = true }
+
+// `row` is the position of the title that the slot is left for.
+fn LeftSlot.of(board: Board, outlook: Outlook, reason: Reason, row: Size?) -> LeftSlot {
+  slot = board.slots[outlook.at]
+  Advice { fee_today, last_cheap_day, fee_after } = outlook.advice
+  LeftSlot {
+    slot: slot.id,
+    printer: slot.reservation.printer,
+    printer_name: slot.printer.name,
+    starts_on: slot.reservation.starts_on,
+    last_cheap_day: last_cheap_day else panic("a due slot has a last cheap day"),
+    fee_today,
+    fee_after: fee_after else panic("a last cheap day is followed by a higher fee"),
+    reason,
+    title: row.map(found => board.titles[found].id),
+    name: row.map(found => board.titles[found].book.name),
+  }
+}
+
+// The due slots to release and to leave, with the solution and the request that they're for.
+pub type Decision {
+  pub readonly solution: Solution,
+  pub readonly selection: Selection,
+  pub readonly to_release: List<Text>,
+  pub readonly left: List<LeftSlot>,
+}
+  claim are_the_slots_to_release(@solution.board, @solution.plan.picks, @selection, @to_release)
+  claim are_the_left_slots(@solution.board, @solution.plan.picks, @selection, @left)
+
+pub fn Decision.new(take solution: Solution, selection: Selection) -> Decision {
   claim result.solution == old solution and result.selection == selection
 
-  items = slots_to_release(solution)
-  left = left_slots(solution.board, solution.plan.picks, selection)
-  Listing { solution, selection, items, left }
-}
+  // The slots are released in the unused list's order.
+  claim result.to_release
+    == unused.slots_to_release(result.solution)
+      .map(item => item.which.value.slot)
+      .filter(id => must_release(result.solution.board, result.solution.plan.picks, selection, id))
 
-fn release(caller: Manager, request: Request, selection: Selection) -> Response {
-  listing = solve_in_turn(request, caller.id, solution => Listing(solution, selection))
-  database.write(request, caller, (state, tx) => {
-    http.json_of(200, release_due(edit state, listing, tx.now))
-  })
-}
-
-fn is_due(item: UnusedSlot, through: Date) -> Bool {
-  item.advice.value.last_cheap_day is some(day) and day <= through
-}
-
-// This doesn't call `is_due` or look at `left`, which the code goes by.
-spec fn Listing.should_release(self, item: UnusedSlot) -> Bool {
-  item.advice.value.last_cheap_day is some(day)
-    and day <= @selection.through
-    and item.held_by is none
-    and not is_awaited(@solution.board, @solution.plan.picks, item.which.value.slot)
-    and @selection.names(item.which.value.slot)
-}
-
-fn Listing.ids_to_release(self) -> List<Text> {
-  claim result == @items.filter(item => @should_release(item)).map(item => item.which.value.slot)
-  claim result.all_distinct(id => id)
-  claim every id in result {
-    not is_awaited(@solution.board, @solution.plan.picks, id) and @selection.names(id)
-  }
-
-  claim every at, slot in @solution.board.slots {
-    if leaving.is_at_stake(@solution.board, @solution.plan.picks, @selection, at) {
-      result.has(slot.id) != any line in @left { line.slot == slot.id }
-    }
-  } by {
-    is_released_or_left(self, result, at)
-  }
-
-  kept = Set.of(@left.map(line => line.slot))
-  proof leaving.which_unused_slots_are_left(
-    @solution.board, @solution.plan.picks, @selection, @items, @left,
-  )
-  proof filter_same(
-    @items,
-    item => is_due(item, @selection.through) and not kept.has(item.which.value.slot),
-    item => @should_release(item),
-  )
-  @items
-    .filter(item => is_due(item, @selection.through) and not kept.has(item.which.value.slot))
-    .map(item => item.which.value.slot)
-}
-
-proof fn is_released_or_left(listing: Listing, ids: [Text], at: Size) {
-  require at < listing.solution.board.slots.size
-  require every item in listing.items {
-    if listing.should_release(item) { ids.has(item.which.value.slot) }
-  }
-
-  require every id in ids {
-    any item in listing.items { listing.should_release(item) and item.which.value.slot == id }
-  }
-
-  spec id = listing.solution.board.slots[at].id
-  claim if leaving.is_at_stake(
-    listing.solution.board, listing.solution.plan.picks, listing.selection, at,
-  ) {
-    ids.has(id) != any line in listing.left { line.slot == id }
-  }
-}
-
-// The slot was still reserved, and all that changed is its release, which the line describes.
-spec fn is_recorded(before: State, after: State, line: ReleasedSlot, today: Date) -> Bool {
-  before.slots.row(line.slot) is some(was)
-    and after.slots.row(line.slot) is some(slot)
-    and was.released is none
-    and slot.reservation == was.reservation
-    and slot.released?.on == today
-    and slot.released?.fee == line.fee
-    and line.fee == cancellation.fee_on(was.reservation, today)
-    and line.printer == was.reservation.printer
-    and line.printer_name == before.printers.row(line.printer)?.name
-    and line.starts_on == was.reservation.starts_on
-}
-
-fn release_due(edit state: State, listing: Listing, now: Moment) -> Receipt {
-  spec board = listing.solution.board
-  spec picks = listing.solution.plan.picks
-
-  // A stale list is refused, but nothing else is.
-  claim succeeds == (board_at(old state, now) == board)
-  claim if fails { identical(state, old state) }
-
-  // The answer has the spare slots that are due, in the list's order.
-  claim if succeeds {
-    result.released.map(line => line.slot)
-      == listing.items
-        .filter(item => listing.should_release(item))
-        .map(item => item.which.value.slot)
-  }
-
-  // Those were released as it says, and nothing else changes.
-  claim if succeeds {
-    every line in result.released {
-      is_recorded(old state, state, line, state.policy.date_at(now))
-    }
-  }
-
-  claim if succeeds {
-    every id: Text {
-      state.slots.row(id) == (old state).slots.row(id)
-        or any line in result.released { line.slot == id }
-    }
-  }
-
-  claim identical(state, State { ..old state, slots: state.slots })
-  claim if succeeds {
-    result.total_fee.units == result.released.sum(line => line.fee.units)
-  }
-
-  // No title loses the slot that it has, or the one that the proposal gives it.
-  claim if succeeds {
-    every line in result.released {
-      state.titles.count_by(it => it.slot, line.slot) == 0
-        and every pick in picks { board.slot_id(pick) != line.slot }
-    }
-  }
-
-  // A title that the proposal leaves with no slot loses none that it fits, however late.
-  claim if succeeds {
-    every line in result.released { not is_awaited(board, picks, line.slot) }
-  }
-
-  // A manager who names some slots loses no other.
-  claim if succeeds and listing.selection.slots is some(named) {
-    every line in result.released { named.has(line.slot) }
-  }
-
-  // No fee rises without a word on a slot that's empty, now or in the proposal.
-  claim if succeeds {
-    every at, slot in board.slots {
-      if leaving.is_at_stake(board, picks, listing.selection, at) {
-        (any line in result.released { line.slot == slot.id })
-          != any line in result.left { line.slot == slot.id }
+  board = solution.board
+  picks = solution.plan.picks
+  ahead = outlooks(board, picks)
+  named = selection.slots.map(ids => Set.of(ids))
+  var to_release = List<Text>(), left = List<LeftSlot>()
+  for done, outlook in ahead {
+    invariant to_release
+      == ahead[..done]
+        .filter(seen => seen.taker is none)
+        .map(seen => board.slots[seen.at].id)
+        .filter(id => must_release(board, picks, selection, id))
+    invariant to_release.all_distinct(id => id)
+    invariant every i in 0..done {
+      if must_release(board, picks, selection, board.slots[ahead[i].at].id) {
+        to_release.has(board.slots[ahead[i].at].id)
       }
     }
+
+    invariant every id in to_release {
+      must_release(board, picks, selection, id)
+        and any i in 0..done { board.slots[ahead[i].at].id == id }
+    }
+
+    invariant left.all_distinct(line => line.slot)
+    invariant every i in 0..done {
+      if must_leave(board, picks, selection, ahead[i].at) {
+        any line in left { line.slot == board.slots[ahead[i].at].id }
+      }
+    }
+
+    invariant every line in left {
+      any i in 0..done { is_line_of(board, picks, selection, ahead[i].at, line) }
+    }
+
+    id = board.slots[outlook.at].id
+    is_named = if named is some(ids) { ids.has(id) } else { true }
+    match fate_of(board, picks, selection, outlook, is_named) {
+      :not_due | :in_use => {}
+      :left(line) => left.push(line)
+      :released => to_release.push(id)
+    }
   }
 
-  claim if succeeds {
-    leaving.are_the_left_slots(board, picks, listing.selection, result.left)
+  prove every at, slot in board.slots {
+    if must_leave(board, picks, selection, at) {
+      any line in left { line.slot == slot.id }
+    }
   }
 
-  listing.solution.check_not_overtaken(state, now)
-
-  due = listing.ids_to_release()
-  prove every id in due { is_spare(state, board, picks, id) } by {
-    an_unheld_slot_is_spare(state, board, picks, listing.items, id)
-  }
-
-  released = release_each(edit state, due, listing.solution.board.today)
-  total_fee = Amount.units(released.sum(line => line.fee.units))
-  Receipt { released, total_fee, left: listing.left }
+  left.sort_by(line => (line.last_cheap_day, line.starts_on, line.slot[..]))
+  Decision { solution, selection, to_release, left }
 }
 
-spec fn can_release(state: State, id: Text) -> Bool {
-  state.slots.row(id) is some(slot)
-    and slot.released is none
-    and state.titles.rows_with(it => it.slot, id).size() == 0
-}
+// The rest of this file says what a decision has to be, for the claims. It doesn't call `fate_of`
+// or go by an Outlook, so that it can't share a mistake with them.
 
-spec fn is_spare(state: State, board: Board, picks: [Size?], id: Text) -> Bool {
-  can_release(state, id) and every pick in picks { board.slot_id(pick) != id }
-}
-
-// An open slot has no sent title, and `held_by` would name an unsent one.
-proof fn an_unheld_slot_is_spare(
-  state: State,
+// Each slot that has to be released is listed once, and no other is.
+pub spec fn are_the_slots_to_release(
   board: Board,
   picks: [Size?],
-  items: [UnusedSlot],
-  id: Text,
-) {
-  require gathering.is_board_of(state, board), unused.are_the_empty_slots(board, picks, items)
-  require any item in items { item.held_by is none and item.which.value.slot == id }
-  claim is_spare(state, board, picks, id)
-
-  prove every title in board.titles { title.booking?.slot != id }
-  prove every title_id: Text { state.titles.row(title_id)?.slot != id }
-  prove state.titles.rows_with(it => it.slot, id).size() == 0
+  selection: Selection,
+  ids: [Text],
+) -> Bool {
+  ids.all_distinct(id => id)
+    and every id: Text { ids.has(id) == must_release(board, picks, selection, id) }
 }
 
-fn release_each(edit state: State, ids: [Text], today: Date) -> List<ReleasedSlot> {
-  proved require ids.all_distinct(id => id)
-  proved require every id in ids { can_release(state, id) }
-  claim succeeds and result.map(line => line.slot) == ids
-  claim succeeds and every line in result { is_recorded(old state, state, line, today) }
-  claim every id: Text {
-    state.slots.row(id) == (old state).slots.row(id) or ids.has(id)
-  }
+spec fn must_release(board: Board, picks: [Size?], selection: Selection, id: Text) -> Bool {
+  (any at, slot in board.slots {
+    slot.id == id and is_at_stake(board, picks, selection, at) and not picks.has(at)
+  })
+    and not is_held(board, id)
+    and not is_awaited(board, picks, id)
+    and selection.names(id)
+}
 
-  claim identical(state, State { ..old state, slots: state.slots })
-
-  var released = List<ReleasedSlot>()
-  for done, id in ids {
-    invariant released.size == done
-    invariant every at in 0..done {
-      released[at].slot == ids[at] and is_recorded(old state, state, released[at], today)
-    }
-
-    invariant every other: Text {
-      state.slots.row(other) == (old state).slots.row(other) or ids[..done].has(other)
-    }
-
-    slot = record_release(edit state, id, find_empty(state, id), today)
-    released.push(ReleasedSlot {
-      slot: id,
-      printer: slot.reservation.printer,
-      printer_name: state.printer_of(slot).name,
-      starts_on: slot.reservation.starts_on,
-      fee: slot.released?.fee else panic("the slot was just released"),
+// Each slot that has to be left is listed once, with its own terms and reason, and no other is.
+pub spec fn are_the_left_slots(
+  board: Board,
+  picks: [Size?],
+  selection: Selection,
+  listed: [LeftSlot],
+) -> Bool {
+  listed.all_distinct(line => line.slot)
+    and is_in_order(listed)
+    and (every at, slot in board.slots {
+      if must_leave(board, picks, selection, at) {
+        any line in listed { line.slot == slot.id }
+      }
     })
-  }
+    and every line in listed {
+      any at in 0..board.slots.size { is_line_of(board, picks, selection, at, line) }
+    }
+}
 
-  released
+spec fn is_line_of(
+  board: Board,
+  picks: [Size?],
+  selection: Selection,
+  at: Size,
+  line: LeftSlot,
+) -> Bool {
+  must_leave(board, picks, selection, at)
+    and describes(board, board.slots[at], line)
+    and explains(board, picks, at, line)
+}
+
+spec fn is_in_order(listed: [LeftSlot]) -> Bool {
+  every at in 1..listed.size {
+    (earlier, later) = (listed[at - 1], listed[at])
+    (earlier.last_cheap_day, earlier.starts_on, earlier.slot)
+      <= (later.last_cheap_day, later.starts_on, later.slot)
+  }
+}
+
+spec fn must_leave(board: Board, picks: [Size?], selection: Selection, at: Size) -> Bool {
+  id = board.slots[at].id
+  is_at_stake(board, picks, selection, at)
+    and (is_held(board, id)
+      or picks.has(at)
+      or is_awaited(board, picks, id)
+      or not selection.names(id))
+}
+
+// The slot is due, and it's empty now or in the proposal.
+pub spec fn is_at_stake(board: Board, picks: [Size?], selection: Selection, at: Size) -> Bool {
+  slot = board.slots[at]
+  cancellation.advise(slot.reservation, board.today).last_cheap_day is some(day)
+    and day <= selection.through
+    and not (is_held(board, slot.id) and picks.has(at))
+}
+
+spec fn Selection.names(self, id: Text) -> Bool {
+  if @slots is some(ids) { ids.has(id) }
+}
+
+pub spec fn is_awaited(board: Board, picks: [Size?], id: Text) -> Bool {
+  any slot in board.slots {
+    slot.id == id and any row in 0..board.titles.size { waits_for(board, picks, row, slot) }
+  }
+}
+
+spec fn waits_for(board: Board, picks: [Size?], row: Int, slot: OpenSlot) -> Bool {
+  row < picks.size and picks[row] is none and planning.fits(board, board.titles[row], slot)
+}
+
+spec fn describes(board: Board, slot: OpenSlot, line: LeftSlot) -> Bool {
+  advice = cancellation.advise(slot.reservation, board.today)
+  line.slot == slot.id
+    and line.printer == slot.reservation.printer
+    and line.printer_name == slot.printer.name
+    and line.starts_on == slot.reservation.starts_on
+    and line.last_cheap_day == advice.last_cheap_day
+    and line.fee_today == advice.fee_today
+    and line.fee_after == advice.fee_after
+}
+
+// The line has the first reason that applies, and that reason's title.
+spec fn explains(board: Board, picks: [Size?], at: Size, line: LeftSlot) -> Bool {
+  slot = board.slots[at]
+  if is_held(board, slot.id) {
+    line.reason is :held
+      and any title in board.titles { title.booking?.slot == slot.id and shows(line, title) }
+  } else if picks.has(at) {
+    line.reason is :proposed
+      and any row, title in board.titles { picks[row] == at and shows(line, title) }
+  } else if is_awaited(board, picks, slot.id) {
+    line.reason is :fits_waiting and any row, title in board.titles {
+      waits_for(board, picks, row, slot)
+        and shows(line, title)
+        and every earlier in 0..row { not waits_for(board, picks, earlier, slot) }
+    }
+  } else {
+    line.reason is :not_named and line.title is none and line.name is none
+  }
+}
+
+spec fn shows(line: LeftSlot, title: MovableTitle) -> Bool {
+  line.title == title.id and line.name == title.book.name
 }

@@ -10,7 +10,7 @@ import server/members
 import server/saved_state
 import ./accounts
 import ./bookings
-import ./due_slots
+import ./due_release
 import ./overrides
 import ./policies
 import ./printers
@@ -26,7 +26,7 @@ fn add_routes(edit router: http.Router<Text>) {
   printers.add_routes(edit router)
   slots.add_routes(edit router)
   releases.add_routes(edit router)
-  due_slots.add_routes(edit router)
+  due_release.add_routes(edit router)
   titles.add_routes(edit router)
   bookings.add_routes(edit router)
   overrides.add_routes(edit router)

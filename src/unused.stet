@@ -4,6 +4,7 @@ import json { Json }
 import ./board { Board, Booking, OpenSlot }
 import ./cancellation { Advice }
 import ./matching { Picks }
+import ./outlook { Outlook, outlooks }
 import ./proposal
 import ./solution { Solution }
 
@@ -61,20 +62,21 @@ pub fn unused_slots(board: Board, picks: Picks) -> List<UnusedSlot> {
   claim are_the_empty_slots(board, picks, result)
   claim is_most_urgent_first(result)
 
-  var unused = List<UnusedSlot>()
-  for at, slot in board.slots {
-    if picks.has(at) { continue }
-    unused.push(UnusedSlot {
-      which: format.Flat(slot.booking()),
-      advice: format.Flat(cancellation.advise(slot.reservation, board.today)),
-      held_by: board.titles.first_where(title => title.booking?.slot == slot.id)?.id,
-    })
+  // This is how the release of the due slots is proved to keep the same order.
+  claim result.map(item => item.which.value.slot)
+    == outlooks(board, picks)
+      .filter(outlook => outlook.taker is none)
+      .map(outlook => board.slots[outlook.at].id)
+
+  outlooks(board, picks)
+    .filter(outlook => outlook.taker is none)
+    .map(outlook => item_for(board, outlook))
+}
+
+fn item_for(board: Board, outlook: Outlook) -> UnusedSlot {
+  UnusedSlot {
+    which: format.Flat(board.slots[outlook.at].booking()),
+    advice: format.Flat(outlook.advice),
+    held_by: outlook.holder.map(row => board.titles[row].id),
   }
-
-  unused.sort_by(slot => {
-    last_cheap_day = slot.advice.value.last_cheap_day
-    (last_cheap_day is none, last_cheap_day else board.today)
-  })
-
-  unused
 }

@@ -4,6 +4,7 @@ import server/scenarios { Reply, kill, power_loss, start }
 import ./office { Office, fee_from, on_day, open_office, slip }
 import ./printing { Slot, Title }
 import ./samples { march }
+import ./solution { Solution }
 import ./scenes {
   add_printer, approve, book, expect_conflict, force_release, hire_editor, pin, proposal_id,
   release_named, release_through, send_files, with_server,
@@ -362,14 +363,14 @@ test "each released slot has its own printer's name" {
   })
 }
 
-test "a list from before a title slipped, or from before midnight, releases nothing" {
+test "a decision from before a title slipped, or from before midnight, releases nothing" {
   var state = State {}
   state.printers.put("lakeside", samples.printer())
   state.slots.put("early", Slot { reservation: samples.reservation(10) })
   state.slots.put("late", Slot { reservation: samples.reservation(20) })
   state.titles.put("algebra", Title { book: samples.book("Algebra", 5, 40), slot: "early" })
   var now = march(1).start_of_day()
-  listing = Listing(Solution(board_at(state, now)), Selection { through: march(30) })
+  decision = Decision(Solution(board_at(state, now)), Selection { through: march(30) })
 
   if each(true, false) {
     expect state.titles.update("algebra", title => title.book.ready_on = march(15))
@@ -377,7 +378,7 @@ test "a list from before a title slipped, or from before midnight, releases noth
     now = march(2).start_of_day()
   }
 
-  expect release_due(edit state, listing, now) fails error.Error { code: "stale_proposal", .. }
+  expect release_due(edit state, decision, now) fails error.Error { code: "stale_proposal", .. }
 
   expect state.slots.all().values().all(slot => slot.released is none)
 }
