@@ -68,6 +68,7 @@ test "each route refuses those who may not use it" {
 }
 
 test "no sequence of requests breaks a rule" (seed: request_search.Seed) {
+  set_time_limit(120s)
   request_search.run(with_server, seed, set_up_publisher)
 }
 
