@@ -11,14 +11,14 @@ test "a title is only booked into a slot that it fits" {
   with_server(() => {
     manager = log_in_manager()
     printer = add_printer(manager)
-    title = add_title(manager, "Algebra", ready: -5, deadline: 25)
-    released = add_slot(manager, printer, 10)
+    title = add_title(manager, "Algebra", ready: -6, deadline: 24)
+    released = add_slot(manager, printer, 9)
     _ = force_release(manager, released)
     expect_conflict(book(manager, title, released), "released")
-    expect_conflict(book(manager, title, add_slot(manager, printer, 0)), "slot_passed")
+    expect_conflict(book(manager, title, add_slot(manager, printer, -1)), "slot_passed")
     expect book(manager, title, "nowhere").status() == 400
 
-    slot = add_slot(manager, printer, 1)
+    slot = add_slot(manager, printer, 0)
     expect book(manager, title, slot).status() == 204
     expect manager.get("/slots/{slot}").text_at("title") == title
     expect manager.delete("/titles/{title}/slot").status() == 204
@@ -32,8 +32,8 @@ test "a title is only booked into a slot that it fits" {
 test "a title that slips keeps its slot, and shows the problem" {
   with_server(() => {
     manager = log_in_manager()
-    slot = add_slot(manager, add_printer(manager), 2)
-    title = add_title(manager, "Algebra", ready: 2, deadline: 25)
+    slot = add_slot(manager, add_printer(manager), 1)
+    title = add_title(manager, "Algebra", ready: 1, deadline: 24)
     _ = book(manager, title, slot)
     expect manager.get("/titles/{title}").json_at("problem") == "null"
 
@@ -48,8 +48,8 @@ test "a title that slips keeps its slot, and shows the problem" {
 test "neither side of a booking can be taken away" {
   with_server(() => {
     manager = log_in_manager()
-    slot = add_slot(manager, add_printer(manager), 10)
-    title = add_title(manager, "Algebra", ready: 5, deadline: 25)
+    slot = add_slot(manager, add_printer(manager), 9)
+    title = add_title(manager, "Algebra", ready: 4, deadline: 24)
     _ = book(manager, title, slot)
     expect_conflict(manager.post("/slots/{slot}/release", ""), "slot_taken")
     expect_conflict(manager.delete("/slots/{slot}"), "slot_taken")
@@ -60,8 +60,8 @@ test "neither side of a booking can be taken away" {
 test "of two bookings and a release that race for a slot, just one wins" {
   with_server(() => {
     manager = log_in_manager()
-    slot = add_slot(manager, add_printer(manager), 10)
-    titles = ["Algebra", "Biology"].map(name => add_title(manager, name, ready: 5, deadline: 25))
+    slot = add_slot(manager, add_printer(manager), 9)
+    titles = ["Algebra", "Biology"].map(name => add_title(manager, name, ready: 4, deadline: 24))
     statuses = simulate(only: [], () => tasks.map_index(3, i => {
       if i < 2 {
         book(manager, titles[i], slot).status()
@@ -77,10 +77,10 @@ test "of two bookings and a release that race for a slot, just one wins" {
 test "files are only sent for a slot that the title fits, though it may have passed" {
   with_server(() => {
     manager = log_in_manager()
-    title = add_title(manager, "Algebra", ready: 2, deadline: 25)
+    title = add_title(manager, "Algebra", ready: 1, deadline: 24)
     expect_conflict(send_files(manager, title), "no_slot")
 
-    _ = book(manager, title, add_slot(manager, add_printer(manager), 2))
+    _ = book(manager, title, add_slot(manager, add_printer(manager), 1))
     _ = manager.patch("/titles/{title}", `{"ready_on":"2027-03-03"}`)
     expect_conflict(send_files(manager, title), "not_ready")
 
@@ -96,12 +96,12 @@ test "once its files have been sent, nothing moves a title or its slot" {
   with_server(() => {
     manager = log_in_manager()
     printer = add_printer(manager)
-    slot = add_slot(manager, printer, 10)
-    title = add_title(manager, "Algebra", ready: 5, deadline: 25)
+    slot = add_slot(manager, printer, 9)
+    title = add_title(manager, "Algebra", ready: 4, deadline: 24)
     _ = book(manager, title, slot)
     _ = send_files(manager, title)
 
-    expect_conflict(book(manager, title, add_slot(manager, printer, 11)), "files_sent")
+    expect_conflict(book(manager, title, add_slot(manager, printer, 10)), "files_sent")
     expect_conflict(manager.delete("/titles/{title}/slot"), "files_sent")
     expect_conflict(send_files(manager, title), "files_sent")
     expect_conflict(manager.patch("/titles/{title}", `{"quantity":6000}`), "files_sent")

@@ -1,9 +1,9 @@
 import error
 import tasks
 import server/scenarios { Reply, kill, power_loss, start }
-import ./office { Office, fee_from, on_day, open_office, slip }
+import ./office { Office, fee_from, open_office, slip }
 import ./printing { Slot, Title }
-import ./samples { march }
+import ./samples { on_day }
 import ./solution { Solution }
 import ./scenes {
   add_printer, approve, book, expect_conflict, force_release, hire_editor, pin, proposal_id,
@@ -366,16 +366,16 @@ test "each released slot has its own printer's name" {
 test "a decision from before a title slipped, or from before midnight, releases nothing" {
   var state = State {}
   state.printers.put("lakeside", samples.printer())
-  state.slots.put("early", Slot { reservation: samples.reservation(10) })
-  state.slots.put("late", Slot { reservation: samples.reservation(20) })
-  state.titles.put("algebra", Title { book: samples.book("Algebra", 5, 40), slot: "early" })
-  var now = march(1).start_of_day()
-  decision = Decision(Solution(board_at(state, now)), Selection { through: march(30) })
+  state.slots.put("early", Slot { reservation: samples.reservation(9) })
+  state.slots.put("late", Slot { reservation: samples.reservation(19) })
+  state.titles.put("algebra", Title { book: samples.book("Algebra", 4, 39), slot: "early" })
+  var now = on_day(0).start_of_day()
+  decision = Decision(Solution(board_at(state, now)), Selection { through: on_day(29) })
 
   if each(true, false) {
-    expect state.titles.update("algebra", title => title.book.ready_on = march(15))
+    expect state.titles.update("algebra", title => title.book.ready_on = on_day(14))
   } else {
-    now = march(2).start_of_day()
+    now = on_day(1).start_of_day()
   }
 
   expect release_due(edit state, decision, now) fails error.Error { code: "stale_proposal", .. }

@@ -1,13 +1,13 @@
 import ./boards { random_board }
 import ./planning
 import ./policy { Policy }
-import ./samples { march, movable, open_slot }
+import ./samples { on_day, movable, open_slot }
 
 // Titles A to D are in the first four of five slots.
 fn chains_to(picks: Picks) -> List<Text> {
-  slots = List.filled_by(5, at => open_slot("{at}", 10 + at))
-  titles = List.filled_by(4, row => movable(["A", "B", "C", "D"][row], 1, 40, slots[row]))
-  chains(Board(march(1), Policy {}, titles, slots), picks).map(chain => {
+  slots = List.filled_by(5, at => open_slot("{at}", 9 + at))
+  titles = List.filled_by(4, row => movable(["A", "B", "C", "D"][row], 0, 39, slots[row]))
+  chains(Board(on_day(0), Policy {}, titles, slots), picks).map(chain => {
     names = chain.moves.map(move => move.name).join(" ")
     if chain.is_circle { "({names})" } else { names }
   })

@@ -1,32 +1,32 @@
 import ./printing { Release, Slot, Title }
-import ./samples { book, march, movable, open_slot, printer, reservation }
+import ./samples { book, on_day, movable, open_slot, printer, reservation }
 
 // The claims take the store's word for what its indexes find, so this tries the real ones.
 test "the board has the unsent titles, and the open slots in the order that they start" {
   var state = State {}
   state.printers.put("lakeside", printer())
-  for (id, day) in [("late", 300), ("passed", 0), ("printing", 5), ("taken", 7), ("today", 1)] {
+  for (id, day) in [("late", 299), ("passed", -1), ("printing", 4), ("taken", 6), ("today", 0)] {
     state.slots.put(id, Slot { reservation: reservation(day) })
   }
 
-  state.slots.put("before 1970", Slot { reservation: reservation(-30_000) })
-  released = Release { on: march(1), fee: 0 }
-  state.slots.put("released", Slot { reservation: reservation(10), released })
-  state.titles.put("booked", Title { book: book("booked", 1, 9), slot: "taken" })
-  state.titles.put("missed", Title { book: book("missed", 1, 9), slot: "passed" })
-  state.titles.put("new", Title { book: book("new", 1, 9) })
+  state.slots.put("before 1970", Slot { reservation: reservation(-30_001) })
+  released = Release { on: on_day(0), fee: 0 }
+  state.slots.put("released", Slot { reservation: reservation(9), released })
+  state.titles.put("booked", Title { book: book("booked", 0, 8), slot: "taken" })
+  state.titles.put("missed", Title { book: book("missed", 0, 8), slot: "passed" })
+  state.titles.put("new", Title { book: book("new", 0, 8) })
   state.titles.put("sent", Title {
-    book: book("sent", 1, 9),
+    book: book("sent", 0, 8),
     slot: "printing",
-    files_sent_on: march(1),
+    files_sent_on: on_day(0),
   })
 
-  board = board_at(state, march(1).start_of_day())
-  expect board.slots == [open_slot("today", 1), open_slot("taken", 7), open_slot("late", 300)]
+  board = board_at(state, on_day(0).start_of_day())
+  expect board.slots == [open_slot("today", 0), open_slot("taken", 6), open_slot("late", 299)]
   expect board.titles == [
-    movable("booked", 1, 9, open_slot("taken", 7)),
-    MovableTitle { ..movable("missed", 1, 9, open_slot("passed", 0)), problem: :slot_passed },
-    movable("new", 1, 9),
+    movable("booked", 0, 8, open_slot("taken", 6)),
+    MovableTitle { ..movable("missed", 0, 8, open_slot("passed", -1)), problem: :slot_passed },
+    movable("new", 0, 8),
   ]
 }
 
@@ -36,18 +36,18 @@ test "the board has each late sent title that's yet to arrive, in the order that
 
   // Each slot delivers ten days after it starts.
   for (id, starts, deadline) in [
-    ("upcoming", 5, 14),
-    ("arrives today", -9, -1),
-    ("arrived", -10, -1),
-    ("on time", 2, 12),
-    ("unsent", 3, 1),
+    ("upcoming", 4, 13),
+    ("arrives today", -10, -2),
+    ("arrived", -11, -2),
+    ("on time", 1, 11),
+    ("unsent", 2, 0),
   ] {
-    files_sent_on = if id == "unsent" { none } else { some(march(-10)) }
+    files_sent_on = if id == "unsent" { none } else { some(on_day(-11)) }
     state.slots.put(id, Slot { reservation: reservation(starts) })
-    state.titles.put(id, Title { book: book(id, -10, deadline), slot: id, files_sent_on })
+    state.titles.put(id, Title { book: book(id, -11, deadline), slot: id, files_sent_on })
   }
 
-  late_sent = board_at(state, march(1).start_of_day()).late_sent
+  late_sent = board_at(state, on_day(0).start_of_day()).late_sent
   expect late_sent.map(title => (title.id, title.days_late))
     == [("arrives today", 2), ("upcoming", 1)]
 }

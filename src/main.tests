@@ -28,30 +28,30 @@ fn set_up_publisher(name: Str) -> Customer {
     "/printers/{add_printer(manager, name)}",
     `{"bindings":["hardcover","paperback","spiral","saddle_stitch","loose_leaf"]}`,
   )
-  slot = add_slot(manager, printer, 10)
+  slot = add_slot(manager, printer, 9)
   _ = manager.patch("/slots/{slot}", `{"price":6000}`)
   _ = manager.patch(
     "/slots/{slot}",
     `{"cancellation_fees":[{"from":"2027-03-03","fee":100},{"from":"2027-03-06","fee":900}]}`,
   )
-  _ = force_release(manager, add_slot(manager, printer, 12))
-  _ = book(manager, add_title(editor, name, ready: 5, deadline: 25), slot)
-  pinned = add_title(editor, name, ready: 5, deadline: 25)
-  _ = book(manager, pinned, add_slot(manager, printer, 9))
+  _ = force_release(manager, add_slot(manager, printer, 11))
+  _ = book(manager, add_title(editor, name, ready: 4, deadline: 24), slot)
+  pinned = add_title(editor, name, ready: 4, deadline: 24)
+  _ = book(manager, pinned, add_slot(manager, printer, 8))
   _ = pin(manager, pinned)
-  sent = add_title(editor, name, ready: 5, deadline: 25)
-  _ = book(manager, sent, add_slot(manager, printer, 11))
+  sent = add_title(editor, name, ready: 4, deadline: 24)
+  _ = book(manager, sent, add_slot(manager, printer, 10))
   _ = send_files(manager, sent)
-  _ = set_late_day_cost(manager, add_title(editor, name, ready: 8, deadline: 25), "900")
-  _ = add_slot(manager, printer, 13)
-  _ = add_title(editor, name, ready: 8, deadline: 25)
-  _ = add_slot(manager, printer, 13)
+  _ = set_late_day_cost(manager, add_title(editor, name, ready: 7, deadline: 24), "900")
+  _ = add_slot(manager, printer, 12)
+  _ = add_title(editor, name, ready: 7, deadline: 24)
+  _ = add_slot(manager, printer, 12)
   expect approve_chains(manager, proposal_id(manager), [1, 0]).status() == 204
   _ = approve(manager, proposal_id(manager))
-  _ = add_slot(manager, printer, 2)
-  expect scenes.release_through(manager, samples.march(1)).int_at("released.size") == 1
-  _ = add_title(editor, name, ready: 9, deadline: 25)
-  _ = add_slot(manager, printer, 14)
+  _ = add_slot(manager, printer, 1)
+  expect scenes.release_through(manager, samples.on_day(0)).int_at("released.size") == 1
+  _ = add_title(editor, name, ready: 8, deadline: 24)
+  _ = add_slot(manager, printer, 13)
   Customer {
     people: [manager, editor],
     refused: [

@@ -1,13 +1,9 @@
-// The setting of the owner's worked examples, for the scenes that go by their figures. Days count
-// from the day that a scene starts.
+// The setting of the owner's worked examples, for the scenes that go by their figures.
 import json
-import time { Date }
 import server/scenarios { Reply, TestClient }
 import ./printing { Binding, FeeStep, Money, Printer, Reservation }
-import ./samples { march }
+import ./samples { on_day }
 import ./scenes { add_printer, book, log_in_manager }
-
-pub fn on_day(number: Int) -> Date { march(1 + number) }
 
 pub fn fee_from(day: Int, fee: Money) -> FeeStep { FeeStep { from: on_day(day), fee } }
 
@@ -53,7 +49,7 @@ pub fn Office.add_b(self) -> Text {
 }
 
 pub fn Office.add_title(self, name: Str, ready: Int = 10, deadline: Int = 90) -> Text {
-  scenes.add_title(@manager, name, ready: 1 + ready, deadline: 1 + deadline)
+  scenes.add_title(@manager, name, ready, deadline)
 }
 
 // Adds a title that's booked in the slot.

@@ -13,7 +13,7 @@ test "only a manager sets a title's own cost, within a weight's limits" {
   with_server(() => {
     manager = log_in_manager()
     editor = hire_editor(manager, "eve")
-    title = add_title(editor, "Algebra", ready: 5, deadline: 25)
+    title = add_title(editor, "Algebra", ready: 4, deadline: 24)
     expect scenes.set_late_day_cost(editor, title, "900").status() == 403
     expect editor.delete("/titles/{title}/late-day-cost").status() == 403
     expect scenes.set_late_day_cost(manager, "unknown", "900").status() == 404
@@ -37,8 +37,8 @@ test "only a manager sets a title's own cost, within a weight's limits" {
 test "adding or editing a title can't set or clear an override" {
   with_server(() => {
     manager = log_in_manager()
-    title = add_title(manager, "Algebra", ready: 5, deadline: 25)
-    biology = json.encode(samples.book("Biology", ready: 5, deadline: 25))
+    title = add_title(manager, "Algebra", ready: 4, deadline: 24)
+    biology = json.encode(samples.book("Biology", ready: 4, deadline: 24))
     for field in [
       `"late_day_cost":900`,
       `"late_day_cost":null`,
@@ -54,8 +54,8 @@ test "adding or editing a title can't set or clear an override" {
 test "a title's own cost stays through moves and edits, and is fixed once its files are sent" {
   with_server(() => {
     manager = log_in_manager()
-    slot = add_slot(manager, add_printer(manager), 10)
-    title = add_title(manager, "Algebra", ready: 5, deadline: 25)
+    slot = add_slot(manager, add_printer(manager), 9)
+    title = add_title(manager, "Algebra", ready: 4, deadline: 24)
     _ = scenes.set_late_day_cost(manager, title, "900")
     expect book(manager, title, slot).status() == 204
     expect manager.delete("/titles/{title}/slot").status() == 204
@@ -72,7 +72,7 @@ test "a title's own cost stays through moves and edits, and is fixed once its fi
 test "an editor can still delete a title that has its own cost and no slot" {
   with_server(() => {
     manager = log_in_manager()
-    title = add_title(manager, "Algebra", ready: 5, deadline: 25)
+    title = add_title(manager, "Algebra", ready: 4, deadline: 24)
     expect scenes.set_late_day_cost(manager, title, "900").status() == 204
     expect hire_editor(manager, "eve").delete("/titles/{title}").status() == 204
   })
@@ -137,13 +137,13 @@ test "only a manager pins a title, from when it's booked until its files are sen
   with_server(() => {
     manager = log_in_manager()
     editor = hire_editor(manager, "eve")
-    title = add_title(editor, "Algebra", ready: 5, deadline: 25)
+    title = add_title(editor, "Algebra", ready: 4, deadline: 24)
     expect pin(editor, title).status() == 403 and unpin(editor, title).status() == 403
     expect pin(manager, "unknown").status() == 404 and unpin(manager, "unknown").status() == 404
     expect_conflict(pin(manager, title), "no_slot")
     expect not is_pinned(editor, title) and unpin(manager, title).status() == 204
 
-    _ = book(manager, title, add_slot(manager, add_printer(manager), 10))
+    _ = book(manager, title, add_slot(manager, add_printer(manager), 9))
     for _ in 0..2 {
       expect pin(manager, title).status() == 204 and is_pinned(editor, title)
     }
@@ -156,12 +156,12 @@ test "only a manager pins a title, from when it's booked until its files are sen
 
 data Pinned { manager: TestClient, printer: Text, slot: Text, title: Text }
 
-// The slot starts on March 2.
+// The slot starts tomorrow.
 fn pin_a_title() -> Pinned {
   manager = log_in_manager()
   printer = add_printer(manager)
-  slot = add_slot(manager, printer, 2)
-  title = add_title(manager, "Algebra", ready: 2, deadline: 25)
+  slot = add_slot(manager, printer, 1)
+  title = add_title(manager, "Algebra", ready: 1, deadline: 24)
   expect book(manager, title, slot).status() == 204 and pin(manager, title).status() == 204
   Pinned { manager, printer, slot, title }
 }
@@ -169,10 +169,10 @@ fn pin_a_title() -> Pinned {
 test "a pin is the last reason to refuse a booking" {
   with_server(() => {
     Pinned { manager, printer, title, .. } = pin_a_title()
-    (passed, early) = (add_slot(manager, printer, 0), add_slot(manager, printer, 1))
-    (taken, released) = (add_slot(manager, printer, 10), add_slot(manager, printer, 10))
-    free = add_slot(manager, printer, 10)
-    _ = book(manager, add_title(manager, "Biology", ready: 2, deadline: 25), taken)
+    (passed, early) = (add_slot(manager, printer, -1), add_slot(manager, printer, 0))
+    (taken, released) = (add_slot(manager, printer, 9), add_slot(manager, printer, 9))
+    free = add_slot(manager, printer, 9)
+    _ = book(manager, add_title(manager, "Biology", ready: 1, deadline: 24), taken)
     _ = scenes.force_release(manager, released)
     expect book(manager, title, "nowhere").status() == 400
     expect_conflict(book(manager, title, passed), "slot_passed")
@@ -203,7 +203,7 @@ test "a pin blocks no edit, and doesn't hold a title whose booking is broken" {
 test "a pin holds through the day that its slot starts" {
   with_server(() => {
     Pinned { manager, printer, title, .. } = pin_a_title()
-    later = add_slot(manager, printer, 10)
+    later = add_slot(manager, printer, 9)
     move_clock(day)
     expect_conflict(book(manager, title, later), "pinned")
 
@@ -327,8 +327,8 @@ test "an approval that races with a pin never undoes it" {
   with_server(() => {
     manager = log_in_manager()
     printer = add_printer(manager)
-    (on_time, late) = (add_slot(manager, printer, 10), add_slot(manager, printer, 20))
-    title = add_title(manager, "Algebra", ready: 5, deadline: 25)
+    (on_time, late) = (add_slot(manager, printer, 9), add_slot(manager, printer, 19))
+    title = add_title(manager, "Algebra", ready: 4, deadline: 24)
     _ = book(manager, title, late)
     id = proposal_id(manager)
     (approval, pinning) =

@@ -1,7 +1,7 @@
 import ./boards { random_board }
 import ./exchanges
 import ./policy { Policy }
-import ./samples { march, movable, open_slot }
+import ./samples { on_day, movable, open_slot }
 
 // The model follows the words of SPEC.md and README.md, and calls none of the program's functions.
 
@@ -142,7 +142,7 @@ test "no title is left out while a slot that would deliver it on time stands emp
 
 test "a slot that no title fits adds its own fee, and changes nothing else" (seed: u64) {
   board = random_board(seed)
-  var useless = open_slot("useless", each(3, 300))
+  var useless = open_slot("useless", each(2, 299))
   useless.reservation.price = each(500, 40_000)
   if each(false, true) {
     useless.printer.bindings = [:spiral]
@@ -168,12 +168,12 @@ test "once a plan is carried out, the next one moves nothing" (seed: u64) {
 }
 
 test "a title that slips trades slots with one that's ready early" {
-  slots = [open_slot("first", 10), open_slot("second", 20)]
+  slots = [open_slot("first", 9), open_slot("second", 19)]
   titles = [
-    movable("Algebra", ready: 15, deadline: 35, slot: slots[0]),
-    movable("Biology", ready: 5, deadline: 35, slot: slots[1]),
+    movable("Algebra", ready: 14, deadline: 34, slot: slots[0]),
+    movable("Biology", ready: 4, deadline: 34, slot: slots[1]),
   ]
-  board = Board(march(1), Policy {}, titles, slots)
+  board = Board(on_day(0), Policy {}, titles, slots)
   expect plan(board) == Plan {
     picks: [1, 0],
     cost: Cost { printing: 10_000_00, disruption: 500_00 },

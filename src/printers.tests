@@ -54,11 +54,11 @@ test "a printer has to suit a sent title until its slot has passed" {
   with_server(() => {
     manager = log_in_manager()
     (printer, other) = (add_printer(manager), add_printer(manager, "Hilltop"))
-    sent = add_title(manager, "Algebra", ready: 1, deadline: 25)
-    _ = book(manager, sent, add_slot(manager, printer, 2))
+    sent = add_title(manager, "Algebra", ready: 0, deadline: 24)
+    _ = book(manager, sent, add_slot(manager, printer, 1))
     expect send_files(manager, sent).status() == 204
-    unsent = add_title(manager, "Biology", ready: 1, deadline: 25)
-    _ = book(manager, unsent, add_slot(manager, other, 2))
+    unsent = add_title(manager, "Biology", ready: 0, deadline: 24)
+    _ = book(manager, unsent, add_slot(manager, other, 1))
 
     move_clock(day)
     unsuitable = each(`{"bindings":["spiral"]}`, `{"min_quantity":5001}`, `{"max_quantity":4999}`)

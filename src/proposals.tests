@@ -10,13 +10,13 @@ with scenarios
 
 data Publisher { manager: TestClient, slots: List<Text>, algebra: Text, biology: Text }
 
-// The slots start on March 4, 14 and 24. Algebra has the first, and Biology the second.
+// The slots start on days 3, 13 and 23. Algebra has the first, and Biology the second.
 fn set_up() -> Publisher {
   manager = log_in_manager()
   printer = add_printer(manager)
-  slots = [4, 14, 24].map(starts => add_slot(manager, printer, starts))
-  algebra = add_title(manager, "Algebra", ready: 2, deadline: 24)
-  biology = add_title(manager, "Biology", ready: 10, deadline: 32)
+  slots = [3, 13, 23].map(starts => add_slot(manager, printer, starts))
+  algebra = add_title(manager, "Algebra", ready: 1, deadline: 23)
+  biology = add_title(manager, "Biology", ready: 9, deadline: 31)
   _ = book(manager, algebra, slots[0])
   _ = book(manager, biology, slots[1])
   Publisher { manager, slots, algebra, biology }
@@ -125,9 +125,9 @@ test "a move out of a slot that has passed says so, until the files are recorded
   with_server(() => {
     manager = log_in_manager()
     printer = add_printer(manager)
-    (started, dear) = (add_slot(manager, printer, 1), add_slot(manager, printer, 47))
+    (started, dear) = (add_slot(manager, printer, 0), add_slot(manager, printer, 46))
     expect manager.patch("/slots/{dear}", `{"price":40000}`).status() == 200
-    algebra = add_title(manager, "Algebra", ready: -3, deadline: 92)
+    algebra = add_title(manager, "Algebra", ready: -4, deadline: 91)
     expect book(manager, algebra, started).status() == 204 and pin(manager, algebra).status() == 204
 
     move_clock(day)
@@ -223,8 +223,8 @@ test "a proposal's id changes with a saving or the cost of pins, though its cost
   with_server(() => {
     manager = log_in_manager()
     printer = add_printer(manager)
-    (early, late) = (add_slot(manager, printer, 10), add_slot(manager, printer, 20))
-    title = add_title(manager, "Algebra", ready: 5, deadline: 40)
+    (early, late) = (add_slot(manager, printer, 9), add_slot(manager, printer, 19))
+    title = add_title(manager, "Algebra", ready: 4, deadline: 39)
     _ = manager.patch("/slots/{early}", `{"price":1000}`)
     (is_pinned, figure, change) = each(
       (false, "chains.0.saving", `{"rebooking_cost":10001}`),
@@ -335,8 +335,8 @@ test "of two approvals of different chains that race, one is made and the other 
     manager = log_in_manager()
     printer = add_printer(manager)
     for name in ["Algebra", "Biology"] {
-      _ = add_slot(manager, printer, 10)
-      _ = add_title(manager, name, ready: 5, deadline: 25)
+      _ = add_slot(manager, printer, 9)
+      _ = add_title(manager, name, ready: 4, deadline: 24)
     }
 
     proposal = manager.get("/proposal")

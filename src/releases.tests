@@ -2,7 +2,7 @@ import tasks
 import server/scenarios
 import ./office { open_office, slip }
 import ./printing { Title }
-import ./samples { march, printer, reservation }
+import ./samples { on_day, printer, reservation }
 import ./scenes {
   add_printer, add_slot, add_title, expect_conflict, force_release, log_in_manager, with_server,
 }
@@ -49,13 +49,13 @@ test "a slot that no title needs is released with no body" {
 test "a release isn't let through by a solution from before a title slipped" {
   var state = State {}
   state.printers.put("lakeside", printer())
-  state.slots.put("early", Slot { reservation: reservation(10) })
-  state.slots.put("late", Slot { reservation: reservation(20) })
-  state.titles.put("algebra", Title { book: samples.book("Algebra", 5, 40), slot: "early" })
-  now = march(1).start_of_day()
+  state.slots.put("early", Slot { reservation: reservation(9) })
+  state.slots.put("late", Slot { reservation: reservation(19) })
+  state.titles.put("algebra", Title { book: samples.book("Algebra", 4, 39), slot: "early" })
+  now = on_day(0).start_of_day()
   basis = each(Basis.solved(Solution(board_at(state, now))), Basis.unsolved)
 
-  expect state.titles.update("algebra", title => title.book.ready_on = march(15))
+  expect state.titles.update("algebra", title => title.book.ready_on = on_day(14))
   expect release_slot(edit state, "late", basis, now) fails error.Error {
     code: "stale_proposal",
     ..,
@@ -66,8 +66,8 @@ test "of two releases that race for a title's last two slots, just one wins" {
   with_server(() => {
     manager = log_in_manager()
     lakeside = add_printer(manager)
-    ids = [10, 11].map(day => add_slot(manager, lakeside, day))
-    _ = add_title(manager, "Algebra", ready: 5, deadline: 40)
+    ids = [9, 10].map(day => add_slot(manager, lakeside, day))
+    _ = add_title(manager, "Algebra", ready: 4, deadline: 39)
     statuses = simulate(only: [], () => tasks.map_index(2, i => {
       manager.post("/slots/{ids[i]}/release", "").status()
     }))
@@ -81,8 +81,8 @@ test "a release that races with a slip never takes a slot that was since propose
     manager = log_in_manager()
     editor = scenes.hire_editor(manager, "eve")
     lakeside = add_printer(manager)
-    (early, late) = (add_slot(manager, lakeside, 10), add_slot(manager, lakeside, 20))
-    title = add_title(editor, "Algebra", ready: 5, deadline: 40)
+    (early, late) = (add_slot(manager, lakeside, 9), add_slot(manager, lakeside, 19))
+    title = add_title(editor, "Algebra", ready: 4, deadline: 39)
     _ = scenes.book(manager, title, early)
     (reply, is_proposed) = simulate(
       only: [],
@@ -102,9 +102,9 @@ test "a release that races with a slip never takes a slot that was since propose
 test "the refusal has the title's name just as it was written" {
   with_server(() => {
     manager = log_in_manager()
-    slot = add_slot(manager, add_printer(manager), 10)
+    slot = add_slot(manager, add_printer(manager), 9)
     name = `"Français" \ ` + "𝔸".repeat(180)
-    _ = add_title(manager, name, ready: 5, deadline: 40)
+    _ = add_title(manager, name, ready: 4, deadline: 39)
     expect manager.post("/slots/{slot}/release", "").text_at("message").contains(name)
   })
 }
@@ -112,7 +112,7 @@ test "the refusal has the title's name just as it was written" {
 test "a body that makes no sense releases nothing, and other refusals come first" {
   with_server(() => {
     manager = log_in_manager()
-    slot = add_slot(manager, add_printer(manager), 10)
+    slot = add_slot(manager, add_printer(manager), 9)
     body = each(`{"force":"yes"}`, `{"forse":true}`, "force")
     expect manager.post("/slots/{slot}/release", body).status() == 400
     expect manager.post("/slots/unknown/release", body).status() == 404
@@ -127,7 +127,7 @@ test "a body that makes no sense releases nothing, and other refusals come first
 test "a release that's repeated under its idempotency key gets its first reply" {
   with_server(() => {
     manager = log_in_manager()
-    slot = add_slot(manager, add_printer(manager), 10)
+    slot = add_slot(manager, add_printer(manager), 9)
     keyed = manager.with_header("idempotency-key", "release-of-the-first-slot")
     for _ in 0..2 {
       expect keyed.post("/slots/{slot}/release", "").status() == 200

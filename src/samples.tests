@@ -1,35 +1,35 @@
-// Values for tests.
+// Values for tests. In every test, a day is a number that counts from today, which is day 0.
 import time { Date }
 import ./board { MovableTitle, OpenSlot }
 import ./printing { Book, FeeStep, Printer, Reservation }
 
-// Day 1 is 2027-03-01.
-pub fn march(day: Int) -> Date { Date.from_day_number(20_877 + day) }
+// Day 0 is 2027-03-01, when a scene starts.
+pub fn on_day(day: Int) -> Date { Date.from_day_number(20_878 + day) }
 
 pub fn printer(name: Str = "Lakeside") -> Printer {
   Printer { name, bindings: [:paperback, :hardcover], min_quantity: 1_000, max_quantity: 50_000 }
 }
 
-// A slot that starts on that day of March and delivers ten days later. It costs 5,000, and
+// A slot that starts on that day and delivers ten days later. It costs 5,000, and
 // releasing it costs 500 from five days before it starts.
 pub fn reservation(day: Int, printer_id: Str = "lakeside") -> Reservation {
   Reservation {
     printer: printer_id,
-    starts_on: march(day),
-    delivers_on: march(day + 10),
+    starts_on: on_day(day),
+    delivers_on: on_day(day + 10),
     price: 5_000,
-    cancellation_fees: [FeeStep { from: march(day - 5), fee: 500 }],
+    cancellation_fees: [FeeStep { from: on_day(day - 5), fee: 500 }],
   }
 }
 
-// A paperback that suits `printer()`. Its dates are days of March.
+// A paperback that suits `printer()`.
 pub fn book(name: Str, ready: Int, deadline: Int) -> Book {
   Book {
     name,
-    ready_on: march(ready),
+    ready_on: on_day(ready),
     binding: :paperback,
     quantity: 5_000,
-    deadline: march(deadline),
+    deadline: on_day(deadline),
   }
 }
 

@@ -1,5 +1,5 @@
 // Helpers for the tests that run the real server on a simulated network, disk and clock. A scene
-// starts on 2027-03-01.
+// starts on day 0, which is 2027-03-01.
 import json
 import time { Date }
 import server/scenarios { Reply, TestClient, anonymous, as_user }

@@ -5,7 +5,7 @@ import random { Rng }
 import time { Date }
 import server/scenarios { TestClient, day, move_clock }
 import ./printing { Amount }
-import ./samples { march }
+import ./samples { on_day }
 import ./scenes {
   add_printer, add_slot, add_title, approve, approve_chains, book, expect_conflict, log_in_manager,
   pin, release_named, release_through, send_files, set_late_day_cost, unpin, with_server,
@@ -203,7 +203,7 @@ fn Desk.slots_after(self, released: [Released]) -> List<Slot> {
 }
 
 fn slip(manager: TestClient, title: Title, edit rng: Rng) {
-  change = json.object().put("ready_on", march(rng.below(12))).finish()
+  change = json.object().put("ready_on", on_day(rng.below(12) - 1)).finish()
   _ = manager.patch("/titles/{title.id}", change)
 }
 
@@ -314,7 +314,7 @@ fn act(manager: TestClient, desk: Desk, edit rng: Rng) {
 test "the proposal, the unused slots and the bookings agree all season" (seed: u64) {
   set_time_limit(120s)
   with_server(() => {
-    var rng = random.new(seed), today = 1
+    var rng = random.new(seed), today = 0
     manager = log_in_manager()
 
     // If rebooking is this quick and cheap, late titles go without slots that they fit.
@@ -323,16 +323,14 @@ test "the proposal, the unused slots and the bookings agree all season" (seed: u
     }
 
     printers = [add_printer(manager, "Lakeside"), add_printer(manager, "Hilltop")]
-    for _ in 0..6 {
-      _ = add_slot(manager, printers[rng.below(2)], 1 + rng.below(12))
-    }
+    for _ in 0..6 { _ = add_slot(manager, printers[rng.below(2)], rng.below(12)) }
 
     for name in ["Algebra", "Biology", "Civics", "Drama"] {
-      _ = add_title(manager, name, ready: rng.below(6), deadline: 12 + rng.below(12))
+      _ = add_title(manager, name, ready: rng.below(6) - 1, deadline: 11 + rng.below(12))
     }
 
     for _ in 0..35 {
-      desk = look(manager, march(today))
+      desk = look(manager, on_day(today))
       desk.expect_agreement()
       act(manager, desk, edit rng)
       if rng.below(3) == 0 {

@@ -3,10 +3,10 @@ import server/saved_state
 import server/scenarios { day, move_clock }
 import server/store
 import ./main
-import ./office { fee_from, on_day, open_office }
+import ./office { fee_from, open_office }
 import ./policy { Policy }
 import ./printing { FeeStep, Printer }
-import ./samples
+import ./samples { on_day }
 import ./scenes {
   add_printer, add_slot, add_title, book, expect_conflict, log_in_manager, slot_body, with_server,
 }
@@ -16,7 +16,7 @@ with scenarios
 test "a slot is entered, corrected and removed" {
   with_server(() => {
     manager = log_in_manager()
-    id = add_slot(manager, add_printer(manager), 10)
+    id = add_slot(manager, add_printer(manager), 9)
     expect manager.patch("/slots/{id}", `{"price":6000.50}`).status() == 200
     expect manager.patch("/slots/{id}", `{"printer":"nobody"}`).status() == 400
     expect manager.get("/slots").json_at("items.0.price") == "6000.50"
@@ -40,7 +40,7 @@ test "terms that make no sense are refused" {
     ]
 
     for (good, bad) in mistakes {
-      expect manager.post("/slots", slot_body(printer, 10).replace(good, bad)).status() == 400
+      expect manager.post("/slots", slot_body(printer, 9).replace(good, bad)).status() == 400
     }
   })
 }
@@ -63,7 +63,7 @@ test "a release records that day's fee, and is final" {
   with_server(() => {
     manager = log_in_manager()
     printer = add_printer(manager)
-    (first, second) = (add_slot(manager, printer, 7), add_slot(manager, printer, 7))
+    (first, second) = (add_slot(manager, printer, 6), add_slot(manager, printer, 6))
     expect manager.post("/slots/{first}/release", "").json_at("released")
       == `{"on":"2027-03-01","fee":0.00}`
 
@@ -91,10 +91,10 @@ OldState is saved_state.Stored {
   fn rules(_before: OldState, _after: OldState, edit _tx: saved_state.Tx) {}
 }
 
-// The slot costs 5,000 and starts on March 31, with a fee of 2,500 from that day.
+// The slot costs 5,000 and starts on day 30, with a fee of 2,500 from that day.
 fn save_an_old_slot() {
-  ignored = FeeStep { from: samples.march(31), fee: 2_500 }
-  reservation = Reservation { ..samples.reservation(31), cancellation_fees: [ignored] }
+  ignored = FeeStep { from: on_day(30), fee: 2_500 }
+  reservation = Reservation { ..samples.reservation(30), cancellation_fees: [ignored] }
   old_database = saved_state.Database<OldState>.new()
   with saved_state.Store = old_database.open() {
     old_database.change(rules.no_caller(), (state, _) => {
@@ -115,7 +115,7 @@ test "an old slot with a lower fee from its starting day is still listed, booked
     expect manager.get("/slots").json_at("items.0.cancellation_fees.0.fee") == "2500.00"
     expect manager.patch("/slots/old", `{"delivers_on":"2027-04-11"}`).status() == 400
 
-    title = add_title(manager, "Algebra", ready: 1, deadline: 60)
+    title = add_title(manager, "Algebra", ready: 0, deadline: 59)
     expect book(manager, title, "old").status() == 204
     expect manager.delete("/titles/{title}/slot").status() == 204
     expect manager.delete("/titles/{title}").status() == 204

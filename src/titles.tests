@@ -13,7 +13,7 @@ with scenarios
 test "an editor adds, updates and removes a title, which outlasts a crash" {
   with_server(() => {
     editor = hire_editor(log_in_manager(), "eve")
-    id = add_title(editor, "Algebra", ready: 5, deadline: 25)
+    id = add_title(editor, "Algebra", ready: 4, deadline: 24)
     expect editor.patch("/titles/{id}", `{"ready_on":"2027-03-12"}`).status() == 200
     expect editor.patch("/titles/{id}", `{"ready_on":"2027-02-30"}`).status() == 400
     expect editor.patch("/titles/{id}", `{"quantity":0}`).status() == 400
@@ -30,7 +30,7 @@ test "two editors who update a title together don't undo each other" {
   with_server(() => {
     manager = log_in_manager()
     editors = [hire_editor(manager, "eve"), hire_editor(manager, "ed")]
-    id = add_title(manager, "Algebra", ready: 5, deadline: 25)
+    id = add_title(manager, "Algebra", ready: 4, deadline: 24)
     changes = [`{"quantity":7000}`, `{"binding":"hardcover"}`]
     _ = simulate(
       only: [],
@@ -56,7 +56,7 @@ fn save_an_old_title() {
   old_database = saved_state.Database<OldState>.new()
   with saved_state.Store = old_database.open() {
     old_database.change(rules.no_caller(), (state, _) => {
-      state.titles.put("old", OldTitle { book: samples.book("Algebra", ready: 5, deadline: 25) })
+      state.titles.put("old", OldTitle { book: samples.book("Algebra", ready: 4, deadline: 24) })
     })
   }
 }
