@@ -2,7 +2,7 @@ import tasks
 import server/scenarios { day, move_clock }
 import ./scenes {
   add_printer, add_slot, add_title, book, expect_conflict, force_release, log_in_manager,
-  send_files, with_server,
+  send_files, slip, with_server,
 }
 
 with scenarios
@@ -37,7 +37,7 @@ test "a title that slips keeps its slot, and shows the problem" {
     _ = book(manager, title, slot)
     expect manager.get("/titles/{title}").json_at("problem") == "null"
 
-    slipped = manager.patch("/titles/{title}", `{"ready_on":"2027-03-03"}`)
+    slipped = slip(manager, title, ready: 2)
     expect slipped.text_at("slot") == slot and slipped.text_at("problem") == "not_ready"
 
     move_clock(day * 2)
@@ -81,10 +81,10 @@ test "files are only sent for a slot that the title fits, though it may have pas
     expect_conflict(send_files(manager, title), "no_slot")
 
     _ = book(manager, title, add_slot(manager, add_printer(manager), 1))
-    _ = manager.patch("/titles/{title}", `{"ready_on":"2027-03-03"}`)
+    expect slip(manager, title, ready: 2).status() == 200
     expect_conflict(send_files(manager, title), "not_ready")
 
-    _ = manager.patch("/titles/{title}", `{"ready_on":"2027-03-02"}`)
+    expect slip(manager, title, ready: 1).status() == 200
     move_clock(day * 2)
     expect send_files(manager, title).status() == 204
     sent = manager.get("/titles/{title}")

@@ -1,14 +1,13 @@
 import error
 import tasks
 import server/scenarios { Reply, kill, power_loss, start }
-import ./office { Office, fee_from, open_office, slip }
-import ./printing { Slot, Title }
+import ./office { Office, fee_from, open_office }
 import ./samples { on_day }
-import ./solution { Solution }
 import ./scenes {
   add_printer, approve, book, expect_conflict, force_release, hire_editor, pin, proposal_id,
-  release_named, release_through, send_files, with_server,
+  release_named, release_through, send_files, slip, with_server,
 }
+import ./solution { Solution }
 
 with scenarios
 
@@ -233,7 +232,7 @@ test "a due slot that a slipped title is still in is listed as left" {
     office = open_office()
     (a, b, algebra) = (office.add_a(), office.add_b(), office.add_title("Algebra"))
     expect book(office.manager, algebra, a).status() == 204
-    slip(office.manager, algebra, ready: 40)
+    expect slip(office.manager, algebra, ready: 40).status() == 200
     expect office.manager.get("/proposal").text_at("chains.0.moves.0.problem") == "not_ready"
     office.expect_only_left(through: 8, [])
     office.expect_only_left(through: 19, [(a, "held", algebra), (b, "proposed", algebra)])
@@ -264,7 +263,7 @@ test "a slot that has a title both now and in the proposal is in neither list" {
     biology = office.add_title("Biology")
     expect book(office.manager, algebra, a).status() == 204
     expect book(office.manager, biology, b).status() == 204
-    slip(office.manager, algebra, ready: 40)
+    expect slip(office.manager, algebra, ready: 40).status() == 200
     office.expect_only_left(through: 60, [(c, "proposed", algebra), (b, "held", biology)])
   })
 }
@@ -315,7 +314,10 @@ test "a slot is left for the first title in at_risk that fits it, even one that'
     (first, second) =
       (office.add_title("Algebra", deadline: 45), office.add_title("Algebra", deadline: 45))
     expect book(manager, first, a).status() == 204
-    for title in [first, second] { slip(office.manager, title, ready: 31) }
+    for title in [first, second] {
+      expect slip(office.manager, title, ready: 31).status() == 200
+    }
+
     expect manager.patch("/policy", `{"rebooking_days":0}`).status() == 200
 
     proposal = manager.get("/proposal")
@@ -336,7 +338,7 @@ test "a slot that an editor's mistake frees isn't released unless it's named" {
     proposal = office.manager.get("/proposal")
     expect proposal.text_at("chains.0.moves.0.to.slot") == a
     expect proposal.json_at("chains.0.moves.0.problem") == "null"
-    slip(office.manager, algebra, ready: 375)
+    expect slip(office.manager, algebra, ready: 375).status() == 200
 
     for bad in ["null", "\"{c}\"", "[1]", "[\"{c}\",null]"] {
       body = "\{\"through\":\"{on_day(9)}\",\"slots\":{bad}}"
@@ -364,19 +366,11 @@ test "each released slot has its own printer's name" {
 }
 
 test "a decision from before a title slipped, or from before midnight, releases nothing" {
-  var state = State {}
-  state.printers.put("lakeside", samples.printer())
-  state.slots.put("early", Slot { reservation: samples.reservation(9) })
-  state.slots.put("late", Slot { reservation: samples.reservation(19) })
-  state.titles.put("algebra", Title { book: samples.book("Algebra", 4, 39), slot: "early" })
+  var state = samples.state_before_a_slip()
   var now = on_day(0).start_of_day()
   decision = Decision(Solution(board_at(state, now)), Selection { through: on_day(29) })
 
-  if each(true, false) {
-    expect state.titles.update("algebra", title => title.book.ready_on = on_day(14))
-  } else {
-    now = on_day(1).start_of_day()
-  }
+  if each(true, false) { samples.slip_algebra(edit state) } else { now = on_day(1).start_of_day() }
 
   expect release_due(edit state, decision, now) fails error.Error { code: "stale_proposal", .. }
 

@@ -79,12 +79,3 @@ pub fn Office.expect_no_slot(self, days_late: Int, total: Str) {
   expect proposal.int_at("at_risk.0.days_late") == days_late
   expect proposal.json_at("cost.total") == total
 }
-
-// Changes one of the dates of the title or the slot at `path`.
-pub fn set_day(client: TestClient, path: Str, field: Str, day: Int) {
-  expect client.patch(path, json.object().put(field, on_day(day)).finish()).status() == 200
-}
-
-pub fn slip(client: TestClient, title: Str, ready: Int) {
-  set_day(client, "/titles/{title}", "ready_on", ready)
-}

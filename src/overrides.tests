@@ -1,10 +1,10 @@
 import tasks
 import server/scenarios { TestClient, day, kill, move_clock, start }
-import ./office { Office, open_office, set_day, slip }
+import ./office { Office, open_office }
 import ./samples
 import ./scenes {
   add_printer, add_slot, add_title, approve, approve_chains, book, expect_conflict, hire_editor,
-  log_in_manager, pin, proposal_id, send_files, unpin, with_server,
+  log_in_manager, pin, proposal_id, send_files, set_day, slip, unpin, with_server,
 }
 
 with scenarios
@@ -86,7 +86,7 @@ test "a title's own cost of lateness replaces the policy's, even if it's lower a
   with_server(() => {
     office = open_office()
     algebra = office.add_title("Algebra")
-    set_day(office.manager, "/titles/{algebra}", "deadline", 35)
+    expect set_day(office.manager, "/titles/{algebra}", "deadline", 35).status() == 200
     expect scenes.set_late_day_cost(office.manager, algebra, "100").status() == 204
     office.expect_no_slot(days_late: 5, total: "10500.00")
 
@@ -254,7 +254,7 @@ test "a pin gives way while its title has slipped, and ends when it moves" {
     algebra = office.add_title_in(a, "Algebra")
     editor = hire_editor(manager, "eve")
     expect pin(manager, algebra).status() == 204
-    slip(editor, algebra, ready: 40)
+    expect slip(editor, algebra, ready: 40).status() == 200
     slipped = office.title(algebra)
     expect slipped.json_at("pinned") == "true" and slipped.text_at("problem") == "not_ready"
     expect_conflict(pin(manager, algebra), "not_ready")
@@ -262,10 +262,10 @@ test "a pin gives way while its title has slipped, and ends when it moves" {
     expect office.proposal().json_at("chains.0.saving") == "null"
     office.expect_totals("41050.00", keeping: none, pins: "0.00")
 
-    slip(editor, algebra, ready: 10)
+    expect slip(editor, algebra, ready: 10).status() == 200
     expect_conflict(manager.delete("/titles/{algebra}/slot"), "pinned")
 
-    slip(editor, algebra, ready: 40)
+    expect slip(editor, algebra, ready: 40).status() == 200
     expect approve(manager, proposal_id(manager)).status() == 204
     moved = office.title(algebra)
     expect moved.text_at("slot") == b and moved.json_at("pinned") == "false"
@@ -307,7 +307,7 @@ test "a pin can leave another title with no slot, and its slot still sets the pr
     algebra = office.add_title_in(a, "Algebra")
     biology = office.add_title("Biology")
     expect book(manager, biology, b).status() == 204 and pin(manager, biology).status() == 204
-    slip(office.manager, algebra, ready: 40)
+    expect slip(office.manager, algebra, ready: 40).status() == 200
     pinned = office.proposal()
     expect pinned.text_at("chains.0.moves.0.title") == algebra
     expect pinned.json_at("chains.0.moves.0.to") == "null"

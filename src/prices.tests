@@ -1,7 +1,7 @@
 // How the prices and fees of slots, and the estimated price of a new one, decide a proposal.
 import server/scenarios
-import ./office { open_office, set_day, slip }
-import ./scenes { book, with_server }
+import ./office { open_office }
+import ./scenes { book, set_day, slip, with_server }
 
 with scenarios
 
@@ -32,14 +32,14 @@ test "a title is left to be rebooked when its only slot is very late" {
     office.expect_no_slot(days_late: 0, total: "18000.00")
     expect office.manager.get("/unused-slots").text_at("items.0.slot") == slot
 
-    set_day(office.manager, "/titles/{algebra}", "deadline", 35)
+    expect set_day(office.manager, "/titles/{algebra}", "deadline", 35).status() == 200
     office.expect_no_slot(days_late: 5, total: "20500.00")
 
     expect office.manager.delete("/slots/{slot}").status() == 204
     office.expect_no_slot(days_late: 5, total: "12500.00")
 
-    slip(office.manager, algebra, ready: -20)
-    set_day(office.manager, "/titles/{algebra}", "deadline", 28)
+    expect slip(office.manager, algebra, ready: -20).status() == 200
+    expect set_day(office.manager, "/titles/{algebra}", "deadline", 28).status() == 200
     office.expect_no_slot(days_late: 2, total: "11000.00")
   })
 }

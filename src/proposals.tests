@@ -1,9 +1,9 @@
 import tasks
 import server/scenarios { TestClient, day, move_clock, power_loss, start }
-import ./office { open_office, set_day, slip }
+import ./office { open_office }
 import ./scenes {
   add_printer, add_slot, add_title, approve, approve_chains, book, expect_conflict, force_release,
-  log_in_manager, pin, proposal_id, send_files, with_server,
+  log_in_manager, pin, proposal_id, send_files, set_day, slip, with_server,
 }
 
 with scenarios
@@ -22,9 +22,7 @@ fn set_up() -> Publisher {
   Publisher { manager, slots, algebra, biology }
 }
 
-fn Publisher.delay_algebra(self) {
-  expect @manager.patch("/titles/{@algebra}", `{"ready_on":"2027-03-12"}`).status() == 200
-}
+fn Publisher.delay_algebra(self) { expect slip(@manager, @algebra, ready: 11).status() == 200 }
 
 // Returns the positions of Algebra's slot and Biology's.
 fn Publisher.bookings(self) -> List<Size?> {
@@ -76,10 +74,10 @@ test "a sent title that will be late is at risk until it's delivered, and costs 
     a = office.add_a()
     algebra = office.add_title_in(a, "Algebra")
     expect send_files(office.manager, algebra).status() == 204
-    set_day(office.manager, "/slots/{a}", "delivers_on", 90)
+    expect set_day(office.manager, "/slots/{a}", "delivers_on", 90).status() == 200
     expect office.proposal().json_at("at_risk") == "[]"
 
-    set_day(office.manager, "/slots/{a}", "delivers_on", 95)
+    expect set_day(office.manager, "/slots/{a}", "delivers_on", 95).status() == 200
     risk = json.object()
       .put("title", algebra)
       .put("name", "Algebra")
@@ -103,7 +101,7 @@ test "sent titles come last in at_risk, as they deliver, and their slots' money 
     office = open_office()
     manager = office.manager
     (a, slow) = (office.add_a(), office.reserve(20, 8_000))
-    set_day(manager, "/slots/{slow}", "delivers_on", 60)
+    expect set_day(manager, "/slots/{slow}", "delivers_on", 60).status() == 200
     algebra = office.add_title_in(a, "Algebra", deadline: 45)
     biology = office.add_title_in(slow, "Biology", deadline: 58)
     for title in [algebra, biology] { expect send_files(manager, title).status() == 204 }
@@ -194,7 +192,7 @@ test "two titles swap slots in one approval" {
   with_server(() => {
     publisher = set_up()
     publisher.delay_algebra()
-    _ = publisher.manager.patch("/titles/{publisher.biology}", `{"ready_on":"2027-03-01"}`)
+    expect slip(publisher.manager, publisher.biology, ready: 0).status() == 200
     expect publisher.manager.get("/proposal").json_at("chains.0.is_circle") == "true"
     _ = approve(publisher.manager, proposal_id(publisher.manager))
     expect publisher.bookings() == [1, 0]
@@ -266,7 +264,7 @@ test "one chain is approved, and the other is proposed again" {
     chemistry = office.add_title("Chemistry")
     expect manager.patch("/titles/{chemistry}", `{"binding":"spiral"}`).status() == 200
     expect book(manager, chemistry, d).status() == 204
-    slip(manager, chemistry, ready: 40)
+    expect slip(manager, chemistry, ready: 40).status() == 200
 
     both = office.proposal()
     id = both.text_at("id")

@@ -1,10 +1,10 @@
 import tasks
 import server/scenarios
-import ./office { open_office, slip }
-import ./printing { Title }
-import ./samples { on_day, printer, reservation }
+import ./office { open_office }
+import ./samples { on_day }
 import ./scenes {
-  add_printer, add_slot, add_title, expect_conflict, force_release, log_in_manager, with_server,
+  add_printer, add_slot, add_title, expect_conflict, force_release, log_in_manager, slip,
+  with_server,
 }
 
 with scenarios
@@ -14,7 +14,7 @@ test "a slot that a slipped title needs is only released by force" {
     office = open_office()
     (manager, a, b) = (office.manager, office.add_a(), office.add_b())
     algebra = office.add_title_in(a, "Algebra")
-    slip(office.manager, algebra, ready: 40)
+    expect slip(office.manager, algebra, ready: 40).status() == 200
     refused = manager.post("/slots/{b}/release", each("", `{}`, `{"force":false}`))
     expect_conflict(refused, "slot_needed")
     expect refused.text_at("message").contains("Algebra")
@@ -47,15 +47,11 @@ test "a slot that no title needs is released with no body" {
 }
 
 test "a release isn't let through by a solution from before a title slipped" {
-  var state = State {}
-  state.printers.put("lakeside", printer())
-  state.slots.put("early", Slot { reservation: reservation(9) })
-  state.slots.put("late", Slot { reservation: reservation(19) })
-  state.titles.put("algebra", Title { book: samples.book("Algebra", 4, 39), slot: "early" })
+  var state = samples.state_before_a_slip()
   now = on_day(0).start_of_day()
   basis = each(Basis.solved(Solution(board_at(state, now))), Basis.unsolved)
 
-  expect state.titles.update("algebra", title => title.book.ready_on = on_day(14))
+  samples.slip_algebra(edit state)
   expect release_slot(edit state, "late", basis, now) fails error.Error {
     code: "stale_proposal",
     ..,
@@ -89,7 +85,7 @@ test "a release that races with a slip never takes a slot that was since propose
       () => tasks.all(
         () => manager.post("/slots/{late}/release", ""),
         () => {
-          _ = editor.patch("/titles/{title}", `{"ready_on":"2027-03-15"}`)
+          expect slip(editor, title, ready: 14).status() == 200
           editor.get("/proposal").contains(late)
         },
       ),

@@ -4,7 +4,7 @@ import json
 import time { Date }
 import server/scenarios { Reply, TestClient, anonymous, as_user }
 import ./main
-import ./samples
+import ./samples { on_day }
 
 pub const settings: List<Text> = ["MANAGER_NAME=morgan", "MANAGER_PASSWORD=morgan password"]
 
@@ -34,6 +34,15 @@ pub fn add_slot(manager: TestClient, printer: Str, day: Int) -> Text {
 
 pub fn add_title(editor: TestClient, name: Str, ready: Int, deadline: Int) -> Text {
   editor.post("/titles", json.encode(samples.book(name, ready, deadline))).text_at("id")
+}
+
+// Changes one of the dates of the title or the slot at `path`.
+pub fn set_day(client: TestClient, path: Str, field: Str, day: Int) -> Reply {
+  client.patch(path, json.object().put(field, on_day(day)).finish())
+}
+
+pub fn slip(editor: TestClient, title: Str, ready: Int) -> Reply {
+  set_day(editor, "/titles/{title}", "ready_on", ready)
 }
 
 pub fn book(manager: TestClient, title: Str, slot: Str) -> Reply {

@@ -8,7 +8,7 @@ import ./printing { Amount }
 import ./samples { on_day }
 import ./scenes {
   add_printer, add_slot, add_title, approve, approve_chains, book, expect_conflict, log_in_manager,
-  pin, release_named, release_through, send_files, set_late_day_cost, unpin, with_server,
+  pin, release_named, release_through, send_files, set_late_day_cost, slip, unpin, with_server,
 }
 
 with scenarios
@@ -202,9 +202,9 @@ fn Desk.slots_after(self, released: [Released]) -> List<Slot> {
   })
 }
 
-fn slip(manager: TestClient, title: Title, edit rng: Rng) {
-  change = json.object().put("ready_on", on_day(rng.below(12) - 1)).finish()
-  _ = manager.patch("/titles/{title.id}", change)
+// This is refused if the title's files have been sent.
+fn slip_at_random(manager: TestClient, title: Title, edit rng: Rng) {
+  _ = slip(manager, title.id, ready: rng.below(12) - 1)
 }
 
 fn release_due(manager: TestClient, desk: Desk, named: List<Text>?, edit rng: Rng) {
@@ -242,7 +242,7 @@ type Action =
 fn act(manager: TestClient, desk: Desk, edit rng: Rng) {
   title = desk.titles[rng.below(desk.titles.size)]
   match Action.all[rng.below(Action.all.size)] {
-    :slip => slip(manager, title, edit rng)
+    :slip => slip_at_random(manager, title, edit rng)
     :book_by_hand => {
       slot = desk.slots[rng.below(desk.slots.size)]
       is_free = desk.titles.all(other => other.id == title.id or other.slot != slot.id)
@@ -279,7 +279,7 @@ fn act(manager: TestClient, desk: Desk, edit rng: Rng) {
         named.append([desk.slots[rng.below(desk.slots.size)].id, ""])
       }
 
-      slip(manager, title, edit rng)
+      slip_at_random(manager, title, edit rng)
       release_due(manager, look(manager, desk.today), named, edit rng)
     }
     :approval => {
