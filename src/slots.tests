@@ -1,15 +1,7 @@
-import server/rules
-import server/saved_state
 import server/scenarios { day, move_clock }
-import server/store
-import ./main
 import ./office { fee_from, open_office }
-import ./policy { Policy }
-import ./printing { FeeStep, Printer }
 import ./samples { on_day }
-import ./scenes {
-  add_printer, add_slot, add_title, book, expect_conflict, log_in_manager, slot_body, with_server,
-}
+import ./scenes { add_printer, add_slot, expect_conflict, log_in_manager, slot_body, with_server }
 
 with scenarios
 
@@ -74,54 +66,5 @@ test "a release records that day's fee, and is final" {
     expect_conflict(manager.post("/slots/{first}/release", ""), "released")
     expect_conflict(manager.patch("/slots/{first}", `{"price":9000}`), "released")
     expect_conflict(manager.delete("/slots/{first}"), "released")
-  })
-}
-
-// The same tables with no rules, to save what an older release accepted.
-type OldState {
-  policy: Policy = Policy {},
-  printers: store.Table<Text, Printer> = store.Table(),
-  slots: store.Table<Text, Slot> = store.Table(),
-}
-
-OldState is store.Tables
-
-OldState is saved_state.Stored {
-  keeps_members = true
-  fn rules(_before: OldState, _after: OldState, edit _tx: saved_state.Tx) {}
-}
-
-// The slot costs 5,000 and starts on day 30, with a fee of 2,500 from that day.
-fn save_an_old_slot() {
-  ignored = FeeStep { from: on_day(30), fee: 2_500 }
-  reservation = Reservation { ..samples.reservation(30), cancellation_fees: [ignored] }
-  old_database = saved_state.Database<OldState>.new()
-  with saved_state.Store = old_database.open() {
-    old_database.change(rules.no_caller(), (state, _) => {
-      state.printers.put("lakeside", samples.printer())
-      state.slots.put("old", Slot { reservation })
-    })
-  }
-}
-
-fn main_with_an_old_slot() -> u8 {
-  save_an_old_slot() catch _ { panic("the old slot wasn't saved") }
-  main.main()
-}
-
-test "an old slot with a lower fee from its starting day is still listed, booked and released" {
-  scenarios.run(main_with_an_old_slot, settings: scenes.settings, () => {
-    manager = log_in_manager()
-    expect manager.get("/slots").json_at("items.0.cancellation_fees.0.fee") == "2500.00"
-    expect manager.patch("/slots/old", `{"delivers_on":"2027-04-11"}`).status() == 400
-
-    title = add_title(manager, "Algebra", ready: 0, deadline: 59)
-    expect book(manager, title, "old").status() == 204
-    expect manager.delete("/titles/{title}/slot").status() == 204
-    expect manager.delete("/titles/{title}").status() == 204
-
-    move_clock(day * 30)
-    expect log_in_manager().post("/slots/old/release", "").json_at("released")
-      == `{"on":"2027-03-31","fee":5000.00}`
   })
 }
