@@ -7,20 +7,20 @@ import ./matching { Picks }
 import ./policy { Policy }
 import ./printing { Book, Charge, Misfit, Money, Printer, Reservation }
 
-// Where and when a title is printed.
-pub data Booking { slot: Text, printer: Text, starts_on: Date, delivers_on: Date }
-pub Booking is Json
+// A slot's id, printer and days, whether or not a title is booked in it.
+pub data SlotSummary { slot: Text, printer: Text, starts_on: Date, delivers_on: Date }
+pub SlotSummary is Json
 
-pub fn Booking.of(slot: Str, reservation: Reservation) -> Booking {
+pub fn SlotSummary.of(slot: Str, reservation: Reservation) -> SlotSummary {
   Reservation { printer, starts_on, delivers_on, .. } = reservation
-  Booking { slot, printer, starts_on, delivers_on }
+  SlotSummary { slot, printer, starts_on, delivers_on }
 }
 
 // The slot of its `booking` isn't on the board if it has passed.
 pub data MovableTitle {
   id: Text,
   book: Book,
-  booking: Booking?,
+  booking: SlotSummary?,
   problem: Misfit? = none,  // Why it no longer fits that slot. This is only shown.
   late_day_cost: Charge? = none,
   pin_holds: Bool = false,  // It's pinned in a slot that it fits, so it stays there for now.
@@ -31,7 +31,7 @@ pub data LateSentTitle { id: Text, name: Text, slot: Text, days_late: Int }
 
 pub data OpenSlot { id: Text, reservation: Reservation, printer: Printer }
 
-pub fn OpenSlot.booking(self) -> Booking { Booking.of(@id, @reservation) }
+pub fn OpenSlot.summary(self) -> SlotSummary { SlotSummary.of(@id, @reservation) }
 
 pub fn MovableTitle.can_take(self, slot: OpenSlot, today: Date) -> Bool {
   printing.misfit(@book, slot.reservation, slot.printer, today) is none

@@ -114,7 +114,7 @@ pub fn Decision.new(take solution: Solution, selection: Selection) -> Decision {
 
   // The slots are released in the unused list's order.
   claim result.to_release
-    == unused.slots_to_release(result.solution)
+    == unused.unused_list(result.solution)
       .map(item => item.which.value.slot)
       .filter(id => must_release(result.solution.board, result.solution.plan.picks, selection, id))
 

@@ -1,6 +1,6 @@
 // Turns an assignment into the chains of exchanges that lead to it.
 import json { Json }
-import ./board { Board, Booking, MovableTitle }
+import ./board { Board, MovableTitle, SlotSummary }
 import ./matching { Picks }
 import ./planning
 import ./printing { Amount, Misfit }
@@ -11,8 +11,8 @@ import ./savings
 pub data Move {
   title: Text,
   name: Text,
-  from: Booking?,
-  to: Booking?,
+  from: SlotSummary?,
+  to: SlotSummary?,
   days_late: Int,
   problem: Misfit?,
 }
@@ -52,7 +52,7 @@ spec fn is_move_of(board: Board, title: MovableTitle, pick: Size?, move: Move) -
     and move.problem == title.problem
     and move.to?.slot == board.slot_id(pick)
     and if pick is some(at) {
-      at < board.slots.size and move.to == board.slots[at].booking()
+      at < board.slots.size and move.to == board.slots[at].summary()
     }
     and move.days_late == board.days_late(title, pick)
 }
@@ -113,7 +113,7 @@ fn list_moves(board: Board, picks: Picks) -> List<Move> {
 
   var found = List<Move>()
   for row, title in board.titles {
-    to = picks[row].map(at => board.slots[at].booking())
+    to = picks[row].map(at => board.slots[at].summary())
     if to?.slot == title.booking?.slot { continue }
     found.push(Move {
       title: title.id,

@@ -1,6 +1,6 @@
-import ./boards { random_board }
 import ./planning
 import ./policy { Policy }
+import ./random_boards { random_board }
 import ./samples { on_day, movable, open_slot }
 
 // Titles A to D are in the first four of five slots.

@@ -1,6 +1,6 @@
 // Gathers the stored titles and slots into the board that the solver is given.
 import time { Date }
-import ./board { Board, Booking, LateSentTitle, MovableTitle, OpenSlot }
+import ./board { Board, LateSentTitle, MovableTitle, OpenSlot, SlotSummary }
 import ./state { State }
 
 pub fn board_at(state: State, now: Moment) -> Board {
@@ -126,7 +126,8 @@ fn movable_titles(state: State, today: Date) -> List<MovableTitle> {
   claim result.all_distinct(title => title.id)
 
   state.titles.all_by(it => it.unsent).to_map().map((id, title) => {
-    booking = title.slot.map(slot_id => Booking.of(slot_id, state.booked_slot(slot_id).reservation))
+    booking =
+      title.slot.map(slot_id => SlotSummary.of(slot_id, state.booked_slot(slot_id).reservation))
     MovableTitle {
       id,
       book: title.book,

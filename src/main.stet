@@ -12,9 +12,9 @@ import ./accounts
 import ./bookings
 import ./due_release
 import ./overrides
-import ./policies
+import ./policy_routes
 import ./printers
-import ./proposals
+import ./proposal_routes
 import ./releases
 import ./slots
 import ./state { database, manager_role }
@@ -22,7 +22,7 @@ import ./titles
 
 fn add_routes(edit router: http.Router<Text>) {
   accounts.add_routes(edit router)
-  policies.add_routes(edit router)
+  policy_routes.add_routes(edit router)
   printers.add_routes(edit router)
   slots.add_routes(edit router)
   releases.add_routes(edit router)
@@ -30,7 +30,7 @@ fn add_routes(edit router: http.Router<Text>) {
   titles.add_routes(edit router)
   bookings.add_routes(edit router)
   overrides.add_routes(edit router)
-  proposals.add_routes(edit router)
+  proposal_routes.add_routes(edit router)
   router.health("/healthz", () => true)
 }
 

@@ -1,6 +1,6 @@
-import ./boards { random_board }
 import ./exchanges
 import ./policy { Policy }
+import ./random_boards { random_board }
 import ./samples { on_day, movable, open_slot }
 
 // The model follows the words of SPEC.md and README.md, and calls none of the program's functions.
@@ -161,7 +161,7 @@ test "once a plan is carried out, the next one moves nothing" (seed: u64) {
   picks = plan(board).picks
   var titles = copy board.titles
   for row, pick in picks {
-    titles[row].booking = pick.map(at => board.slots[at].booking())
+    titles[row].booking = pick.map(at => board.slots[at].summary())
   }
 
   expect plan(Board(board.today, board.policy, titles, board.slots)).picks == picks

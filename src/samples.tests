@@ -40,7 +40,7 @@ pub fn open_slot(id: Str, day: Int, printer_id: Str = "lakeside") -> OpenSlot {
 
 // A title that's named by its id.
 pub fn movable(id: Str, ready: Int, deadline: Int, slot: OpenSlot? = none) -> MovableTitle {
-  MovableTitle { id, book: book(id, ready, deadline), booking: slot?.booking() }
+  MovableTitle { id, book: book(id, ready, deadline), booking: slot?.summary() }
 }
 
 // Algebra is in the slot "early", and the slot "late" is empty.

@@ -1,7 +1,7 @@
 // The slots that an assignment leaves empty, which the manager may want to release.
 import format
 import json { Json }
-import ./board { Board, Booking, OpenSlot }
+import ./board { Board, OpenSlot, SlotSummary }
 import ./cancellation { Advice }
 import ./matching { Picks }
 import ./outlook { Outlook, outlooks }
@@ -9,7 +9,7 @@ import ./proposal
 import ./solution { Solution }
 
 // `held_by` is a title that's in the slot until the proposal is approved.
-pub data UnusedSlot { which: format.Flat<Booking>, advice: format.Flat<Advice>, held_by: Text? }
+pub data UnusedSlot { which: format.Flat<SlotSummary>, advice: format.Flat<Advice>, held_by: Text? }
 pub UnusedSlot is Json { writes_null = true }
 
 // Each slot that no title is given is listed once, with its own advice, and no other is.
@@ -24,7 +24,7 @@ pub spec fn are_the_empty_slots(board: Board, picks: [Size?], listed: [UnusedSlo
 }
 
 spec fn describes(board: Board, slot: OpenSlot, item: UnusedSlot) -> Bool {
-  item.which.value == slot.booking()
+  item.which.value == slot.summary()
     and item.advice.value == cancellation.advise(slot.reservation, board.today)
     and if item.held_by is some(id) {
       any title in board.titles { title.id == id and title.booking?.slot == slot.id }
@@ -44,7 +44,7 @@ spec fn is_most_urgent_first(listed: [UnusedSlot]) -> Bool {
 
 // This goes by the proposal and not by the current bookings, so it never advises releasing an empty
 // slot that a slipped title is about to need.
-pub fn slots_to_release(solution: Solution) -> List<UnusedSlot> {
+pub fn unused_list(solution: Solution) -> List<UnusedSlot> {
   claim are_the_empty_slots(solution.board, solution.plan.picks, result)
   claim is_most_urgent_first(result)
 
@@ -75,7 +75,7 @@ pub fn unused_slots(board: Board, picks: Picks) -> List<UnusedSlot> {
 
 fn item_for(board: Board, outlook: Outlook) -> UnusedSlot {
   UnusedSlot {
-    which: format.Flat(board.slots[outlook.at].booking()),
+    which: format.Flat(board.slots[outlook.at].summary()),
     advice: format.Flat(outlook.advice),
     held_by: outlook.holder.map(row => board.titles[row].id),
   }

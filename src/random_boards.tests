@@ -1,6 +1,6 @@
 // Small random boards for tests. Their days and amounts are close together, so ties are common.
 import random { Rng }
-import ./board { Board, Booking, MovableTitle, OpenSlot }
+import ./board { Board, MovableTitle, OpenSlot, SlotSummary }
 import ./policy { Policy }
 import ./printing { Book, FeeStep, Printer, Reservation }
 import ./samples { book, on_day, printer, reservation }
@@ -8,8 +8,8 @@ import ./samples { book, on_day, printer, reservation }
 pub fn random_board(seed: u64) -> Board {
   var rng = random.new(seed)
   slots = List.filled_by(rng.below(6), at => random_slot(edit rng, "slot {at}"))
-  var vacant = slots.map(slot => slot.booking())
-  vacant.push(Booking.of("passed", reservation(-1)))
+  var vacant = slots.map(slot => slot.summary())
+  vacant.push(SlotSummary.of("passed", reservation(-1)))
   rng.shuffle(edit vacant)
 
   var titles = List.filled_by(rng.below(5), row => MovableTitle {

@@ -1,4 +1,4 @@
-// The routes for the publisher's settings.
+// The routes that show and change the policy.
 import server/http { Request, Response, SignedIn }
 import server/verbs { Verbs }
 import ./accounts { Manager }

@@ -1,4 +1,4 @@
-// The routes that solve the assignment.
+// The routes that show a proposal, approve it, and list the slots that it leaves unused.
 import format
 import json { Json }
 import time { Date }
@@ -9,7 +9,7 @@ import ./approval { Approval, Offer }
 import ./proposal { Proposal, propose }
 import ./solution { solve_in_turn, solver_limits }
 import ./state { database }
-import ./unused { UnusedSlot, slots_to_release }
+import ./unused { UnusedSlot, unused_list }
 
 pub fn add_routes(edit router: http.Router<Text>) {
   router.with(solver_limits, group => {
@@ -40,6 +40,6 @@ data UnusedList is Json { today: Date, items: List<UnusedSlot> }
 
 fn list_unused(caller: SignedIn<Text>, request: Request) -> UnusedList {
   solve_in_turn(request, caller.id, solution => {
-    UnusedList { today: solution.board.today, items: slots_to_release(solution) }
+    UnusedList { today: solution.board.today, items: unused_list(solution) }
   })
 }
