@@ -124,6 +124,7 @@ pub fn Decision.new(take solution: Solution, selection: Selection) -> Decision {
   named = selection.slots.map(ids => Set.of(ids))
   var to_release = List<Text>(), left = List<LeftSlot>()
   for done, outlook in ahead {
+    // Of the slots seen so far, those to release are each listed once, in order.
     invariant to_release
       == ahead[..done]
         .filter(seen => seen.taker is none)
@@ -141,6 +142,7 @@ pub fn Decision.new(take solution: Solution, selection: Selection) -> Decision {
         and any i in 0..done { board.slots[ahead[i].at].id == id }
     }
 
+    // Those to leave are each listed once too, and are sorted afterward.
     invariant left.all_distinct(line => line.slot)
     invariant every i in 0..done {
       if must_leave(board, picks, selection, ahead[i].at) {
